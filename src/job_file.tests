@@ -1,0 +1,46 @@
+const sample = """
+  \{
+    "cut": "C1", "style": "TEE", "bundle_size": 4,
+    "rolls": [\{"id": "R1", "shade": "A"}, \{"id": "R2", "shade": "B"}],
+    "layers": [\{"roll": "R2", "count": 2}, \{"roll": "R1", "count": 1}, \{"roll": "R2", "count": 1}],
+    "sizes": [\{"size": "M", "parts": [\{"name": "FRONT"}]}]
+  }
+  """
+
+// Returns why the sample is refused once `before` is changed to `after`.
+fn refusal(before: Str, after: Str) -> Text {
+  _ = read_job(sample.replace(before, after)) catch e { return e.message }
+  "accepted"
+}
+
+test "layers are listed from the bottom, and a roll may be spread twice" {
+  expect read_job(sample).layers.map(layer => layer.roll) == [1, 1, 0, 1]
+}
+
+test "rolls have to be told apart" {
+  expect refusal(`"id": "R2"`, `"id": "R1"`) == "roll R1 is listed twice"
+  expect refusal(`"roll": "R1"`, `"roll": "R3"`) == `roll R3 has layers, but isn't in "rolls"`
+}
+
+test "a job has 1 to 999 layers" {
+  expect refusal(`"count": 2`, `"count": 997`) == "accepted"
+  expect refusal(`"count": 2`, `"count": 998`) == "there are more than 999 layers"
+  expect refusal(`"count": 2`, `"count": 0`) == `"layers[0].count": must be 1 to 999`
+
+  spreads = `{"roll": "R2", "count": 2}, {"roll": "R1", "count": 1}, {"roll": "R2", "count": 1}`
+  expect refusal(spreads, "") == "there are no layers"
+}
+
+test "a bad field is named" {
+  expect refusal(`"B"`, `"B "`).starts_with(`"rolls[1].shade": must be 1 to 12 printable`)
+  expect refusal(`"bundle_size": 4`, `"bundle_size": 0`).contains("bundle_size")
+  expect refusal(`"cut"`, `"colour": "red", "cut"`)
+    == "line 2: the name at column 3 isn't allowed here"
+}
+
+test "a damaged record never causes a panic" (position: u16, new_byte: u8?) {
+  var source = copy sample.bytes
+  at = Int(position) % source.size
+  if new_byte is some(byte) { source[at] = byte } else { source.truncate(at) }
+  _ = read_job(source) catch _ { return }
+}
