@@ -24,3 +24,16 @@ pub data Job {
   layers: List<Layer>,
   stacks: Stacks,
 } where 1 <= layers.size <= max_layers and every layer in layers { layer.roll < rolls.size }
+
+pub data Garment { stack: Size, layer: Size }
+pub data Piece { stack: Size, layer: Size, part: Size }
+
+pub spec fn Job.has_garment(self, garment: Garment) -> Bool {
+  garment.stack < @stacks.size and garment.layer < @layers.size
+}
+
+pub spec fn Job.has_piece(self, piece: Piece) -> Bool {
+  piece.stack < @stacks.size
+    and piece.layer < @layers.size
+    and piece.part < @stacks[piece.stack].parts.size
+}

@@ -1,0 +1,65 @@
+// Decides where each stack breaks into bundles.
+import ./job { Garment, Job }
+
+// The garments of one stack, from the layer `from` up to but not including `to`.
+pub data Bundle { stack: Size, from: Size, to: Size }
+
+pub spec fn Bundle.has(self, garment: Garment) -> Bool {
+  garment.stack == @stack and @from <= garment.layer < @to
+}
+
+pub spec fn Bundle.is_sound(self, job: Job) -> Bool {
+  @stack < job.stacks.size
+    and @from < @to <= job.layers.size
+    and @to - @from <= job.bundle_size
+    and every layer in @from..@to { job.layers[layer].roll == job.layers[@from].roll }
+}
+
+// Returns the largest bundle that can start at this garment.
+fn bundle_from(job: Job, stack: Size, from: Size) -> Bundle {
+  require stack < job.stacks.size and from < job.layers.size
+  claim result.stack == stack and result.from == from and result.is_sound(job)
+
+  var to = from + 1
+  while to < job.layers.size
+      and to - from < job.bundle_size
+      and job.layers[to].roll == job.layers[from].roll {
+    to += 1
+  }
+
+  Bundle { stack, from, to }
+}
+
+// Returns the bundles in the order that they're numbered: stack by stack, from the bottom up.
+pub fn divide(job: Job) -> List<Bundle> {
+  claim every bundle in result { bundle.is_sound(job) }
+
+  // Each garment is in exactly one bundle.
+  claim every garment: Garment {
+    result.count(bundle => bundle.has(garment)) == if job.has_garment(garment) { 1 } else { 0 }
+  }
+
+  var bundles = List<Bundle>()
+  for stack in 0..job.stacks.size {
+    invariant every garment: Garment {
+      bundles.count(bundle => bundle.has(garment))
+        == if job.has_garment(garment) and garment.stack < stack { 1 } else { 0 }
+    }
+
+    var from: Size = 0
+    while from < job.layers.size {
+      invariant from <= job.layers.size
+      invariant every garment: Garment {
+        is_done = garment.stack < stack or (garment.stack == stack and garment.layer < from)
+        bundles.count(bundle => bundle.has(garment))
+          == if job.has_garment(garment) and is_done { 1 } else { 0 }
+      }
+
+      bundle = bundle_from(job, stack, from)
+      bundles.push(bundle)
+      from = bundle.to
+    }
+  }
+
+  bundles
+}
