@@ -9,7 +9,8 @@ import ./printout
 
 // Writes bundle tickets for a cutting room.
 type Command =
-  | print(job: cli.File)  // print a job's tickets
+  | print(job: cli.File)    // print a job's tickets
+  | compare(job: cli.File)  // compare a flawless single-roll job's tickets with the old printer's
 
 Command is cli.Cli
 
@@ -49,9 +50,27 @@ fn print_tickets(job: Job) {
   output(add => printout.write(job, planned.lots, add))
 }
 
+fn compare_printers(job: Job) {
+  lots = plan.make_plan(job).lots
+  difference = printout.compare(job, lots) catch e {
+    fail Failure {
+      trouble: :bad_input,
+      message: "the old printer can't print this job: {e.message}",
+    }
+  }
+
+  if difference is some(found) {
+    output(add => add("The old printer:\n{found.old_text}This command:\n{found.new_text}"))
+    fail Failure { trouble: :failed_check, message: "ticket {found.ticket} differs" }
+  }
+
+  output(add => add("same bytes as the old printer: {lots.size.with_noun("ticket", "tickets")}\n"))
+}
+
 fn run(command: Command) {
   match command {
     :print(file) => print_tickets(load_job(file))
+    :compare(file) => compare_printers(load_job(file))
   }
 }
 

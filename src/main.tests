@@ -35,6 +35,13 @@ test "nothing is printed if the old parser reads something else" with scenarios 
   })
 }
 
+test "a simple job is compared with the old printer" with scenarios {
+  with_tool(() => {
+    expect run_command("compare simple")
+      == CommandResult { stdout: "same bytes as the old printer: 4 tickets\n" }
+  })
+}
+
 test "a reader that goes away ends the tool with 141" with scenarios {
   with_tool(() => {
     process = start_command("print simple")

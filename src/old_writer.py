@@ -1,5 +1,7 @@
 """The Python side of old_writer.stet. It only converts values for the older module."""
 
+from itertools import islice
+
 import ticket_writer
 from stet import Damaged, Ticket
 
@@ -11,3 +13,15 @@ def parse(text):
     except ticket_writer.TicketError as error:
         raise Damaged(error.line, error.reason) from None
     return [Ticket(**ticket._asdict()) for ticket in tickets]
+
+
+class OldPrinter:
+    def __init__(self, tickets):
+        self.tickets = tickets
+
+    @staticmethod
+    def start(job):
+        return OldPrinter(ticket_writer.print_job(**job._asdict()))
+
+    def next(self, count):
+        return "".join(islice(self.tickets, count)).encode("ascii")

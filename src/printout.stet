@@ -1,7 +1,7 @@
-// Turns a plan's lots into text, and checks that text against the older writer. It goes a batch at
+// Turns a plan's lots into text, and checks that text against the older writer. It goes a little at
 // a time, so that a large job's text is never in memory all at once.
 import ./job { Job }
-import ./old_writer { OldWriter }
+import ./old_writer { OldPrinter, OldWriter, SimpleJob }
 import ./plan { Lot }
 import ./ticket { Ticket }
 
@@ -22,4 +22,40 @@ pub fn check_read_back(job: Job, lots: [Lot]) {
 
 pub fn write<E>(job: Job, lots: [Lot], add: fn([u8]) fails E) {
   for batch in lots.chunks(batch_size) { add(printed(batch.map(lot => lot.ticket(job)))) }
+}
+
+pub table NotSimple | message: Str {
+  several_rolls     | "its layers come from more than one roll"
+}
+
+// `ticket` counts from 1. One of the texts is empty if that printer had already stopped.
+pub data Difference { ticket: Int, old_text: Text, new_text: Text }
+
+fn as_simple(job: Job) -> SimpleJob {
+  if job.layers.any(layer => layer.roll != job.layers[0].roll) { fail NotSimple.several_rolls }
+  roll = job.rolls[job.layers[0].roll]
+  SimpleJob {
+    cut: job.cut,
+    style: job.style,
+    roll: roll.id,
+    shade: roll.shade,
+    layers: job.layers.size,
+    bundle_size: job.bundle_size,
+    stacks: job.stacks.map(stack => (stack.size, stack.parts.map(part => part.name))),
+  }
+}
+
+// Returns the first ticket whose bytes aren't the old printer's, or none if they all are.
+pub fn compare(job: Job, lots: [Lot]) -> Difference? {
+  var printer = OldPrinter.start(as_simple(job))
+  for index in 0..=lots.size {
+    // The last turn checks that the old printer has nothing more.
+    new_text = if lots.get(index) is some(lot) { lot.ticket(job).printed() } else { "" }
+    old_bytes = printer.next(1)
+    if old_bytes != new_text.bytes {
+      return Difference { ticket: index + 1, old_text: old_bytes.utf8_lossy(), new_text }
+    }
+  }
+
+  none
 }

@@ -22,6 +22,9 @@ expect_text() {
 expect_exit 0 "$PROGRAM" print "$examples/simple.json"
 cmp out "$examples/simple.tickets"
 
+expect_exit 0 "$PROGRAM" compare "$examples/simple.json"
+expect_text out 'same bytes as the old printer: 4 tickets'
+
 expect_exit 2 "$PROGRAM" print missing
 expect_text err 'no such file or folder'
 
