@@ -6,8 +6,8 @@
   "layers": [{"roll": "R-100", "count": 14}],
   "sizes": [
     {"size": "M", "parts": [
-      {"name": "FRONT"},
-      {"name": "BACK"}
+      {"name": "FRONT", "along": [0, 720], "across": [0, 540]},
+      {"name": "BACK", "along": [0, 740], "across": [560, 1100]}
     ]}
   ]
 }

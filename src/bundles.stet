@@ -1,38 +1,43 @@
 // Decides where each stack breaks into bundles.
 import ./job { Garment, Job }
 
-// The garments of one stack, from the layer `from` up to but not including `to`.
-pub data Bundle { stack: Size, from: Size, to: Size }
+// The garments of one stack, from the layer `from` up to but not including `to`. A held bundle
+// is kept from sewing, because each of its garments lacks a piece.
+pub data Bundle { stack: Size, from: Size, to: Size, is_held: Bool }
 
 pub spec fn Bundle.has(self, garment: Garment) -> Bool {
   garment.stack == @stack and @from <= garment.layer < @to
 }
 
-pub spec fn Bundle.is_sound(self, job: Job) -> Bool {
+pub spec fn Bundle.is_sound(self, job: Job, incomplete: Set<Garment>) -> Bool {
   @stack < job.stacks.size
     and @from < @to <= job.layers.size
     and @to - @from <= job.bundle_size
-    and every layer in @from..@to { job.layers[layer].roll == job.layers[@from].roll }
+    and every layer in @from..@to {
+      job.layers[layer].roll == job.layers[@from].roll
+        and incomplete.has(Garment { stack: @stack, layer }) == @is_held
+    }
 }
 
 // Returns the largest bundle that can start at this garment.
-fn bundle_from(job: Job, stack: Size, from: Size) -> Bundle {
+fn bundle_from(job: Job, incomplete: Set<Garment>, stack: Size, from: Size) -> Bundle {
   require stack < job.stacks.size and from < job.layers.size
-  claim result.stack == stack and result.from == from and result.is_sound(job)
+  claim result.stack == stack and result.from == from and result.is_sound(job, incomplete)
 
+  is_held = incomplete.has(Garment { stack, layer: from })
   var to = from + 1
-  while to < job.layers.size
-      and to - from < job.bundle_size
-      and job.layers[to].roll == job.layers[from].roll {
+  while to < job.layers.size and to - from < job.bundle_size {
+    if job.layers[to].roll != job.layers[from].roll { break }
+    if incomplete.has(Garment { stack, layer: to }) != is_held { break }
     to += 1
   }
 
-  Bundle { stack, from, to }
+  Bundle { stack, from, to, is_held }
 }
 
 // Returns the bundles in the order that they're numbered: stack by stack, from the bottom up.
-pub fn divide(job: Job) -> List<Bundle> {
-  claim every bundle in result { bundle.is_sound(job) }
+pub fn divide(job: Job, incomplete: Set<Garment>) -> List<Bundle> {
+  claim every bundle in result { bundle.is_sound(job, incomplete) }
 
   // Each garment is in exactly one bundle.
   claim every garment: Garment {
@@ -55,7 +60,7 @@ pub fn divide(job: Job) -> List<Bundle> {
           == if job.has_garment(garment) and is_done { 1 } else { 0 }
       }
 
-      bundle = bundle_from(job, stack, from)
+      bundle = bundle_from(job, incomplete, stack, from)
       bundles.push(bundle)
       from = bundle.to
     }

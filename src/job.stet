@@ -8,10 +8,16 @@ pub type BundleSize = Int where it >= 1
 pub type Parts = List<Part> where 1 <= it.size <= max_parts, "must have 1 to 99 parts"
 pub type Stacks = List<Stack> where 1 <= it.size <= max_stacks, "must have 1 to 99 stacks"
 
+pub type Millimeters = Int where it >= 0
+
+// A stretch of the table, measured from the marker's corner. It includes both of its ends.
+pub type Span = (Millimeters, Millimeters) where it.0 <= it.1, "must not end before it starts"
+
 pub data Roll { id: Name, shade: Name }
-pub data Part { name: Name }
+pub data Part { name: Name, along: Span, across: Span }
+pub data Flaw { along: Span, across: Span }
 pub data Stack { size: Name, parts: Parts }
-pub data Layer { roll: Size }
+pub data Layer { roll: Size, flaws: List<Flaw> = [] }
 
 pub Roll is Json
 pub Stack is Json
@@ -36,4 +42,44 @@ pub spec fn Job.has_piece(self, piece: Piece) -> Bool {
   piece.stack < @stacks.size
     and piece.layer < @layers.size
     and piece.part < @stacks[piece.stack].parts.size
+}
+
+fn overlap(a: Span, b: Span) -> Bool {
+  claim result == any point: Int { a.0 <= point <= a.1 and b.0 <= point <= b.1 } by {
+    prove if a.0 <= b.1 and b.0 <= a.1 {
+      a.0 <= max(a.0, b.0) <= a.1 and b.0 <= max(a.0, b.0) <= b.1
+    }
+  }
+
+  a.0 <= b.1 and b.0 <= a.1
+}
+
+pub fn Flaw.touches(self, part: Part) -> Bool {
+  overlap(@along, part.along) and overlap(@across, part.across)
+}
+
+pub fn Job.is_flawed(self, piece: Piece) -> Bool {
+  require piece.stack < @stacks.size and piece.layer < @layers.size
+  require piece.part < @stacks[piece.stack].parts.size
+
+  part = @stacks[piece.stack].parts[piece.part]
+  @layers[piece.layer].flaws.any(flaw => flaw.touches(part))
+}
+
+pub fn Garment.piece(self, part: Size) -> Piece { Piece { stack: @stack, layer: @layer, part } }
+
+// Returns the garment's flawed pieces, in the order of its parts.
+pub fn Job.flawed_pieces(self, garment: Garment) -> List<Piece> {
+  require garment.stack < @stacks.size and garment.layer < @layers.size
+  claim every piece: Piece {
+    result.has(piece)
+      == (piece == garment.piece(piece.part) and @has_piece(piece) and @is_flawed(piece))
+  }
+
+  var flawed = List<Piece>()
+  for part in 0..@stacks[garment.stack].parts.size {
+    if @is_flawed(garment.piece(part)) { flawed.push(garment.piece(part)) }
+  }
+
+  flawed
 }

@@ -1,12 +1,13 @@
 // Reads a job from its JSON record.
 import json { Json }
-import ./job { BundleSize, Job, Layer, Roll, Stacks }
-import ./ticket { Name, max_layers }
+import ./job { BundleSize, Flaw, Job, Layer, Roll, Span, Stacks }
+import ./ticket { LayerNumber, Name, max_layers }
 
 type LayerCount = Int where 1 <= it <= max_layers
 
 // Some layers in a row, spread from one roll.
 data Spread { roll: Name, count: LayerCount }
+data Sighting { layer: LayerNumber, along: Span, across: Span }
 
 data Record {
   cut: Name,
@@ -15,6 +16,7 @@ data Record {
   rolls: List<Roll>,
   layers: List<Spread>,
   sizes: Stacks,
+  flaws: List<Sighting> = [],
 }
 
 Record is Json
@@ -45,6 +47,14 @@ fn spread_layers(record: Record) -> List<Layer> {
   }
 
   if layers.is_empty() { fail Invalid { message: "there are no layers" } }
+  for sighting in record.flaws {
+    edit layer = layers.get(sighting.layer - 1) else fail Invalid {
+      message: "a flaw is in layer {sighting.layer}, but the top layer is {layers.size}",
+    }
+
+    layer.flaws.push(Flaw { along: sighting.along, across: sighting.across })
+  }
+
   layers
 }
 

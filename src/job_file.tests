@@ -3,7 +3,8 @@ const sample = """
     "cut": "C1", "style": "TEE", "bundle_size": 4,
     "rolls": [\{"id": "R1", "shade": "A"}, \{"id": "R2", "shade": "B"}],
     "layers": [\{"roll": "R2", "count": 2}, \{"roll": "R1", "count": 1}, \{"roll": "R2", "count": 1}],
-    "sizes": [\{"size": "M", "parts": [\{"name": "FRONT"}]}]
+    "sizes": [\{"size": "M", "parts": [\{"name": "FRONT", "along": [0, 700], "across": [0, 500]}]}],
+    "flaws": [\{"layer": 4, "along": [10, 20], "across": [30, 30]}]
   }
   """
 
@@ -29,6 +30,13 @@ test "a job has 1 to 999 layers" {
 
   spreads = `{"roll": "R2", "count": 2}, {"roll": "R1", "count": 1}, {"roll": "R2", "count": 1}`
   expect refusal(spreads, "") == "there are no layers"
+}
+
+test "a flaw lies in one of the job's layers" {
+  expect read_job(sample).layers.map(layer => layer.flaws.size) == [0, 0, 0, 1]
+  expect read_job(sample).layers[3].flaws == [Flaw { along: (10, 20), across: (30, 30) }]
+  expect refusal(`"layer": 4`, `"layer": 5`) == "a flaw is in layer 5, but the top layer is 4"
+  expect refusal("[10, 20]", "[20, 10]") == `"flaws[0].along": must not end before it starts`
 }
 
 test "a bad field is named" {

@@ -26,6 +26,7 @@ pub fn write<E>(job: Job, lots: [Lot], add: fn([u8]) fails E) {
 
 pub table NotSimple | message: Str {
   several_rolls     | "its layers come from more than one roll"
+  flaws             | "it has flaws"
 }
 
 // `ticket` counts from 1. One of the texts is empty if that printer had already stopped.
@@ -33,6 +34,7 @@ pub data Difference { ticket: Int, old_text: Text, new_text: Text }
 
 fn as_simple(job: Job) -> SimpleJob {
   if job.layers.any(layer => layer.roll != job.layers[0].roll) { fail NotSimple.several_rolls }
+  if job.layers.any(layer => not layer.flaws.is_empty()) { fail NotSimple.flaws }
   roll = job.rolls[job.layers[0].roll]
   SimpleJob {
     cut: job.cut,

@@ -1,11 +1,10 @@
-import ./job { BundleSize, Layer, Part, Roll, Stack }
+import ./job { BundleSize, Layer, Roll, Stack }
 import ./plan { make_plan }
-import ./samples { job_of }
+import ./samples { front, job_of }
 import ./ticket { Name }
 
 type FewLayers = Int where 1 <= it <= 40
-type FewParts = List<Name> where 1 <= it.size <= 4
-type FewStacks = List<(Name, FewParts)> where 1 <= it.size <= 4
+type FewStacks = List<Stack> where 1 <= it.size <= 4
 
 test "a flawless single-roll job has the old printer's bytes" (
   cut: Name,
@@ -21,7 +20,7 @@ test "a flawless single-roll job has the old printer's bytes" (
     bundle_size,
     rolls: [Roll { id: "UNUSED", shade: "Z" }, roll],
     layers: List.filled(layers, Layer { roll: 1 }),
-    stacks: stacks.map(((size, names)) => Stack { size, parts: names.map(name => Part { name }) }),
+    stacks,
   }
 
   expect compare(job, make_plan(job).lots) is none
@@ -40,4 +39,9 @@ test "a ticket that's changed, missing or extra is a difference" {
 test "the old printer isn't asked about two rolls" {
   job = job_of([0, 1], 2)
   expect compare(job, make_plan(job).lots) fails :several_rolls
+}
+
+test "the old printer isn't asked about flaws" {
+  job = job_of([0, 0], 2, [front(1)])
+  expect compare(job, make_plan(job).lots) fails :flaws
 }

@@ -1,10 +1,27 @@
 // Jobs for the tests of several modules.
-import ./job { BundleSize, Job, Layer, Part, Roll, Stack }
+import ./job { BundleSize, Flaw, Job, Layer, Part, Piece, Roll, Stack }
+
+// A front is 700 mm long, and a back 500 mm.
+fn stack_at(size: Str, start: Size) -> Stack {
+  Stack {
+    size,
+    parts: [
+      Part { name: "FRONT", along: (start, start + 700), across: (0, 500) },
+      Part { name: "BACK", along: (start, start + 500), across: (600, 1100) },
+    ],
+  }
+}
 
 // Two sizes with a front and a back each. Rolls R1 and R2 are in shade A, and R3 is in shade B.
 // `layers` has the index of each layer's roll.
-pub fn job_of(layers: [Size], bundle_size: BundleSize) -> Job {
-  parts: List<Part> = [Part { name: "FRONT" }, Part { name: "BACK" }]
+pub fn job_of(layers: [Size], bundle_size: BundleSize, flawed: [Piece] = []) -> Job {
+  stacks: List<Stack> = [stack_at("M", 0), stack_at("L", 1000)]
+  var spread = layers.map(roll => Layer { roll })
+  for piece in flawed {
+    part = stacks[piece.stack].parts[piece.part]
+    spread[piece.layer].flaws.push(Flaw { along: part.along, across: part.across })
+  }
+
   Job {
     cut: "C1",
     style: "TEE",
@@ -14,7 +31,11 @@ pub fn job_of(layers: [Size], bundle_size: BundleSize) -> Job {
       Roll { id: "R2", shade: "A" },
       Roll { id: "R3", shade: "B" },
     ],
-    layers: layers.map(roll => Layer { roll }),
-    stacks: [Stack { size: "M", parts }, Stack { size: "L", parts }],
+    layers: spread,
+    stacks,
   }
 }
+
+// The pieces of the first stack, with layers numbered as on tickets.
+pub fn front(layer: Int) -> Piece { Piece { stack: 0, layer: layer - 1, part: 0 } }
+pub fn back(layer: Int) -> Piece { Piece { stack: 0, layer: layer - 1, part: 1 } }

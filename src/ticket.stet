@@ -36,6 +36,8 @@ pub data Ticket {
   note: Note,
 } where first_layer <= last_layer
 
+pub const hold_note = "HOLD: GARMENT INCOMPLETE"
+
 pub fn Ticket.quantity(self) -> Int { @last_layer - @first_layer + 1 }
 
 // Reads the bytes as one number in base 256, and returns its remainder by 97.
