@@ -2,7 +2,7 @@
 // that's drawn on the marker is cut through all of them, which makes a stack. Rolls, layers, stacks
 // and parts are indexed from 0 here, and numbered from 1 wherever a person sees them.
 import json { Json }
-import ./ticket { Name, max_layers, max_parts, max_stacks }
+import ./ticket { Name, max_layers, max_parts, max_stacks, piece_id }
 
 pub type BundleSize = Int where it >= 1
 pub type Parts = List<Part> where 1 <= it.size <= max_parts, "must have 1 to 99 parts"
@@ -13,8 +13,12 @@ pub type Millimeters = Int where it >= 0
 // A stretch of the table, measured from the marker's corner. It includes both of its ends.
 pub type Span = (Millimeters, Millimeters) where it.0 <= it.1, "must not end before it starts"
 
-pub data Roll { id: Name, shade: Name }
+// `spare` is the length that's left on the roll for recuts.
+pub data Roll { id: Name, shade: Name, spare: Millimeters = 0 }
+
 pub data Part { name: Name, along: Span, across: Span }
+  where along.0 < along.1 and across.0 < across.1, "must have a length and a width"
+
 pub data Flaw { along: Span, across: Span }
 pub data Stack { size: Name, parts: Parts }
 pub data Layer { roll: Size, flaws: List<Flaw> = [] }
@@ -65,6 +69,13 @@ pub fn Job.is_flawed(self, piece: Piece) -> Bool {
   part = @stacks[piece.stack].parts[piece.part]
   @layers[piece.layer].flaws.any(flaw => flaw.touches(part))
 }
+
+pub fn Job.length_of(self, piece: Piece) -> Millimeters {
+  along = @stacks[piece.stack].parts[piece.part].along
+  along.1 - along.0
+}
+
+pub fn Piece.id(self) -> Text { piece_id(@stack + 1, @layer + 1, @part + 1) }
 
 pub fn Garment.piece(self, part: Size) -> Piece { Piece { stack: @stack, layer: @layer, part } }
 

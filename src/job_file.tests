@@ -40,6 +40,7 @@ test "a flaw lies in one of the job's layers" {
 }
 
 test "a bad field is named" {
+  expect refusal("[0, 700]", "[700, 700]") == `"sizes[0].parts[0]": must have a length and a width`
   expect refusal(`"B"`, `"B "`).starts_with(`"rolls[1].shade": must be 1 to 12 printable`)
   expect refusal(`"bundle_size": 4`, `"bundle_size": 0`).contains("bundle_size")
   expect refusal(`"cut"`, `"colour": "red", "cut"`)

@@ -1,9 +1,10 @@
 // Works out the tickets for a job.
 import ./bundles { Bundle }
-import ./job { Garment, Job, Piece }
-import ./ticket { Ticket, hold_note }
+import ./job { Job, Piece }
+import ./recuts { Recuts }
+import ./ticket { Ticket, hold_note, replacement_note }
 
-pub type Kind = to_sew | held
+pub type Kind = to_sew | held | replacement
 
 // The pieces that go on one ticket: one part of a stack, from the layer `from` up to but not
 // including `to`. `bundle` is an index in the plan's bundles, and `roll` in the job's rolls.
@@ -11,8 +12,9 @@ pub data Lot { kind: Kind, bundle: Size, stack: Size, part: Size, from: Size, to
 
 pub data Plan { bundles: List<Bundle>, lots: List<Lot> }
 
-// A ticket lists its layers as one range, so a flawed piece splits it in two.
-fn lots_of_part(job: Job, bundle: Bundle, index: Size, part: Size) -> List<Lot> {
+// A ticket lists its layers as one range, so a flawed piece splits it in two. Its replacement
+// comes between them, which is where it goes in the bundle.
+fn lots_of_part(job: Job, chosen: Recuts, bundle: Bundle, index: Size, part: Size) -> List<Lot> {
   whole = Lot {
     kind: if bundle.is_held { :held } else { :to_sew },
     bundle: index,
@@ -29,35 +31,29 @@ fn lots_of_part(job: Job, bundle: Bundle, index: Size, part: Size) -> List<Lot> 
     if not job.is_flawed(piece) { continue }
     if from < layer { lots.push(Lot { ..whole, from, to: layer }) }
     from = layer + 1
+    if chosen.by_piece.get(piece) is some(recut) {
+      lots.push(Lot { ..whole, kind: :replacement, from: layer, to: layer + 1, roll: recut.roll })
+    }
   }
 
   if from < bundle.to { lots.push(Lot { ..whole, from }) }
   lots
 }
 
-fn incomplete_garments(job: Job) -> Set<Garment> {
-  var incomplete = Set<Garment>()
-  for stack in 0..job.stacks.size {
-    for layer in 0..job.layers.size {
-      garment = Garment { stack, layer }
-      if not job.flawed_pieces(garment).is_empty() { incomplete.add(garment) }
-    }
-  }
-
-  incomplete
-}
-
 pub fn make_plan(job: Job) -> Plan {
-  divided = bundles.divide(job, incomplete_garments(job))
+  chosen = recuts.choose(job)
+  divided = bundles.divide(job, chosen.incomplete)
   var lots = List<Lot>()
   for index, bundle in divided {
     for part in 0..job.stacks[bundle.stack].parts.size {
-      lots.append(lots_of_part(job, bundle, index, part))
+      lots.append(lots_of_part(job, chosen, bundle, index, part))
     }
   }
 
   Plan { bundles: divided, lots }
 }
+
+pub fn Lot.first_piece(self) -> Piece { Piece { stack: @stack, layer: @from, part: @part } }
 
 pub fn Lot.ticket(self, job: Job) -> Ticket {
   stack = job.stacks[@stack]
@@ -77,6 +73,7 @@ pub fn Lot.ticket(self, job: Job) -> Ticket {
     note: match @kind {
       :to_sew => ""
       :held => hold_note
+      :replacement => replacement_note(@first_piece().id(), job.rolls[job.layers[@from].roll].id)
     },
   }
 }

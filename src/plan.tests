@@ -22,3 +22,12 @@ test "the usable pieces of an incomplete garment are held, and its flawed ones a
     "2 BACK 2-2 R1 A HOLD: GARMENT INCOMPLETE",
   ]
 }
+
+test "a replacement keeps its place in the bundle, and names both rolls and the piece" {
+  expect tickets_of(job_of([0, 0, 0], 5, [front(2)], [0, 700, 0])) == [
+    "1 FRONT 1-1 R1 A",
+    "1 FRONT 2-2 R2 A REPLACES 01-002-01 OF R1",
+    "1 FRONT 3-3 R1 A",
+    "1 BACK 1-3 R1 A",
+  ]
+}

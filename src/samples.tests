@@ -1,5 +1,5 @@
 // Jobs for the tests of several modules.
-import ./job { BundleSize, Flaw, Job, Layer, Part, Piece, Roll, Stack }
+import ./job { BundleSize, Flaw, Job, Layer, Millimeters, Part, Piece, Roll, Stack }
 
 // A front is 700 mm long, and a back 500 mm.
 fn stack_at(size: Str, start: Size) -> Stack {
@@ -14,7 +14,12 @@ fn stack_at(size: Str, start: Size) -> Stack {
 
 // Two sizes with a front and a back each. Rolls R1 and R2 are in shade A, and R3 is in shade B.
 // `layers` has the index of each layer's roll.
-pub fn job_of(layers: [Size], bundle_size: BundleSize, flawed: [Piece] = []) -> Job {
+pub fn job_of(
+  layers: [Size],
+  bundle_size: BundleSize,
+  flawed: [Piece] = [],
+  spare: [Millimeters; 3] = [0, 0, 0],
+) -> Job {
   stacks: List<Stack> = [stack_at("M", 0), stack_at("L", 1000)]
   var spread = layers.map(roll => Layer { roll })
   for piece in flawed {
@@ -27,9 +32,9 @@ pub fn job_of(layers: [Size], bundle_size: BundleSize, flawed: [Piece] = []) -> 
     style: "TEE",
     bundle_size,
     rolls: [
-      Roll { id: "R1", shade: "A" },
-      Roll { id: "R2", shade: "A" },
-      Roll { id: "R3", shade: "B" },
+      Roll { id: "R1", shade: "A", spare: spare[0] },
+      Roll { id: "R2", shade: "A", spare: spare[1] },
+      Roll { id: "R3", shade: "B", spare: spare[2] },
     ],
     layers: spread,
     stacks,

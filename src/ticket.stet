@@ -38,6 +38,15 @@ pub data Ticket {
 
 pub const hold_note = "HOLD: GARMENT INCOMPLETE"
 
+// Names a piece by its stack, layer and part, as in 02-015-01.
+pub fn piece_id(stack: Int, layer: Int, part: Int) -> Text {
+  "{stack.zero_pad(2)}-{layer.zero_pad(3)}-{part.zero_pad(2)}"
+}
+
+// The old layout has no field for a replaced piece, so the note names it, and the roll it came
+// from.
+pub fn replacement_note(piece: Str, roll: Str) -> Text { "REPLACES {piece} OF {roll}" }
+
 pub fn Ticket.quantity(self) -> Int { @last_layer - @first_layer + 1 }
 
 // Reads the bytes as one number in base 256, and returns its remainder by 97.
