@@ -4,6 +4,7 @@ import io
 import system
 import ./job { Job }
 import ./job_file
+import ./notices
 import ./plan
 import ./printout
 
@@ -48,6 +49,7 @@ fn print_tickets(job: Job) {
   }
 
   output(add => printout.write(job, planned.lots, add))
+  for notice in notices.for_cutter(job, planned) { io.print_error(notice) }
 }
 
 fn compare_printers(job: Job) {

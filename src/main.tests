@@ -2,11 +2,17 @@
 import server/scenarios { CommandResult, run_command, start_command, write_file }
 import ./old_writer { OldWriter }
 
+const shirts_job: Str = embed "../examples/shirts.json"
 const simple_job: Str = embed "../examples/simple.json"
 const simple_tickets: Str = embed "../examples/simple.tickets"  // The old printer wrote these.
 
 fn with_tool(scene: fn()) {
-  scenarios.run(main, autostart: false, files: [("simple", simple_job)], scene)
+  scenarios.run(
+    main,
+    autostart: false,
+    files: [("simple", simple_job), ("shirts", shirts_job)],
+    scene,
+  )
 }
 
 fn refused(exit_code: u8, message: Str) -> CommandResult {
@@ -16,6 +22,19 @@ fn refused(exit_code: u8, message: Str) -> CommandResult {
 test "a job's tickets are printed" with scenarios {
   with_tool(() => {
     expect run_command("print simple") == CommandResult { stdout: simple_tickets }
+  })
+}
+
+test "the cutter is told of recuts, holds and flaws that touch nothing" with scenarios {
+  with_tool(() => {
+    printed = run_command("print shirts")
+    expect printed.exit_code == 0 and printed.stdout.count("| CUT ") == 23
+    expect printed.stderr.lines() == [
+      "bundle 1: recut 01-005-01 FRONT from 720 mm of R-101",
+      "bundle 7: recut 02-009-02 BACK from 770 mm of R-102",
+      "bundle 5: HOLD, too little of shade B to recut 01-023-02 BACK",
+      "layer 16: the flaw at 100 mm along and 1200 mm across touches no piece",
+    ]
   })
 }
 
@@ -39,6 +58,8 @@ test "a simple job is compared with the old printer" with scenarios {
   with_tool(() => {
     expect run_command("compare simple")
       == CommandResult { stdout: "same bytes as the old printer: 4 tickets\n" }
+    expect run_command("compare shirts")
+      == refused(2, "the old printer can't print this job: its layers come from more than one roll")
   })
 }
 
