@@ -5,12 +5,17 @@ import system
 import ./job { Job }
 import ./job_file
 import ./notices
+import ./old_writer { Damaged }
 import ./plan
 import ./printout
+import ./ticket { Ticket }
+import ./ticket_file
+import ./trace { Trace }
 
 // Writes bundle tickets for a cutting room.
 type Command =
-  | print(job: cli.File)    // print a job's tickets
+  | print(job: cli.File)  // print a job's tickets
+  | trace(tickets: cli.FileOrDash)  // follow tickets back to their rolls
   | compare(job: cli.File)  // compare a flawless single-roll job's tickets with the old printer's
 
 Command is cli.Cli
@@ -52,6 +57,23 @@ fn print_tickets(job: Job) {
   for notice in notices.for_cutter(job, planned) { io.print_error(notice) }
 }
 
+fn read_tickets(file: cli.FileOrDash, visit: fn(Ticket)) {
+  ticket_file.each_ticket(io.reader_or_stdin(file.path()), visit) catch e {
+    message = match e {
+      Damaged(damage) => "{file.text()}: line {damage.line}: {damage.reason}"
+      io.Error(error) => "{error}"
+    }
+
+    fail Failure { trouble: :bad_input, message }
+  }
+}
+
+fn trace_tickets(file: cli.FileOrDash) {
+  var traced = Trace.new()
+  read_tickets(file, ticket => traced.add(ticket))
+  output(add => add(traced.report()))
+}
+
 fn compare_printers(job: Job) {
   lots = plan.make_plan(job).lots
   difference = printout.compare(job, lots) catch e {
@@ -72,6 +94,7 @@ fn compare_printers(job: Job) {
 fn run(command: Command) {
   match command {
     :print(file) => print_tickets(load_job(file))
+    :trace(file) => trace_tickets(file)
     :compare(file) => compare_printers(load_job(file))
   }
 }

@@ -63,6 +63,42 @@ test "a simple job is compared with the old printer" with scenarios {
   })
 }
 
+test "printed tickets are traced back to their rolls" with scenarios {
+  with_tool(() => {
+    expect run_command("trace -", input: run_command("print shirts").stdout) == CommandResult {
+      stdout: """
+        cut C1042, roll R-101, shade A: 55 pieces, in bundles 1-2, 7-8
+          bundle 1, M FRONT, layer 5: REPLACES 01-005-01 OF R-101
+        cut C1042, roll R-102, shade A: 25 pieces, in bundles 3, 7, 9
+          bundle 7, L BACK, layer 9: REPLACES 02-009-02 OF R-101
+        cut C1042, roll R-205, shade B: 31 pieces, in bundles 4-6, 10
+          bundle 5, M FRONT, layer 23: HOLD: GARMENT INCOMPLETE
+
+        """,
+    }
+  })
+}
+
+test "tickets are read with either line ending, and across batches" with scenarios {
+  with_tool(() => {
+    write_file("tickets", simple_tickets.replace("\n", each("\n", "\r\n")).repeat(250))
+    expect run_command("trace tickets").stdout
+      == "cut C1041, roll R-100, shade A: 7,000 pieces, in bundles 1-2\n"
+  })
+}
+
+test "a damaged ticket is refused by its line" with scenarios {
+  with_tool(() => {
+    write_file("tickets", simple_tickets.repeat(251) + simple_tickets.replace("R-100", "R-200"))
+    expect run_command("trace tickets")
+      == refused(2, "tickets: line 8033: the ticket's check number is wrong")
+    expect run_command("trace -", input: simple_tickets[..47 * 10])
+      == refused(2, "-: line 9: the ticket is cut short")
+    expect run_command("trace -", input: "") == refused(2, "-: line 1: there are no tickets")
+    expect run_command("trace x") == refused(2, `"x": no such file or folder`)
+  })
+}
+
 test "a reader that goes away ends the tool with 141" with scenarios {
   with_tool(() => {
     process = start_command("print simple")
