@@ -2,6 +2,7 @@
 import cli
 import io
 import system
+import ./audit { Audit }
 import ./job { Job }
 import ./job_file
 import ./notices
@@ -15,10 +16,15 @@ import ./trace { Trace }
 // Writes bundle tickets for a cutting room.
 type Command =
   | print(job: cli.File)  // print a job's tickets
-  | trace(tickets: cli.FileOrDash)  // follow tickets back to their rolls
+  | trace(tickets: cli.FileOrDash, TraceOptions)  // follow tickets back to their rolls
   | compare(job: cli.File)  // compare a flawless single-roll job's tickets with the old printer's
 
+data TraceOptions {
+  job: cli.File?,  // also check the tickets against this job
+}
+
 Command is cli.Cli
+TraceOptions is cli.Cli { job as "--job JOB" }
 
 table Trouble  | exit_code: u8 {
   failed_check | 1
@@ -74,6 +80,25 @@ fn trace_tickets(file: cli.FileOrDash) {
   output(add => add(traced.report()))
 }
 
+fn audit_tickets(file: cli.FileOrDash, job: Job) {
+  var traced = Trace.new(), audited = Audit.new(job)
+  read_tickets(file, ticket => {
+    traced.add(ticket)
+    audited.add(ticket)
+  })
+
+  problems = audited.finish()
+  output(add => {
+    add(traced.report())
+    for problem in problems { add("problem: {problem}\n") }
+    if problems.is_empty() { add("the tickets agree with the job\n") }
+  })
+
+  if not problems.is_empty() {
+    fail Failure { trouble: :failed_check, message: "the tickets don't agree with the job" }
+  }
+}
+
 fn compare_printers(job: Job) {
   lots = plan.make_plan(job).lots
   difference = printout.compare(job, lots) catch e {
@@ -94,7 +119,8 @@ fn compare_printers(job: Job) {
 fn run(command: Command) {
   match command {
     :print(file) => print_tickets(load_job(file))
-    :trace(file) => trace_tickets(file)
+    :trace(file, TraceOptions { job: none }) => trace_tickets(file)
+    :trace(file, TraceOptions { job: some(record) }) => audit_tickets(file, load_job(record))
     :compare(file) => compare_printers(load_job(file))
   }
 }

@@ -79,6 +79,25 @@ test "printed tickets are traced back to their rolls" with scenarios {
   })
 }
 
+test "tickets are checked against their job" with scenarios {
+  with_tool(() => {
+    checked = run_command("trace - --job shirts", input: run_command("print shirts").stdout)
+    expect checked.exit_code == 0 and checked.stdout.ends_with("the tickets agree with the job\n")
+
+    three_of_four = simple_tickets[..simple_tickets.size / 4 * 3]
+    expect run_command("trace - --job simple", input: three_of_four) == CommandResult {
+      exit_code: 1,
+      stdout: """
+        cut C1041, roll R-100, shade A: 26 pieces, in bundles 1-2
+        problem: 01-013-02 is on no ticket
+        problem: 01-014-02 is on no ticket
+
+        """,
+      stderr: "tickets: the tickets don't agree with the job\n",
+    }
+  })
+}
+
 test "tickets are read with either line ending, and across batches" with scenarios {
   with_tool(() => {
     write_file("tickets", simple_tickets.replace("\n", each("\n", "\r\n")).repeat(250))

@@ -1,0 +1,130 @@
+// Checks a set of tickets against their job. It goes by the rules and not by the plan, so it also
+// accepts tickets that were bundled another way, and it's a second opinion on the planner.
+import ./job { Garment, Job, Millimeters, Piece }
+import ./ticket { BundleNumber, Ticket, hold_note, replacement_note }
+
+// What all the garments in a bundle have in common.
+data BundleKind { stack: Size, roll: Size, is_held: Bool }
+data SeenBundle { kind: BundleKind, garments: Int = 0 }
+data SeenGarment { bundle: BundleNumber, is_held: Bool, parts: Set<Size> = Set() }
+
+pub type Audit {
+  job: read Job,
+  cloth_left: List<Millimeters>,
+  bundles: Map<BundleNumber, SeenBundle> = Map(),
+  garments: Map<Garment, SeenGarment> = Map(),
+  problems: List<Text> = [],
+}
+
+pub fn Audit.new(job: Job) -> Audit { Audit { job, cloth_left: job.rolls.map(roll => roll.spare) } }
+
+fn is_for_job(ticket: Ticket, job: Job) -> Bool {
+  stack = job.stacks.get(ticket.stack - 1) else return false
+  part = stack.parts.get(ticket.part - 1) else return false
+  ticket.cut == job.cut
+    and ticket.style == job.style
+    and ticket.size == stack.size
+    and ticket.part_name == part.name
+    and ticket.last_layer <= job.layers.size
+}
+
+fn Audit.complain(edit self, ticket: Ticket, problem: Str) {
+  @problems.push("{ticket.title()}: {problem}")
+}
+
+// Checks where the ticket says that the piece came from. `roll` is the one that the ticket names.
+fn Audit.check_source(edit self, ticket: Ticket, piece: Piece, roll: Size) {
+  own = @job.rolls[@job.layers[piece.layer].roll]
+  if ticket.shade != own.shade {
+    @complain(ticket, "{piece.id()} is in shade {ticket.shade}, and its garment in {own.shade}")
+  }
+
+  if not ticket.note.starts_with("REPLACES") {
+    if ticket.roll != own.id { @complain(ticket, "{piece.id()} was cut from {own.id}") }
+    if @job.is_flawed(piece) { @complain(ticket, "{piece.id()} is flawed") }
+    return
+  }
+
+  note = replacement_note(piece.id(), own.id)
+  if ticket.note != note { @complain(ticket, "the note should be {note}") }
+  if not @job.is_flawed(piece) {
+    @complain(ticket, "{piece.id()} is replaced, but isn't flawed")
+  }
+
+  if @cloth_left[roll] >= @job.length_of(piece) {
+    @cloth_left[roll] -= @job.length_of(piece)
+  } else {
+    @complain(ticket, "{ticket.roll} has too little spare cloth")
+  }
+}
+
+// Checks the piece against the ones that are already in its garment and its bundle.
+fn Audit.check_place(edit self, ticket: Ticket, piece: Piece) {
+  garment = Garment { stack: piece.stack, layer: piece.layer }
+  is_held = ticket.note == hold_note
+  kind = BundleKind { stack: piece.stack, roll: @job.layers[piece.layer].roll, is_held }
+  var problems = List<Text>()
+
+  edit bundle = @bundles.get_or_insert(ticket.bundle, SeenBundle { kind })
+  if bundle.kind != kind {
+    problems.push("the bundle mixes stacks, rolls, or held and whole garments")
+  }
+
+  if not @garments.has(garment) {
+    if bundle.garments == @job.bundle_size { problems.push("the bundle is too large") }
+    bundle.garments += 1
+  }
+
+  edit seen = @garments.get_or_insert(garment, SeenGarment { bundle: ticket.bundle, is_held })
+  if not seen.parts.add(piece.part) { problems.push("{piece.id()} is already on a ticket") }
+  if seen.bundle != ticket.bundle {
+    problems.push("the rest of {piece.id()}'s garment is in bundle {seen.bundle}")
+  }
+
+  for problem in problems { @complain(ticket, problem) }
+}
+
+pub fn Audit.add(edit self, ticket: Ticket) {
+  if not is_for_job(ticket, @job) { return @complain(ticket, "this ticket isn't for this job") }
+  roll = @job.rolls.find_where(each => each.id == ticket.roll and each.shade == ticket.shade)
+    else return @complain(ticket, "the job has no roll {ticket.roll} in shade {ticket.shade}")
+
+  for layer in ticket.first_layer..=ticket.last_layer {
+    piece = Piece { stack: ticket.stack - 1, layer: layer - 1, part: ticket.part - 1 }
+    @check_source(ticket, piece, roll)
+    @check_place(ticket, piece)
+  }
+}
+
+fn Audit.check_garment(edit self, garment: Garment) {
+  seen = @garments.get(garment)
+  var lacks_replacement = false
+  for part in 0..@job.stacks[garment.stack].parts.size {
+    if seen is some(found) and found.parts.has(part) { continue }
+    piece = garment.piece(part)
+    if @job.is_flawed(piece) {
+      lacks_replacement = true
+    } else {
+      @problems.push("{piece.id()} is on no ticket")
+    }
+  }
+
+  if seen is some(found) and found.is_held != lacks_replacement {
+    problem = if found.is_held {
+      "is held, but needs no recut"
+    } else {
+      "needs a recut, but isn't held"
+    }
+
+    @problems.push("bundle {found.bundle}: the garment in layer {garment.layer + 1} {problem}")
+  }
+}
+
+// Returns a line for each problem, including what no ticket covered.
+pub fn Audit.finish(take self) -> List<Text> {
+  for stack in 0..@job.stacks.size {
+    for layer in 0..@job.layers.size { @check_garment(Garment { stack, layer }) }
+  }
+
+  take @problems
+}

@@ -1,0 +1,79 @@
+import ./plan { make_plan }
+import ./samples { back, front, job_of }
+
+// The first stack's tickets are, by index:
+//   0: bundle 1, FRONT 1    1: its replacement for 2    2: BACK 1-2
+//   3: bundle 2, FRONT 3    4: BACK 3                   5: bundle 3, FRONT 4, held
+fn sample() -> Job { job_of([0, 0, 0, 2], 2, [front(2), back(4)], [700, 0, 400]) }
+
+fn problems_after(change: fn(edit List<Ticket>)) -> List<Text> {
+  job = sample()
+  var tickets = make_plan(job).lots.map(lot => lot.ticket(job))
+  change(edit tickets)
+  var audit = Audit.new(job)
+  for ticket in tickets { audit.add(ticket) }
+  audit.finish()
+}
+
+test "right tickets pass, in any order and with remarks" {
+  expect problems_after(tickets => tickets.reverse()).is_empty()
+  expect problems_after(tickets => tickets[0].note = "RUSH").is_empty()
+}
+
+test "a lost ticket is found" {
+  expect problems_after(tickets => _ = tickets.remove(2))
+    == ["01-001-02 is on no ticket", "01-002-02 is on no ticket"]
+  expect problems_after(tickets => _ = tickets.remove(1))
+    == ["bundle 1: the garment in layer 2 needs a recut, but isn't held"]
+}
+
+test "a ticket that's printed twice is found" {
+  expect problems_after(tickets => tickets.push(tickets[0]))
+    == ["bundle 1, M FRONT, layer 1: 01-001-01 is already on a ticket"]
+}
+
+test "a ticket from another job is found" {
+  stranger = "bundle 1, M FRONT, layer 1: this ticket isn't for this job"
+  expect problems_after(tickets => tickets[0].cut = "C2").has(stranger)
+  expect problems_after(tickets => tickets[0].stack = each(2, 3)).has(stranger)
+  expect problems_after(tickets => tickets[0].part = each(2, 3)).has(stranger)
+  expect problems_after(tickets => tickets[0].last_layer = 5)[0].ends_with("isn't for this job")
+}
+
+test "a wrong roll or shade is found" {
+  expect problems_after(tickets => tickets[0].roll = "R2")
+    == ["bundle 1, M FRONT, layer 1: 01-001-01 was cut from R1"]
+  expect problems_after(tickets => tickets[0].shade = "B")[0].ends_with("no roll R1 in shade B")
+  expect problems_after(tickets => tickets[1] = Ticket { ..tickets[1], roll: "R3", shade: "B" })
+    == [
+      "bundle 1, M FRONT, layer 2: 01-002-01 is in shade B, and its garment in A",
+      "bundle 1, M FRONT, layer 2: R3 has too little spare cloth",
+    ]
+}
+
+test "a wrong replacement is found" {
+  expect problems_after(tickets => tickets[1].note = "")
+    == ["bundle 1, M FRONT, layer 2: 01-002-01 is flawed"]
+  expect problems_after(tickets => tickets[1].note = "REPLACES 01-001-01 OF R1")
+    == ["bundle 1, M FRONT, layer 2: the note should be REPLACES 01-002-01 OF R1"]
+  expect problems_after(tickets => tickets[0].note = "REPLACES 01-001-01 OF R1") == [
+    "bundle 1, M FRONT, layer 1: 01-001-01 is replaced, but isn't flawed",
+    "bundle 1, M FRONT, layer 2: R1 has too little spare cloth",
+  ]
+}
+
+test "a wrong bundle is found" {
+  expect problems_after(tickets => tickets[4].bundle = 9_000)
+    == ["bundle 9000, M BACK, layer 3: the rest of 01-003-02's garment is in bundle 2"]
+  expect problems_after(tickets => for at in 3..=4 { tickets[at].bundle = 1 })
+    == ["bundle 1, M FRONT, layer 3: the bundle is too large"]
+  expect problems_after(tickets => tickets[5].bundle = 2)
+    == ["bundle 2, M FRONT, layer 4: the bundle mixes stacks, rolls, or held and whole garments"]
+}
+
+test "a wrong hold is found" {
+  expect problems_after(tickets => tickets[5].note = "")
+    == ["bundle 3: the garment in layer 4 needs a recut, but isn't held"]
+  expect problems_after(tickets => for at in 3..=4 { tickets[at].note = hold_note })
+    == ["bundle 2: the garment in layer 3 is held, but needs no recut"]
+}
