@@ -1,3 +1,6 @@
+import ./audit { Audit }
+import ./job { Flaw }
+import ./printout
 import ./samples { back, front, job_of }
 
 // Returns a line for each ticket of the first stack.
@@ -30,4 +33,45 @@ test "a replacement keeps its place in the bundle, and names both rolls and the 
     "1 FRONT 3-3 R1 A",
     "1 BACK 1-3 R1 A",
   ]
+}
+
+// These ranges are small, so that flaws meet pieces and the spare cloth often runs out.
+type RollIndex = Int where 0 <= it <= 2
+type Layers = List<RollIndex> where 1 <= it.size <= 12
+type SmallBundle = Int where 1 <= it <= 5
+type Decimeters = Int where 0 <= it <= 17
+
+data Mark {
+  layer: u8,
+  along: Decimeters,
+  length: Decimeters,
+  across: Decimeters,
+  width: Decimeters,
+}
+
+test "any job's tickets read back, and pass the audit" (
+  layers: Layers,
+  bundle_size: SmallBundle,
+  spare: [Decimeters; 3],
+  marks: List<Mark>,
+) {
+  var job = job_of(
+    layers.map(roll => roll),
+    bundle_size,
+    [],
+    [spare[0] * 200, spare[1] * 200, spare[2] * 200],
+  )
+  for mark in marks {
+    job.layers[Int(mark.layer) % layers.size].flaws.push(Flaw {
+      along: (mark.along * 100, (mark.along + mark.length) * 100),
+      across: (mark.across * 100, (mark.across + mark.width) * 100),
+    })
+  }
+
+  lots = make_plan(job).lots
+  printout.check_read_back(job, lots)
+
+  var audit = Audit.new(job)
+  for lot in lots { audit.add(lot.ticket(job)) }
+  expect audit.finish() == []
 }
