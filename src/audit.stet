@@ -60,7 +60,7 @@ fn Audit.check_source(edit self, ticket: Ticket, piece: Piece, roll: Size) {
 
 // Checks the piece against the ones that are already in its garment and its bundle.
 fn Audit.check_place(edit self, ticket: Ticket, piece: Piece) {
-  garment = Garment { stack: piece.stack, layer: piece.layer }
+  garment = piece.garment()
   is_held = ticket.note == hold_note
   kind = BundleKind { stack: piece.stack, roll: @job.layers[piece.layer].roll, is_held }
   var problems = List<Text>()

@@ -38,6 +38,11 @@ pub data Job {
 pub data Garment { stack: Size, layer: Size }
 pub data Piece { stack: Size, layer: Size, part: Size }
 
+// Garments are handled stack by stack, and from the bottom up.
+pub spec fn Garment.is_before(self, stack: Int, layer: Int) -> Bool {
+  @stack < stack or (@stack == stack and @layer < layer)
+}
+
 pub spec fn Job.has_garment(self, garment: Garment) -> Bool {
   garment.stack < @stacks.size and garment.layer < @layers.size
 }
@@ -46,6 +51,19 @@ pub spec fn Job.has_piece(self, piece: Piece) -> Bool {
   piece.stack < @stacks.size
     and piece.layer < @layers.size
     and piece.part < @stacks[piece.stack].parts.size
+}
+
+pub spec fn Job.is_spoiled(self, piece: Piece) -> Bool { @has_piece(piece) and @is_flawed(piece) }
+
+pub spec fn Job.is_usable(self, piece: Piece) -> Bool {
+  @has_piece(piece) and not @is_flawed(piece)
+}
+
+// Says whether this is a roll of the same shade as the one that the layer was spread from.
+pub spec fn Job.matches_shade(self, roll: Int, layer: Int) -> Bool {
+  0 <= roll < @rolls.size
+    and 0 <= layer < @layers.size
+    and @rolls[roll].shade == @rolls[@layers[layer].roll].shade
 }
 
 fn overlap(a: Span, b: Span) -> Bool {
@@ -77,18 +95,43 @@ pub fn Job.length_of(self, piece: Piece) -> Millimeters {
 
 pub fn Piece.id(self) -> Text { piece_id(@stack + 1, @layer + 1, @part + 1) }
 
+pub fn Piece.garment(self) -> Garment { Garment { stack: @stack, layer: @layer } }
+
 pub fn Garment.piece(self, part: Size) -> Piece { Piece { stack: @stack, layer: @layer, part } }
+
+// The length that it takes to recut the flawed ones among the garment's first `parts` parts.
+pub spec fn Job.cloth_needed(self, garment: Garment, parts: Int) -> Int {
+  if parts <= 0 or parts > max_parts { return 0 }
+  piece = Piece { stack: garment.stack, layer: garment.layer, part: parts - 1 }
+  @cloth_needed(garment, parts - 1) + if @is_spoiled(piece) { @length_of(piece) } else { 0 }
+}
 
 // Returns the garment's flawed pieces, in the order of its parts.
 pub fn Job.flawed_pieces(self, garment: Garment) -> List<Piece> {
   require garment.stack < @stacks.size and garment.layer < @layers.size
   claim every piece: Piece {
-    result.has(piece)
-      == (piece == garment.piece(piece.part) and @has_piece(piece) and @is_flawed(piece))
+    result.has(piece) == (piece.garment() == garment and @is_spoiled(piece))
   }
+
+  claim every i in 0..result.size {
+    every j in 0..i { result[j].part < result[i].part }
+  }
+
+  claim result.sum(piece => @length_of(piece))
+    == @cloth_needed(garment, @stacks[garment.stack].parts.size)
 
   var flawed = List<Piece>()
   for part in 0..@stacks[garment.stack].parts.size {
+    invariant every piece: Piece {
+      flawed.has(piece) == (piece.garment() == garment and piece.part < part and @is_spoiled(piece))
+    }
+
+    invariant every i in 0..flawed.size {
+      every j in 0..i { flawed[j].part < flawed[i].part }
+    }
+
+    invariant flawed.sum(piece => @length_of(piece)) == @cloth_needed(garment, part)
+
     if @is_flawed(garment.piece(part)) { flawed.push(garment.piece(part)) }
   }
 

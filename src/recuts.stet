@@ -7,9 +7,62 @@ pub data Recut { roll: Size, length: Millimeters }
 // `incomplete` has the garments whose flawed pieces couldn't all be recut.
 pub data Recuts { by_piece: Map<Piece, Recut>, incomplete: Set<Garment> }
 
+spec fn Recut.is_for(self, job: Job, piece: Piece) -> Bool {
+  job.has_piece(piece) and job.matches_shade(@roll, piece.layer) and @length == job.length_of(piece)
+}
+
+// Before this stack and layer, each flawed piece is either recut in its own shade or belongs to an
+// incomplete garment. Nothing else is recut, or counted as incomplete.
+pub spec fn Recuts.is_sound_below(self, job: Job, stack: Int, layer: Int) -> Bool {
+  (every piece, recut in @by_piece { recut.is_for(job, piece) })
+    and (every piece: Piece {
+      @by_piece.has(piece)
+        == (piece.garment().is_before(stack, layer)
+          and job.is_spoiled(piece)
+          and not @incomplete.has(piece.garment()))
+    })
+    and (every garment in @incomplete {
+      garment.is_before(stack, layer)
+        and any piece: Piece { piece.garment() == garment and job.is_spoiled(piece) }
+    })
+}
+
+pub spec fn Recuts.is_sound(self, job: Job) -> Bool { @is_sound_below(job, job.stacks.size, 0) }
+
+spec fn cloth_used(recuts: [Recut], roll: Int) -> Int {
+  recuts.sum(recut => if recut.roll == roll { recut.length } else { 0 })
+}
+
+spec fn Recuts.leaves(self, job: Job, left: [Millimeters]) -> Bool {
+  left.size == job.rolls.size and every index, roll in job.rolls {
+    cloth_used(@by_piece.values(), index) + left[index] == roll.spare
+  }
+}
+
+// Says whether the roll, with this much left on it, could complete the garment by itself.
+spec fn could_complete(job: Job, garment: Garment, roll: Int, left: Int) -> Bool {
+  job.has_garment(garment)
+    and job.matches_shade(roll, garment.layer)
+    and left >= job.cloth_needed(garment, job.stacks[garment.stack].parts.size)
+}
+
+spec fn Recuts.misses_no_roll(self, job: Job, left: [Millimeters]) -> Bool {
+  every garment in @incomplete {
+    every roll in 0..left.size { not could_complete(job, garment, roll, left[roll]) }
+  }
+}
+
 // Returns the piece's own roll if it has enough cloth left, or else the first in its shade that
 // has.
 fn find_roll(job: Job, piece: Piece, left: [Millimeters]) -> Size? {
+  proved require left.size == job.rolls.size and job.has_piece(piece)
+  claim match result {
+    some(roll) => job.matches_shade(roll, piece.layer) and left[roll] >= job.length_of(piece)
+    none => every roll in 0..left.size {
+      not job.matches_shade(roll, piece.layer) or left[roll] < job.length_of(piece)
+    }
+  }
+
   own = job.layers[piece.layer].roll
   length = job.length_of(piece)
   if left[own] >= length { return own }
@@ -23,8 +76,34 @@ fn find_roll(job: Job, piece: Piece, left: [Millimeters]) -> Size? {
 // Finds cloth for all of these pieces, or for none, so that none is wasted on a garment that would
 // be held anyway.
 fn recut_all(job: Job, pieces: [Piece], edit left: List<Millimeters>) -> List<Recut>? {
+  proved require left.size == job.rolls.size and every piece in pieces { job.has_piece(piece) }
+  claim left.size == job.rolls.size
+  claim every roll in 0..left.size { left[roll] <= (old left)[roll] }
+  claim if result is none {
+    left == old left and every roll in 0..left.size {
+      if pieces.all(piece => job.matches_shade(roll, piece.layer)) {
+        left[roll] < pieces.sum(piece => job.length_of(piece))
+      }
+    }
+  }
+
+  claim if result is some(recuts) {
+    recuts.size == pieces.size
+      and (every at, piece in pieces { recuts[at].is_for(job, piece) })
+      and (every roll in 0..left.size { left[roll] + cloth_used(recuts, roll) == (old left)[roll] })
+  }
+
   var recuts = List<Recut>(), trial = copy left
-  for piece in pieces {
+  for done, piece in pieces {
+    invariant recuts.size == done and trial.size == left.size
+    invariant every at in 0..done { recuts[at].is_for(job, pieces[at]) }
+    invariant every roll in 0..left.size { trial[roll] + cloth_used(recuts, roll) == left[roll] }
+    invariant every roll in 0..left.size {
+      0 <= left[roll] - trial[roll] <= pieces[..done].sum(each => job.length_of(each))
+    }
+
+    prove pieces[..done + 1].sum(each => job.length_of(each))
+      <= pieces.sum(each => job.length_of(each))
     recut = Recut { roll: try find_roll(job, piece, trial), length: job.length_of(piece) }
     trial[recut.roll] -= recut.length
     recuts.push(recut)
@@ -34,22 +113,88 @@ fn recut_all(job: Job, pieces: [Piece], edit left: List<Millimeters>) -> List<Re
   recuts
 }
 
+fn record(edit by_piece: Map<Piece, Recut>, pieces: [Piece], recuts: [Recut]) {
+  proved require recuts.size == pieces.size and every piece in pieces { not by_piece.has(piece) }
+  proved require every i in 0..pieces.size {
+    every j in 0..i { pieces[j] != pieces[i] }
+  }
+
+  claim every at, piece in pieces { by_piece.get(piece) == recuts[at] }
+  claim every piece: Piece {
+    pieces.has(piece) or by_piece.get(piece) == (old by_piece).get(piece)
+  }
+
+  claim every roll: Int {
+    cloth_used(by_piece.values(), roll)
+      == cloth_used((old by_piece).values(), roll) + cloth_used(recuts, roll)
+  }
+
+  for done, piece in pieces {
+    invariant every at in 0..done { by_piece.get(pieces[at]) == recuts[at] }
+    invariant every other: Piece {
+      pieces[..done].has(other) or by_piece.get(other) == (old by_piece).get(other)
+    }
+
+    invariant every roll: Int {
+      cloth_used(by_piece.values(), roll)
+        == cloth_used((old by_piece).values(), roll) + cloth_used(recuts[..done], roll)
+    }
+
+    by_piece[piece] = recuts[done]
+  }
+}
+
+fn Recuts.repair(edit self, job: Job, garment: Garment, edit left: List<Millimeters>) {
+  proved require job.has_garment(garment)
+    and @is_sound_below(job, garment.stack, garment.layer)
+    and @leaves(job, left)
+  proved require @misses_no_roll(job, left)
+  claim @is_sound_below(job, garment.stack, garment.layer + 1)
+  claim @leaves(job, left) and @misses_no_roll(job, left)
+
+  pieces = job.flawed_pieces(garment)
+  if pieces.is_empty() { return }
+  if recut_all(job, pieces, edit left) is some(recuts) {
+    record(edit @by_piece, pieces, recuts)
+  } else {
+    @incomplete.add(garment)
+  }
+}
+
 // Gives out the spare cloth stack by stack, from the bottom layer up.
 pub fn choose(job: Job) -> Recuts {
-  var by_piece = Map<Piece, Recut>(), incomplete = Set<Garment>()
-  var left: List<Millimeters> = job.rolls.map(roll => roll.spare)
-  for stack in 0..job.stacks.size {
-    for layer in 0..job.layers.size {
-      garment = Garment { stack, layer }
-      pieces = job.flawed_pieces(garment)
-      if pieces.is_empty() { continue }
-      if recut_all(job, pieces, edit left) is some(recuts) {
-        for at, piece in pieces { by_piece[piece] = recuts[at] }
-      } else {
-        incomplete.add(garment)
-      }
+  claim result.is_sound(job)
+
+  // No roll is asked for more than it has.
+  claim every index, roll in job.rolls { cloth_used(result.by_piece.values(), index) <= roll.spare }
+
+  // A garment is given up only if no roll in its shade has enough left over to complete it.
+  claim every garment in result.incomplete {
+    every index, roll in job.rolls {
+      not could_complete(
+        job,
+        garment,
+        index,
+        roll.spare - cloth_used(result.by_piece.values(), index),
+      )
     }
   }
 
-  Recuts { by_piece, incomplete }
+  var chosen = Recuts { by_piece: Map(), incomplete: Set() }
+  var left: List<Millimeters> = job.rolls.map(roll => roll.spare)
+  for stack in 0..job.stacks.size {
+    invariant chosen.is_sound_below(job, stack, 0)
+      and chosen.leaves(job, left)
+      and chosen.misses_no_roll(job, left)
+
+    for layer in 0..job.layers.size {
+      invariant chosen.is_sound_below(job, stack, layer)
+        and chosen.leaves(job, left)
+        and chosen.misses_no_roll(job, left)
+
+      chosen.repair(job, Garment { stack, layer }, edit left)
+    }
+  }
+
+  chosen
 }
