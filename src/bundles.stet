@@ -55,7 +55,7 @@ pub fn divide(job: Job, incomplete: Set<Garment>) -> List<Bundle> {
     while from < job.layers.size {
       invariant from <= job.layers.size
       invariant every garment: Garment {
-        is_done = garment.stack < stack or (garment.stack == stack and garment.layer < from)
+        is_done = garment.is_before(stack, from)
         bundles.count(bundle => bundle.has(garment))
           == if job.has_garment(garment) and is_done { 1 } else { 0 }
       }

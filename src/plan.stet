@@ -10,11 +10,55 @@ pub type Kind = to_sew | held | replacement
 // including `to`. `bundle` is an index in the plan's bundles, and `roll` in the job's rolls.
 pub data Lot { kind: Kind, bundle: Size, stack: Size, part: Size, from: Size, to: Size, roll: Size }
 
-pub data Plan { bundles: List<Bundle>, lots: List<Lot> }
+pub data Plan { recuts: Recuts, bundles: List<Bundle>, lots: List<Lot> }
+
+pub spec fn Lot.has(self, piece: Piece) -> Bool {
+  piece.stack == @stack and piece.part == @part and @from <= piece.layer < @to
+}
+
+// A replacement is a single piece, from the roll that was chosen for it. Any other lot has only
+// usable pieces, all from the roll that it names, and is held just when its bundle is.
+pub spec fn Lot.is_sound(self, job: Job, chosen: Recuts, bundle: Bundle) -> Bool {
+  @stack == bundle.stack
+    and bundle.from <= @from < @to <= bundle.to
+    and job.has_piece(@first_piece())
+    and (@kind is :held) == bundle.is_held
+    and if @kind is :replacement {
+      @to == @from + 1
+        and job.is_spoiled(@first_piece())
+        and chosen.by_piece.get(@first_piece()) is some(recut)
+        and recut.roll == @roll
+    } else {
+      every layer in @from..@to {
+        job.is_usable(Piece { stack: @stack, layer, part: @part })
+          and job.layers[layer].roll == @roll
+      }
+    }
+}
+
+// Says whether there's cloth in this piece's place: the piece itself, or its replacement.
+pub spec fn is_supplied(job: Job, chosen: Recuts, piece: Piece) -> Bool {
+  job.is_usable(piece) or chosen.by_piece.has(piece)
+}
+
+pub spec fn times_listed(lots: [Lot], piece: Piece) -> Int { lots.count(lot => lot.has(piece)) }
+
+spec fn once_if(condition: Bool) -> Int {
+  if condition { 1 } else { 0 }
+}
 
 // A ticket lists its layers as one range, so a flawed piece splits it in two. Its replacement
 // comes between them, which is where it goes in the bundle.
 fn lots_of_part(job: Job, chosen: Recuts, bundle: Bundle, index: Size, part: Size) -> List<Lot> {
+  proved require chosen.is_sound(job) and bundle.is_sound(job, chosen.incomplete)
+  proved require part < job.stacks[bundle.stack].parts.size
+  claim every lot in result { lot.bundle == index and lot.is_sound(job, chosen, bundle) }
+  claim every piece: Piece {
+    times_listed(result, piece) == once_if(
+      bundle.has(piece.garment()) and piece.part == part and is_supplied(job, chosen, piece)
+    )
+  }
+
   whole = Lot {
     kind: if bundle.is_held { :held } else { :to_sew },
     bundle: index,
@@ -27,6 +71,17 @@ fn lots_of_part(job: Job, chosen: Recuts, bundle: Bundle, index: Size, part: Siz
 
   var lots = List<Lot>(), from = bundle.from
   for layer in bundle.from..bundle.to {
+    invariant bundle.from <= from <= layer
+    invariant every below in from..layer {
+      job.is_usable(Piece { stack: bundle.stack, layer: below, part })
+    }
+
+    invariant every lot in lots { lot.bundle == index and lot.is_sound(job, chosen, bundle) }
+    invariant every other: Piece {
+      is_done = bundle.has(other.garment()) and other.part == part and other.layer < from
+      times_listed(lots, other) == once_if(is_done and is_supplied(job, chosen, other))
+    }
+
     piece = Piece { stack: bundle.stack, layer, part }
     if not job.is_flawed(piece) { continue }
     if from < layer { lots.push(Lot { ..whole, from, to: layer }) }
@@ -40,17 +95,59 @@ fn lots_of_part(job: Job, chosen: Recuts, bundle: Bundle, index: Size, part: Siz
   lots
 }
 
+fn lots_of_bundle(job: Job, chosen: Recuts, bundle: Bundle, index: Size) -> List<Lot> {
+  proved require chosen.is_sound(job) and bundle.is_sound(job, chosen.incomplete)
+  claim every lot in result { lot.bundle == index and lot.is_sound(job, chosen, bundle) }
+  claim every piece: Piece {
+    times_listed(result, piece)
+      == once_if(bundle.has(piece.garment()) and is_supplied(job, chosen, piece))
+  }
+
+  var lots = List<Lot>()
+  for part in 0..job.stacks[bundle.stack].parts.size {
+    invariant every lot in lots { lot.bundle == index and lot.is_sound(job, chosen, bundle) }
+    invariant every piece: Piece {
+      is_done = bundle.has(piece.garment()) and piece.part < part
+      times_listed(lots, piece) == once_if(is_done and is_supplied(job, chosen, piece))
+    }
+
+    lots.append(lots_of_part(job, chosen, bundle, index, part))
+  }
+
+  lots
+}
+
 pub fn make_plan(job: Job) -> Plan {
+  claim identical(result.recuts, recuts.choose(job)) and result.recuts.is_sound(job)
+  claim result.bundles == bundles.divide(job, result.recuts.incomplete)
+  claim every bundle in result.bundles { bundle.is_sound(job, result.recuts.incomplete) }
+  claim every lot in result.lots {
+    lot.bundle < result.bundles.size
+      and lot.is_sound(job, result.recuts, result.bundles[lot.bundle])
+  }
+
+  // Every usable piece and every replacement is in exactly one lot, and nothing else is in any.
+  claim every piece: Piece {
+    times_listed(result.lots, piece) == once_if(is_supplied(job, result.recuts, piece))
+  }
+
   chosen = recuts.choose(job)
   divided = bundles.divide(job, chosen.incomplete)
   var lots = List<Lot>()
   for index, bundle in divided {
-    for part in 0..job.stacks[bundle.stack].parts.size {
-      lots.append(lots_of_part(job, chosen, bundle, index, part))
+    invariant every lot in lots {
+      lot.bundle < index and lot.is_sound(job, chosen, divided[lot.bundle])
     }
+
+    invariant every piece: Piece {
+      times_bundled = divided[..index].count(each => each.has(piece.garment()))
+      times_listed(lots, piece) == if is_supplied(job, chosen, piece) { times_bundled } else { 0 }
+    }
+
+    lots.append(lots_of_bundle(job, chosen, bundle, index))
   }
 
-  Plan { bundles: divided, lots }
+  Plan { recuts: chosen, bundles: divided, lots }
 }
 
 pub fn Lot.first_piece(self) -> Piece { Piece { stack: @stack, layer: @from, part: @part } }
