@@ -19,6 +19,16 @@ pub spec fn Bundle.is_sound(self, job: Job, incomplete: Set<Garment>) -> Bool {
     }
 }
 
+pub spec fn are_in_order(bundles: [Bundle]) -> Bool {
+  every i in 0..bundles.size {
+    every j in 0..i { bundles[j].ends_by(bundles[i].stack, bundles[i].from) }
+  }
+}
+
+spec fn Bundle.ends_by(self, stack: Int, layer: Int) -> Bool {
+  @stack < stack or (@stack == stack and @to <= layer)
+}
+
 // Returns the largest bundle that can start at this garment.
 fn bundle_from(job: Job, incomplete: Set<Garment>, stack: Size, from: Size) -> Bundle {
   require stack < job.stacks.size and from < job.layers.size
@@ -44,8 +54,11 @@ pub fn divide(job: Job, incomplete: Set<Garment>) -> List<Bundle> {
     result.count(bundle => bundle.has(garment)) == if job.has_garment(garment) { 1 } else { 0 }
   }
 
+  claim are_in_order(result)
+
   var bundles = List<Bundle>()
   for stack in 0..job.stacks.size {
+    invariant are_in_order(bundles) and every bundle in bundles { bundle.stack < stack }
     invariant every garment: Garment {
       bundles.count(bundle => bundle.has(garment))
         == if job.has_garment(garment) and garment.stack < stack { 1 } else { 0 }
@@ -54,6 +67,7 @@ pub fn divide(job: Job, incomplete: Set<Garment>) -> List<Bundle> {
     var from: Size = 0
     while from < job.layers.size {
       invariant from <= job.layers.size
+      invariant are_in_order(bundles) and every bundle in bundles { bundle.ends_by(stack, from) }
       invariant every garment: Garment {
         is_done = garment.is_before(stack, from)
         bundles.count(bundle => bundle.has(garment))

@@ -120,6 +120,7 @@ fn lots_of_bundle(job: Job, chosen: Recuts, bundle: Bundle, index: Size) -> List
 pub fn make_plan(job: Job) -> Plan {
   claim identical(result.recuts, recuts.choose(job)) and result.recuts.is_sound(job)
   claim result.bundles == bundles.divide(job, result.recuts.incomplete)
+  claim bundles.are_in_order(result.bundles)
   claim every bundle in result.bundles { bundle.is_sound(job, result.recuts.incomplete) }
   claim every lot in result.lots {
     lot.bundle < result.bundles.size

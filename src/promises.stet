@@ -1,0 +1,72 @@
+// What the sewing floor relies on, stated about the fields of the tickets for any job.
+import ./job { Job, Piece }
+import ./plan { Lot, make_plan, times_listed }
+import ./ticket { Ticket, hold_note, replacement_note }
+
+spec fn lists(ticket: Ticket, piece: Piece) -> Bool {
+  ticket.stack == piece.stack + 1
+    and ticket.part == piece.part + 1
+    and ticket.first_layer <= piece.layer + 1 <= ticket.last_layer
+}
+
+spec fn share_a_garment(a: Ticket, b: Ticket) -> Bool {
+  a.stack == b.stack and a.first_layer <= b.last_layer and b.first_layer <= a.last_layer
+}
+
+pub proof fn shades_never_mix(job: Job, first: Lot, second: Lot) {
+  require make_plan(job).lots.has(first) and make_plan(job).lots.has(second)
+  claim if first.ticket(job) returns a {
+    if second.ticket(job) returns b {
+      if share_a_garment(a, b) or a.bundle == b.bundle { a.shade == b.shade }
+    }
+  }
+}
+
+pub proof fn garments_stay_together(job: Job, first: Lot, second: Lot) {
+  require make_plan(job).lots.has(first) and make_plan(job).lots.has(second)
+  claim if first.ticket(job) returns a {
+    if second.ticket(job) returns b {
+      if share_a_garment(a, b) { a.bundle == b.bundle }
+    }
+  }
+}
+
+// Each lot makes one ticket, so a usable piece is on exactly one ticket, and no piece is on two.
+pub proof fn no_piece_is_lost_or_doubled(job: Job, lot: Lot, piece: Piece) {
+  claim if lot.ticket(job) returns ticket { lists(ticket, piece) == lot.has(piece) }
+  claim times_listed(make_plan(job).lots, piece) <= 1
+  claim if job.is_usable(piece) { times_listed(make_plan(job).lots, piece) == 1 }
+}
+
+pub proof fn tickets_name_their_rolls(job: Job, lot: Lot, piece: Piece) {
+  require make_plan(job).lots.has(lot) and lot.has(piece)
+  claim job.has_piece(piece)
+  claim if lot.ticket(job) returns ticket {
+    own = job.rolls[job.layers[piece.layer].roll]
+    ticket.shade == own.shade
+      and if job.is_usable(piece) {
+        ticket.roll == own.id and ticket.note == if lot.kind is :held { hold_note } else { "" }
+      } else {
+        // A flawed piece is only ever listed by its replacement.
+        make_plan(job).recuts.by_piece.get(piece) is some(recut)
+          and ticket.roll == job.rolls[recut.roll].id
+          and ticket.shade == job.rolls[recut.roll].shade
+          and ticket.note == replacement_note(piece.id(), own.id)
+      }
+  }
+}
+
+// A usable piece is marked HOLD just when some part of its garment is on no ticket.
+pub proof fn only_whole_garments_are_sewn(job: Job, piece: Piece) {
+  claim every lot in make_plan(job).lots {
+    if lot.has(piece) {
+      lacks_part = any other: Piece {
+        other.garment() == piece.garment()
+          and job.has_piece(other)
+          and times_listed(make_plan(job).lots, other) == 0
+      }
+
+      (lot.kind is :held) == lacks_part
+    }
+  }
+}
