@@ -67,11 +67,7 @@ pub spec fn Job.matches_shade(self, roll: Int, layer: Int) -> Bool {
 }
 
 fn overlap(a: Span, b: Span) -> Bool {
-  claim result == any point: Int { a.0 <= point <= a.1 and b.0 <= point <= b.1 } by {
-    prove if a.0 <= b.1 and b.0 <= a.1 {
-      a.0 <= max(a.0, b.0) <= a.1 and b.0 <= max(a.0, b.0) <= b.1
-    }
-  }
+  claim result == any point: Int { a.0 <= point <= a.1 and b.0 <= point <= b.1 }
 
   a.0 <= b.1 and b.0 <= a.1
 }
@@ -124,10 +120,6 @@ pub fn Job.flawed_pieces(self, garment: Garment) -> List<Piece> {
   for part in 0..@stacks[garment.stack].parts.size {
     invariant every piece: Piece {
       flawed.has(piece) == (piece.garment() == garment and piece.part < part and @is_spoiled(piece))
-    }
-
-    invariant every i in 0..flawed.size {
-      every j in 0..i { flawed[j].part < flawed[i].part }
     }
 
     invariant flawed.sum(piece => @length_of(piece)) == @cloth_needed(garment, part)

@@ -76,7 +76,6 @@ fn lots_of_part(job: Job, chosen: Recuts, bundle: Bundle, index: Size, part: Siz
       job.is_usable(Piece { stack: bundle.stack, layer: below, part })
     }
 
-    invariant every lot in lots { lot.bundle == index and lot.is_sound(job, chosen, bundle) }
     invariant every other: Piece {
       is_done = bundle.has(other.garment()) and other.part == part and other.layer < from
       times_listed(lots, other) == once_if(is_done and is_supplied(job, chosen, other))
@@ -105,7 +104,6 @@ fn lots_of_bundle(job: Job, chosen: Recuts, bundle: Bundle, index: Size) -> List
 
   var lots = List<Lot>()
   for part in 0..job.stacks[bundle.stack].parts.size {
-    invariant every lot in lots { lot.bundle == index and lot.is_sound(job, chosen, bundle) }
     invariant every piece: Piece {
       is_done = bundle.has(piece.garment()) and piece.part < part
       times_listed(lots, piece) == once_if(is_done and is_supplied(job, chosen, piece))

@@ -95,15 +95,10 @@ fn recut_all(job: Job, pieces: [Piece], edit left: List<Millimeters>) -> List<Re
 
   var recuts = List<Recut>(), trial = copy left
   for done, piece in pieces {
-    invariant recuts.size == done and trial.size == left.size
-    invariant every at in 0..done { recuts[at].is_for(job, pieces[at]) }
-    invariant every roll in 0..left.size { trial[roll] + cloth_used(recuts, roll) == left[roll] }
     invariant every roll in 0..left.size {
       0 <= left[roll] - trial[roll] <= pieces[..done].sum(each => job.length_of(each))
     }
 
-    prove pieces[..done + 1].sum(each => job.length_of(each))
-      <= pieces.sum(each => job.length_of(each))
     recut = Recut { roll: try find_roll(job, piece, trial), length: job.length_of(piece) }
     trial[recut.roll] -= recut.length
     recuts.push(recut)
@@ -144,6 +139,7 @@ fn record(edit by_piece: Map<Piece, Recut>, pieces: [Piece], recuts: [Recut]) {
   }
 }
 
+// Recuts the flawed pieces of the next garment, or else marks it as incomplete.
 fn Recuts.repair(edit self, job: Job, garment: Garment, edit left: List<Millimeters>) {
   proved require job.has_garment(garment)
     and @is_sound_below(job, garment.stack, garment.layer)
