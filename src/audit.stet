@@ -96,6 +96,18 @@ pub fn Audit.add(edit self, ticket: Ticket) {
   }
 }
 
+// Says whether one roll in the garment's shade has enough left over for all its flawed pieces.
+fn Audit.could_recut(self, garment: Garment) -> Bool {
+  var needed: i128 = 0
+  for piece in @job.flawed_pieces(garment) { needed += @job.length_of(piece) }
+  shade = @job.rolls[@job.layers[garment.layer].roll].shade
+  for index, roll in @job.rolls {
+    if roll.shade == shade and @cloth_left[index] >= needed { return true }
+  }
+
+  false
+}
+
 fn Audit.check_garment(edit self, garment: Garment) {
   seen = @garments.get(garment)
   var lacks_replacement = false
@@ -107,6 +119,12 @@ fn Audit.check_garment(edit self, garment: Garment) {
     } else {
       @problems.push("{piece.id()} is on no ticket")
     }
+  }
+
+  // A garment that's flawed all over has no tickets but its replacements, which may be lost.
+  if seen is none and lacks_replacement and @could_recut(garment) {
+    place = "stack {garment.stack + 1}, layer {garment.layer + 1}"
+    @problems.push("{place} has no replacements, though there is cloth for them")
   }
 
   if seen is some(found) and found.is_held != lacks_replacement {

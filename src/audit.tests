@@ -6,8 +6,9 @@ import ./samples { back, front, job_of }
 //   3: bundle 2, FRONT 3    4: BACK 3                   5: bundle 3, FRONT 4, held
 fn sample() -> Job { job_of([0, 0, 0, 2], 2, [front(2), back(4)], [700, 0, 400]) }
 
-fn problems_after(change: fn(edit List<Ticket>)) -> List<Text> {
-  job = sample()
+fn problems_after(change: fn(edit List<Ticket>)) -> List<Text> { problems_in(sample(), change) }
+
+fn problems_in(job: Job, change: fn(edit List<Ticket>)) -> List<Text> {
   var tickets = make_plan(job).lots.map(lot => lot.ticket(job))
   change(edit tickets)
   var audit = Audit.new(job)
@@ -25,6 +26,13 @@ test "a lost ticket is found" {
     == ["01-001-02 is on no ticket", "01-002-02 is on no ticket"]
   expect problems_after(tickets => _ = tickets.remove(1))
     == ["bundle 1: the garment in layer 2 needs a recut, but isn't held"]
+}
+
+test "lost replacements are found when they were all that a garment had" {
+  flawed = [front(1), back(1)]
+  expect problems_in(job_of([0], 2, flawed, [1200, 0, 0]), tickets => tickets.remove_range(0, 2))
+    == ["stack 1, layer 1 has no replacements, though there is cloth for them"]
+  expect problems_in(job_of([0], 2, flawed, [1199, 0, 9000]), _ => {}).is_empty()
 }
 
 test "a ticket that's printed twice is found" {
