@@ -30,13 +30,13 @@ def box(stack, part, margin=0):
     }
 
 
-def write_job(name, layers, flawed):
+def write_job(name, layers, flawed, bundle_size=100, parts=PARTS):
     job = {
-        "cut": "BIG", "style": "BIG", "bundle_size": 100, "layers": layers,
+        "cut": "BIG", "style": "BIG", "bundle_size": bundle_size, "layers": layers,
         "rolls": [{"id": roll, "shade": ROLLS[roll], "spare": SPARE[roll]} for roll in ROLLS],
         "sizes": [
             {"size": "S%d" % stack,
-             "parts": [{"name": "P%d" % part, **box(stack, part)} for part in range(1, PARTS + 1)]}
+             "parts": [{"name": "P%d" % part, **box(stack, part)} for part in range(1, parts + 1)]}
             for stack in range(1, STACKS + 1)
         ],
         "flaws": [{"layer": layer, **box(stack, part, 5)} for stack, layer, part in sorted(flawed)],
@@ -89,3 +89,7 @@ assert run("trace", "-", "--job", "flawed.json", text=printed).endswith("agree w
 
 write_job("simple.json", [{"roll": "ROLL-NO-0000", "count": LAYERS}], [])
 assert run("compare", "simple.json") == "same bytes as the old printer: 98,010 tickets\n"
+
+# The most bundles that a job can have still fit the ticket's five digits.
+write_job("singles.json", [{"roll": "ROLL-NO-0000", "count": LAYERS}], [], bundle_size=1, parts=1)
+assert run("compare", "singles.json") == "same bytes as the old printer: 98,901 tickets\n"
