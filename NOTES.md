@@ -14,3 +14,17 @@
 5. No roll is asked for more spare cloth than it has.
 6. The old parser reads every ticket as it was meant.
 7. A flawless job from a single roll prints the same bytes as the old printer.
+
+## Other rules
+- A bundle holds neighboring layers of one stack. It ends when it's full, where the roll changes, and on either side of a run of held garments. Bundles are numbered stack by stack, from the table up.
+- A bundle has a ticket for each part. A flawed piece splits that ticket, and its replacement's ticket comes in its place.
+- A flaw spoils every piece in its layer whose box it touches, even at the edge.
+- A replacement comes from the piece's own roll if that has enough spare, or else from the first roll listed in the same shade that has. A roll needs no layers to be used for this.
+- Each replacement uses up its part's whole length along the marker. Spare cloth is taken to be flawless.
+- Spare cloth goes to garments in the order of their bundles, and a garment gets all its recuts or none. Another order might sometimes complete more garments.
+- A held bundle doesn't change `print`'s exit code. If all its pieces are flawed, it has a number and a notice but no tickets.
+- Shades and roll ids are compared exactly, so `A` and `a` are different shades.
+- A job is refused if it has a field that isn't known, or lists a roll twice.
+- `compare` refuses a job with any recorded flaw, even one that touches no piece.
+- `trace` stops at the first damaged ticket, and refuses an empty file. It takes LF or CR LF line endings.
+- `trace --job` accepts any order and any bundling that keeps the rules. A note that isn't the HOLD note, and doesn't begin with REPLACES, is just a remark.
