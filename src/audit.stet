@@ -121,10 +121,15 @@ fn Audit.check_garment(edit self, garment: Garment) {
     }
   }
 
-  // A garment that's flawed all over has no tickets but its replacements, which may be lost.
-  if seen is none and lacks_replacement and @could_recut(garment) {
+  if lacks_replacement and @could_recut(garment) {
     place = "stack {garment.stack + 1}, layer {garment.layer + 1}"
-    @problems.push("{place} has no replacements, though there is cloth for them")
+
+    // A garment that's flawed all over has no tickets but its replacements, which may be lost.
+    if seen is none {
+      @problems.push("{place} has no replacements, though there is cloth for them")
+    } else if seen?.is_held == true {
+      @problems.push("{place} is held, though there is cloth to complete it")
+    }
   }
 
   if seen is some(found) and found.is_held != lacks_replacement {

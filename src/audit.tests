@@ -85,3 +85,28 @@ test "a wrong hold is found" {
   expect problems_after(tickets => for at in 3..=4 { tickets[at].note = hold_note })
     == ["bundle 2: the garment in layer 3 is held, but needs no recut"]
 }
+
+// The tickets are printed with `spare` cloth, and then checked against a job that has `more`.
+fn problems_with_more_cloth(
+  flawed: [Piece],
+  spare: [Millimeters; 3],
+  more: [Millimeters; 3],
+) -> List<Text> {
+  printed_for = job_of([0, 0], 2, flawed, spare)
+  problems_in(job_of([0, 0], 2, flawed, more), tickets => {
+    tickets = make_plan(printed_for).lots.map(lot => lot.ticket(printed_for))
+  })
+}
+
+test "a garment that's held while a roll of its shade could complete it is found" {
+  expect problems_with_more_cloth([front(2)], [0, 0, 0], each([700, 0, 0], [0, 700, 0]))
+    == ["stack 1, layer 2 is held, though there is cloth to complete it"]
+  expect problems_with_more_cloth([front(2)], [0, 0, 0], [699, 699, 9000]).is_empty()
+}
+
+test "cloth that went to other garments doesn't count against a hold" {
+  flawed = [front(1), front(2)]
+  expect problems_with_more_cloth(flawed, [700, 0, 0], [1399, 0, 0]).is_empty()
+  expect problems_with_more_cloth(flawed, [700, 0, 0], [1400, 0, 0])
+    == ["stack 1, layer 2 is held, though there is cloth to complete it"]
+}

@@ -98,6 +98,27 @@ test "tickets are checked against their job" with scenarios {
   })
 }
 
+test "a hold doesn't agree with a job that has the cloth for a recut" with scenarios {
+  with_tool(() => {
+    flaw = `"flaws": [{"layer": 3, "along": [10, 20], "across": [10, 20]}], "sizes"`
+    flawed = simple_job.replace(`"sizes"`, flaw)
+    write_file("short", flawed)
+    write_file("ample", flawed.replace(`"shade": "A"`, `"shade": "A", "spare": 9000`))
+    tickets = run_command("print short").stdout
+    expect run_command("trace - --job short", input: tickets).exit_code == 0
+    expect run_command("trace - --job ample", input: tickets) == CommandResult {
+      exit_code: 1,
+      stdout: """
+        cut C1041, roll R-100, shade A: 27 pieces, in bundles 1-3
+          bundle 2, M BACK, layer 3: HOLD: GARMENT INCOMPLETE
+        problem: stack 1, layer 3 is held, though there is cloth to complete it
+
+        """,
+      stderr: "tickets: the tickets don't agree with the job\n",
+    }
+  })
+}
+
 test "tickets are read with either line ending, and across batches" with scenarios {
   with_tool(() => {
     write_file("tickets", simple_tickets.replace("\n", each("\n", "\r\n")).repeat(250))
