@@ -53,10 +53,35 @@ pub spec fn Job.has_piece(self, piece: Piece) -> Bool {
     and piece.part < @stacks[piece.stack].parts.size
 }
 
-pub spec fn Job.is_spoiled(self, piece: Piece) -> Bool { @has_piece(piece) and @is_flawed(piece) }
+// The claims say what's spoiled, and how long a piece is, by the spec functions below. Those must
+// not call the code that the planner and the audit use, or a slip in it would go unnoticed.
+spec fn covers(along: Span, across: Span, spot: (Int, Int)) -> Bool {
+  along.0 <= spot.0 <= along.1 and across.0 <= spot.1 <= across.1
+}
+
+// Some spot on the table is both in the flaw and in the part's box.
+pub spec fn Flaw.lies_on(self, part: Part) -> Bool {
+  opaque
+  any spot: (Int, Int) {
+    covers(@along, @across, spot) and covers(part.along, part.across, spot)
+  }
+}
+
+pub spec fn Job.is_spoiled(self, piece: Piece) -> Bool {
+  @has_piece(piece) and any flaw in @layers[piece.layer].flaws {
+    flaw.lies_on(@stacks[piece.stack].parts[piece.part])
+  }
+}
 
 pub spec fn Job.is_usable(self, piece: Piece) -> Bool {
-  @has_piece(piece) and not @is_flawed(piece)
+  @has_piece(piece) and not @is_spoiled(piece)
+}
+
+// The length of a roll that it takes to cut this piece again.
+pub spec fn Job.cloth_for(self, piece: Piece) -> Int {
+  stack = @stacks.get(piece.stack) else return 0
+  part = stack.parts.get(piece.part) else return 0
+  part.along.1 - part.along.0
 }
 
 // Says whether this is a roll of the same shade as the one that the layer was spread from.
@@ -73,18 +98,38 @@ fn overlap(a: Span, b: Span) -> Bool {
 }
 
 pub fn Flaw.touches(self, part: Part) -> Bool {
+  claim result == @lies_on(part)
+
+  // If the boxes share any spot, they share this corner.
+  spec corner = (max(@along.0, part.along.0), max(@across.0, part.across.0))
+  prove @lies_on(part)
+    == (covers(@along, @across, corner) and covers(part.along, part.across, corner))
   overlap(@along, part.along) and overlap(@across, part.across)
 }
 
 pub fn Job.is_flawed(self, piece: Piece) -> Bool {
   require piece.stack < @stacks.size and piece.layer < @layers.size
   require piece.part < @stacks[piece.stack].parts.size
+  claim result == @is_spoiled(piece)
 
   part = @stacks[piece.stack].parts[piece.part]
   @layers[piece.layer].flaws.any(flaw => flaw.touches(part))
 }
 
 pub fn Job.length_of(self, piece: Piece) -> Millimeters {
+  claim result == @cloth_for(piece)
+
+  // No recut is free, and whatever fits in the part's box fits in the cloth that's set aside.
+  claim result > 0
+  claim every a: (Int, Int) {
+    every b: (Int, Int) {
+      part = @stacks[piece.stack].parts[piece.part]
+      if covers(part.along, part.across, a) and covers(part.along, part.across, b) {
+        a.0 - b.0 <= result
+      }
+    }
+  }
+
   along = @stacks[piece.stack].parts[piece.part].along
   along.1 - along.0
 }
@@ -99,7 +144,7 @@ pub fn Garment.piece(self, part: Size) -> Piece { Piece { stack: @stack, layer: 
 pub spec fn Job.cloth_needed(self, garment: Garment, parts: Int) -> Int {
   if parts <= 0 or parts > max_parts { return 0 }
   piece = Piece { stack: garment.stack, layer: garment.layer, part: parts - 1 }
-  @cloth_needed(garment, parts - 1) + if @is_spoiled(piece) { @length_of(piece) } else { 0 }
+  @cloth_needed(garment, parts - 1) + if @is_spoiled(piece) { @cloth_for(piece) } else { 0 }
 }
 
 // Returns the garment's flawed pieces, in the order of its parts.
@@ -113,7 +158,7 @@ pub fn Job.flawed_pieces(self, garment: Garment) -> List<Piece> {
     every j in 0..i { result[j].part < result[i].part }
   }
 
-  claim result.sum(piece => @length_of(piece))
+  claim result.sum(piece => @cloth_for(piece))
     == @cloth_needed(garment, @stacks[garment.stack].parts.size)
 
   var flawed = List<Piece>()
@@ -122,7 +167,7 @@ pub fn Job.flawed_pieces(self, garment: Garment) -> List<Piece> {
       flawed.has(piece) == (piece.garment() == garment and piece.part < part and @is_spoiled(piece))
     }
 
-    invariant flawed.sum(piece => @length_of(piece)) == @cloth_needed(garment, part)
+    invariant flawed.sum(piece => @cloth_for(piece)) == @cloth_needed(garment, part)
 
     if @is_flawed(garment.piece(part)) { flawed.push(garment.piece(part)) }
   }

@@ -8,7 +8,7 @@ pub data Recut { roll: Size, length: Millimeters }
 pub data Recuts { by_piece: Map<Piece, Recut>, incomplete: Set<Garment> }
 
 spec fn Recut.is_for(self, job: Job, piece: Piece) -> Bool {
-  job.has_piece(piece) and job.matches_shade(@roll, piece.layer) and @length == job.length_of(piece)
+  job.has_piece(piece) and job.matches_shade(@roll, piece.layer) and @length == job.cloth_for(piece)
 }
 
 // Before this stack and layer, each flawed piece is either recut in its own shade or belongs to an
@@ -57,9 +57,9 @@ spec fn Recuts.misses_no_roll(self, job: Job, left: [Millimeters]) -> Bool {
 fn find_roll(job: Job, piece: Piece, left: [Millimeters]) -> Size? {
   proved require left.size == job.rolls.size and job.has_piece(piece)
   claim match result {
-    some(roll) => job.matches_shade(roll, piece.layer) and left[roll] >= job.length_of(piece)
+    some(roll) => job.matches_shade(roll, piece.layer) and left[roll] >= job.cloth_for(piece)
     none => every roll in 0..left.size {
-      not job.matches_shade(roll, piece.layer) or left[roll] < job.length_of(piece)
+      not job.matches_shade(roll, piece.layer) or left[roll] < job.cloth_for(piece)
     }
   }
 
@@ -82,7 +82,7 @@ fn recut_all(job: Job, pieces: [Piece], edit left: List<Millimeters>) -> List<Re
   claim if result is none {
     left == old left and every roll in 0..left.size {
       if pieces.all(piece => job.matches_shade(roll, piece.layer)) {
-        left[roll] < pieces.sum(piece => job.length_of(piece))
+        left[roll] < pieces.sum(piece => job.cloth_for(piece))
       }
     }
   }
@@ -96,7 +96,7 @@ fn recut_all(job: Job, pieces: [Piece], edit left: List<Millimeters>) -> List<Re
   var recuts = List<Recut>(), trial = copy left
   for done, piece in pieces {
     invariant every roll in 0..left.size {
-      0 <= left[roll] - trial[roll] <= pieces[..done].sum(each => job.length_of(each))
+      0 <= left[roll] - trial[roll] <= pieces[..done].sum(each => job.cloth_for(each))
     }
 
     recut = Recut { roll: try find_roll(job, piece, trial), length: job.length_of(piece) }
