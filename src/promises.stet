@@ -1,7 +1,7 @@
 // What the sewing floor relies on, stated about the fields of the tickets for any job.
 import ./job { Job, Piece }
 import ./plan { Lot, make_plan, times_listed }
-import ./ticket { Ticket, hold_note, replacement_note }
+import ./ticket { Ticket, says_replaces }
 
 spec fn lists(ticket: Ticket, piece: Piece) -> Bool {
   ticket.stack == piece.stack + 1
@@ -45,13 +45,14 @@ pub proof fn tickets_name_their_rolls(job: Job, lot: Lot, piece: Piece) {
     own = job.rolls[job.layers[piece.layer].roll]
     ticket.shade == own.shade
       and if job.is_usable(piece) {
-        ticket.roll == own.id and ticket.note == if lot.kind is :held { hold_note } else { "" }
+        ticket.roll == own.id
+          and ticket.note == if lot.kind is :held { "HOLD: GARMENT INCOMPLETE" } else { "" }
       } else {
         // A flawed piece is only ever listed by its replacement.
         make_plan(job).recuts.by_piece.get(piece) is some(recut)
           and ticket.roll == job.rolls[recut.roll].id
           and ticket.shade == job.rolls[recut.roll].shade
-          and ticket.note == replacement_note(piece.id(), own.id)
+          and says_replaces(ticket.note, piece.stack + 1, piece.layer + 1, piece.part + 1, own.id)
       }
   }
 }
@@ -68,5 +69,16 @@ pub proof fn only_whole_garments_are_sewn(job: Job, piece: Piece) {
 
       (lot.kind is :held) == lacks_part
     }
+  }
+}
+
+// A ticket says what its pieces are.
+pub proof fn tickets_name_their_pieces(job: Job, lot: Lot, piece: Piece) {
+  require make_plan(job).lots.has(lot) and lot.has(piece)
+  claim if lot.ticket(job) returns ticket {
+    ticket.cut == job.cut
+      and ticket.style == job.style
+      and ticket.size == job.stacks[piece.stack].size
+      and ticket.part_name == job.stacks[piece.stack].parts[piece.part].name
   }
 }

@@ -38,8 +38,45 @@ pub data Ticket {
 
 pub const hold_note = "HOLD: GARMENT INCOMPLETE"
 
+// These two say how a person reads a note, for claims about the code that writes it.
+pub spec fn reads_as_piece(id: [u8], stack: Int, layer: Int, part: Int) -> Bool {
+  id.size == 9
+    and id[2] == '-'
+    and id[6] == '-'
+    and parsed_int(id[..2]) == some(stack)
+    and parsed_int(id[3..6]) == some(layer)
+    and parsed_int(id[7..]) == some(part)
+}
+
+pub spec fn says_replaces(note: [u8], stack: Int, layer: Int, part: Int, roll: [u8]) -> Bool {
+  note.size == 22 + roll.size
+    and note[..9] == "REPLACES "
+    and reads_as_piece(note[9..18], stack, layer, part)
+    and note[18..22] == " OF "
+    and note[22..] == roll
+}
+
+// A number that's small enough for its field fills it exactly, and reads back.
+proof fn number_fills(number: Int, width: Int) {
+  require (width == 2 and 0 <= number <= 99)
+    or (width == 3 and 0 <= number <= 999)
+    or (width == 5 and 0 <= number <= 99_999)
+  claim zero_padded(number, width).size == width
+  claim every byte in zero_padded(number, width) { '0' <= byte <= '9' }
+  claim parsed_int(zero_padded(number, width)) == some(number)
+
+  number_reads_back(number, width)
+  int_reads_back(number, width)
+  prove decimal(number).size <= width by { unfold decimal(number) 5 }
+}
+
 // Names a piece by its stack, layer and part, as in 02-015-01.
-pub fn piece_id(stack: Int, layer: Int, part: Int) -> Text {
+pub fn piece_id(stack: StackNumber, layer: LayerNumber, part: PartNumber) -> Text {
+  claim reads_as_piece(result, stack, layer, part)
+
+  proof number_fills(stack, 2)
+  proof number_fills(layer, 3)
+  proof number_fills(part, 2)
   "{stack.zero_pad(2)}-{layer.zero_pad(3)}-{part.zero_pad(2)}"
 }
 
