@@ -45,7 +45,7 @@ fn Audit.check_source(edit self, ticket: Ticket, piece: Piece, roll: Size) {
     return
   }
 
-  note = replacement_note(piece.id(), own.id)
+  note = replacement_note(piece.stack + 1, piece.layer + 1, piece.part + 1, own.id)
   if ticket.note != note { @complain(ticket, "the note should be {note}") }
   if not @job.is_flawed(piece) {
     @complain(ticket, "{piece.id()} is replaced, but isn't flawed")

@@ -55,10 +55,12 @@ pub fn divide(job: Job, incomplete: Set<Garment>) -> List<Bundle> {
   }
 
   claim are_in_order(result)
+  claim result.size <= job.stacks.size * job.layers.size
 
   var bundles = List<Bundle>()
   for stack in 0..job.stacks.size {
     invariant are_in_order(bundles) and every bundle in bundles { bundle.stack < stack }
+    invariant bundles.size <= stack * job.layers.size
     invariant every garment: Garment {
       bundles.count(bundle => bundle.has(garment))
         == if job.has_garment(garment) and garment.stack < stack { 1 } else { 0 }
@@ -66,7 +68,7 @@ pub fn divide(job: Job, incomplete: Set<Garment>) -> List<Bundle> {
 
     var from: Size = 0
     while from < job.layers.size {
-      invariant from <= job.layers.size
+      invariant from <= job.layers.size and bundles.size <= stack * job.layers.size + from
       invariant are_in_order(bundles) and every bundle in bundles { bundle.ends_by(stack, from) }
       invariant every garment: Garment {
         is_done = garment.is_before(stack, from)

@@ -36,6 +36,14 @@ pub spec fn Lot.is_sound(self, job: Job, chosen: Recuts, bundle: Bundle) -> Bool
     }
 }
 
+// The lot is one of this job's, and its bundle's number has at most five digits.
+pub spec fn Lot.is_printable(self, job: Job) -> Bool {
+  job.has_piece(@first_piece())
+    and @from < @to <= job.layers.size
+    and @roll < job.rolls.size
+    and @bundle < 99_999
+}
+
 // Says whether there's cloth in this piece's place: the piece itself, or its replacement.
 pub spec fn is_supplied(job: Job, chosen: Recuts, piece: Piece) -> Bool {
   job.is_usable(piece) or chosen.by_piece.has(piece)
@@ -116,6 +124,9 @@ fn lots_of_bundle(job: Job, chosen: Recuts, bundle: Bundle, index: Size) -> List
 }
 
 pub fn make_plan(job: Job) -> Plan {
+  claim never panics
+  claim terminates
+  claim every lot in result.lots { lot.is_printable(job) }
   claim identical(result.recuts, recuts.choose(job)) and result.recuts.is_sound(job)
   claim result.bundles == bundles.divide(job, result.recuts.incomplete)
   claim bundles.are_in_order(result.bundles)
@@ -152,6 +163,9 @@ pub fn make_plan(job: Job) -> Plan {
 pub fn Lot.first_piece(self) -> Piece { Piece { stack: @stack, layer: @from, part: @part } }
 
 pub fn Lot.ticket(self, job: Job) -> Ticket {
+  proved require @is_printable(job)
+  claim never panics
+
   stack = job.stacks[@stack]
   roll = job.rolls[@roll]
   Ticket {
@@ -169,7 +183,8 @@ pub fn Lot.ticket(self, job: Job) -> Ticket {
     note: match @kind {
       :to_sew => ""
       :held => hold_note
-      :replacement => replacement_note(@first_piece().id(), job.rolls[job.layers[@from].roll].id)
+      :replacement =>
+        replacement_note(@stack + 1, @from + 1, @part + 1, job.rolls[job.layers[@from].roll].id)
     },
   }
 }

@@ -13,6 +13,8 @@ fn printed(tickets: [Ticket]) -> Text { tickets.map(each => each.printed()).join
 
 // Fails unless the old parser reads every ticket back as it was meant.
 pub fn check_read_back(job: Job, lots: [Lot]) {
+  proved require every lot in lots { lot.is_printable(job) }
+
   for batch in lots.chunks(batch_size) {
     tickets = batch.map(lot => lot.ticket(job))
     parsed = OldWriter.parse(printed(tickets)) catch _ { fail Misread {} }
@@ -21,6 +23,8 @@ pub fn check_read_back(job: Job, lots: [Lot]) {
 }
 
 pub fn write<E>(job: Job, lots: [Lot], add: fn([u8]) fails E) {
+  proved require every lot in lots { lot.is_printable(job) }
+
   for batch in lots.chunks(batch_size) { add(printed(batch.map(lot => lot.ticket(job)))) }
 }
 
@@ -49,6 +53,8 @@ fn as_simple(job: Job) -> SimpleJob {
 
 // Returns the first ticket whose bytes aren't the old printer's, or none if they all are.
 pub fn compare(job: Job, lots: [Lot]) -> Difference? {
+  proved require every lot in lots { lot.is_printable(job) }
+
   var printer = OldPrinter.start(as_simple(job))
   for index in 0..=lots.size {
     // The last turn checks that the old printer has nothing more.

@@ -15,25 +15,23 @@ spec fn share_a_garment(a: Ticket, b: Ticket) -> Bool {
 
 pub proof fn shades_never_mix(job: Job, first: Lot, second: Lot) {
   require make_plan(job).lots.has(first) and make_plan(job).lots.has(second)
-  claim if first.ticket(job) returns a {
-    if second.ticket(job) returns b {
-      if share_a_garment(a, b) or a.bundle == b.bundle { a.shade == b.shade }
-    }
-  }
+
+  spec a = first.ticket(job)
+  spec b = second.ticket(job)
+  claim if share_a_garment(a, b) or a.bundle == b.bundle { a.shade == b.shade }
 }
 
 pub proof fn garments_stay_together(job: Job, first: Lot, second: Lot) {
   require make_plan(job).lots.has(first) and make_plan(job).lots.has(second)
-  claim if first.ticket(job) returns a {
-    if second.ticket(job) returns b {
-      if share_a_garment(a, b) { a.bundle == b.bundle }
-    }
-  }
+
+  spec a = first.ticket(job)
+  spec b = second.ticket(job)
+  claim if share_a_garment(a, b) { a.bundle == b.bundle }
 }
 
 // Each lot makes one ticket, so a usable piece is on exactly one ticket, and no piece is on two.
-pub proof fn no_piece_is_lost_or_doubled(job: Job, lot: Lot, piece: Piece) {
-  claim if lot.ticket(job) returns ticket { lists(ticket, piece) == lot.has(piece) }
+pub proof fn no_piece_is_lost_or_doubled(job: Job, piece: Piece) {
+  claim every lot in make_plan(job).lots { lists(lot.ticket(job), piece) == lot.has(piece) }
   claim times_listed(make_plan(job).lots, piece) <= 1
   claim if job.is_usable(piece) { times_listed(make_plan(job).lots, piece) == 1 }
 }
@@ -41,7 +39,8 @@ pub proof fn no_piece_is_lost_or_doubled(job: Job, lot: Lot, piece: Piece) {
 pub proof fn tickets_name_their_rolls(job: Job, lot: Lot, piece: Piece) {
   require make_plan(job).lots.has(lot) and lot.has(piece)
   claim job.has_piece(piece)
-  claim if lot.ticket(job) returns ticket {
+  claim {
+    ticket = lot.ticket(job)
     own = job.rolls[job.layers[piece.layer].roll]
     ticket.shade == own.shade
       and if job.is_usable(piece) {
@@ -75,7 +74,8 @@ pub proof fn only_whole_garments_are_sewn(job: Job, piece: Piece) {
 // A ticket says what its pieces are.
 pub proof fn tickets_name_their_pieces(job: Job, lot: Lot, piece: Piece) {
   require make_plan(job).lots.has(lot) and lot.has(piece)
-  claim if lot.ticket(job) returns ticket {
+  claim {
+    ticket = lot.ticket(job)
     ticket.cut == job.cut
       and ticket.style == job.style
       and ticket.size == job.stacks[piece.stack].size

@@ -73,6 +73,7 @@ proof fn number_fills(number: Int, width: Int) {
 // Names a piece by its stack, layer and part, as in 02-015-01.
 pub fn piece_id(stack: StackNumber, layer: LayerNumber, part: PartNumber) -> Text {
   claim reads_as_piece(result, stack, layer, part)
+  claim every byte in result.bytes { byte is ' '..='~' }
 
   proof number_fills(stack, 2)
   proof number_fills(layer, 3)
@@ -82,7 +83,17 @@ pub fn piece_id(stack: StackNumber, layer: LayerNumber, part: PartNumber) -> Tex
 
 // The old layout has no field for a replaced piece, so the note names it, and the roll it came
 // from.
-pub fn replacement_note(piece: Str, roll: Str) -> Text { "REPLACES {piece} OF {roll}" }
+pub fn replacement_note(
+  stack: StackNumber,
+  layer: LayerNumber,
+  part: PartNumber,
+  roll: Name,
+) -> Note {
+  claim never panics
+  claim says_replaces(result, stack, layer, part, roll)
+
+  "REPLACES {piece_id(stack, layer, part)} OF {roll}"
+}
 
 pub fn Ticket.quantity(self) -> Int { @last_layer - @first_layer + 1 }
 
