@@ -1,4 +1,5 @@
 // A ticket's fields, and the fixed layout that the older writer set for them.
+import ./old_printer { OldTicket, format_body, format_ticket, left }
 
 pub const max_layers = 999
 pub const max_stacks = 99
@@ -110,12 +111,59 @@ pub fn Ticket.title(self) -> Text {
 
 // Reads the bytes as one number in base 256, and returns its remainder by 97.
 fn check_number(body: [u8]) -> Int {
+  claim result == big_endian(body) % 97
+
   var remainder = 0
-  for byte in body { remainder = (remainder * 256 + byte) % 97 }
+  for at, byte in body {
+    invariant remainder == big_endian(body[..at]) % 97
+
+    remainder = (remainder * 256 + byte) % 97
+  }
+
   remainder
 }
 
+pub spec fn Ticket.as_old(self) -> OldTicket {
+  OldTicket {
+    cut: @cut.bytes,
+    style: @style.bytes,
+    bundle: @bundle,
+    size: @size.bytes,
+    stack: @stack,
+    part: @part,
+    part_name: @part_name.bytes,
+    roll: @roll.bytes,
+    shade: @shade.bytes,
+    first_layer: @first_layer,
+    last_layer: @last_layer,
+    note: @note.bytes,
+  }
+}
+
+proof fn ascii_has_a_char_per_byte(text: [u8]) {
+  require every byte in text { byte < 128 }
+  claim text.char_count() == text.size
+}
+
+proof fn name_is_padded(name: Name) {
+  claim name.bytes.pad_end(12, ' ') == left(name, 12)
+  claim name.bytes.pad_end(15, ' ') == left(name, 12) + "   "
+
+  ascii_has_a_char_per_byte(name)
+}
+
+// Any ticket has the bytes that the old writer would give its fields.
 pub fn Ticket.printed(self) -> Text {
+  claim never panics
+  claim result == format_ticket(@as_old())
+
+  proof name_is_padded(@cut)
+  proof name_is_padded(@style)
+  proof name_is_padded(@size)
+  proof name_is_padded(@part_name)
+  proof name_is_padded(@roll)
+  proof name_is_padded(@shade)
+  proof ascii_has_a_char_per_byte(@note)
   layers = "{@first_layer.zero_pad(3)}-{@last_layer.zero_pad(3)}"
   body = """
     | CUT    {@cut.pad_end(12)}  STYLE {@style.pad_end(15)} |
@@ -127,6 +175,7 @@ pub fn Ticket.printed(self) -> Text {
 
     """
 
+  prove body == format_body(@as_old())
   """
     +--------------------------------------------+
     {body}+--------------------------------- CHECK {check_number(body).zero_pad(2)} -+
