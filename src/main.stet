@@ -7,7 +7,7 @@ import ./job { Job }
 import ./job_file
 import ./notices
 import ./old_writer { Damaged }
-import ./plan
+import ./plan { text_of }
 import ./printout
 import ./ticket { Ticket }
 import ./ticket_file
@@ -41,15 +41,25 @@ fn load_job(file: cli.File) -> Job {
   }
 }
 
+fn incomplete(error: io.Error) -> Failure {
+  Failure { trouble: :lost_output, message: "the output is incomplete: {error}" }
+}
+
 fn output(fill: fn(fn([u8]) fails io.Error) fails io.Error) {
-  io.with_stdout(fill) catch e {
-    fail Failure { trouble: :lost_output, message: "the output is incomplete: {e}" }
-  }
+  io.with_stdout(fill) catch e { fail incomplete(e) }
 }
 
 fn print_tickets(job: Job) {
+  // The output is one ticket for each of the plan's lots, in order, and nothing else.
+  claim if succeeds { io.printed() == text_of(job, plan.make_plan(job).lots) }
+
   // No ticket is printed until the old parser has read them all back.
   claim before io.with_stdout(_) { printout.check_read_back returned _ }
+  claim before printout.write(written_job, written) {
+    any printout.check_read_back(checked_job, checked) returned _ {
+      checked_job == written_job and checked == written
+    }
+  }
 
   planned = plan.make_plan(job)
   printout.check_read_back(job, planned.lots) catch _ {
@@ -59,7 +69,7 @@ fn print_tickets(job: Job) {
     }
   }
 
-  output(add => printout.write(job, planned.lots, add))
+  printout.write(job, planned.lots) catch e { fail incomplete(e) }
   for notice in notices.for_cutter(job, planned) { io.print_error(notice) }
 }
 
@@ -117,6 +127,10 @@ fn compare_printers(job: Job) {
 }
 
 fn run(command: Command) {
+  claim if succeeds and command is :print(_) {
+    any load_job(_) returned job { io.printed() == text_of(job, plan.make_plan(job).lots) }
+  }
+
   match command {
     :print(file) => print_tickets(load_job(file))
     :trace(file, TraceOptions { job: none }) => trace_tickets(file)

@@ -1,6 +1,7 @@
 // Works out the tickets for a job.
 import ./bundles { Bundle }
 import ./job { Job, Piece }
+import ./old_printer { format_ticket }
 import ./recuts { Recuts }
 import ./ticket { Ticket, hold_note, replacement_note }
 
@@ -48,6 +49,13 @@ pub spec fn Lot.is_printable(self, job: Job) -> Bool {
 pub spec fn is_supplied(job: Job, chosen: Recuts, piece: Piece) -> Bool {
   job.is_usable(piece) or chosen.by_piece.has(piece)
 }
+
+pub spec fn Lot.text(self, job: Job) -> [u8] {
+  if @is_printable(job) { format_ticket(@ticket(job).as_old()) } else { [] }
+}
+
+// The tickets for these lots, each once and in order, with nothing between them.
+pub spec fn text_of(job: Job, lots: [Lot]) -> [u8] { lots.flat_map(lot => lot.text(job)) }
 
 pub spec fn times_listed(lots: [Lot], piece: Piece) -> Int { lots.count(lot => lot.has(piece)) }
 

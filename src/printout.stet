@@ -1,31 +1,65 @@
 // Turns a plan's lots into text, and checks that text against the older writer. It goes a little at
 // a time, so that a large job's text is never in memory all at once.
+import io
 import ./job { Job }
 import ./old_writer { OldPrinter, OldWriter, SimpleJob }
-import ./plan { Lot }
+import ./plan { Lot, text_of }
 import ./ticket { Ticket }
 
 const batch_size = 1000
 
 pub data Misread {}
 
-fn printed(tickets: [Ticket]) -> Text { tickets.map(each => each.printed()).join("") }
+// The old parser is given these lots' text, and has to answer with their tickets.
+fn check_batch(job: Job, lots: [Lot]) {
+  proved require every lot in lots { lot.is_printable(job) }
+  claim if succeeds {
+    any OldWriter.parse(text) returned parsed {
+      text == text_of(job, lots)
+        and parsed.size == lots.size
+        and every at, lot in lots { parsed[at] == lot.ticket(job) }
+    }
+  }
+
+  var text = "", tickets = List<Ticket>()
+  for at, lot in lots {
+    invariant text == text_of(job, lots[..at])
+
+    ticket = lot.ticket(job)
+    text.add(ticket.printed())
+    tickets.push(ticket)
+  }
+
+  parsed = OldWriter.parse(text) catch _ { fail Misread {} }
+  if parsed != tickets { fail Misread {} }
+}
+
+spec fn was_read_back(job: Job, lot: Lot) -> Bool {
+  any check_batch(checked_job, batch) returned _ { checked_job == job and batch.has(lot) }
+}
 
 // Fails unless the old parser reads every ticket back as it was meant.
 pub fn check_read_back(job: Job, lots: [Lot]) {
   proved require every lot in lots { lot.is_printable(job) }
+  claim if succeeds {
+    every lot in lots { was_read_back(job, lot) }
+  }
 
-  for batch in lots.chunks(batch_size) {
-    tickets = batch.map(lot => lot.ticket(job))
-    parsed = OldWriter.parse(printed(tickets)) catch _ { fail Misread {} }
-    if parsed != tickets { fail Misread {} }
+  var done: Size = 0
+  while done < lots.size {
+    invariant done <= lots.size and every at in 0..done { was_read_back(job, lots[at]) }
+
+    batch = lots[done..].first_items(batch_size)
+    check_batch(job, batch)
+    done += batch.size
   }
 }
 
-pub fn write<E>(job: Job, lots: [Lot], add: fn([u8]) fails E) {
+pub fn write(job: Job, lots: [Lot]) {
   proved require every lot in lots { lot.is_printable(job) }
+  claim if succeeds { io.printed() == text_of(job, lots) }
 
-  for batch in lots.chunks(batch_size) { add(printed(batch.map(lot => lot.ticket(job)))) }
+  io.with_stdout(add => for lot in lots { add(lot.ticket(job).printed()) })
 }
 
 pub table NotSimple | message: Str {
