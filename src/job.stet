@@ -77,6 +77,10 @@ pub spec fn Job.is_usable(self, piece: Piece) -> Bool {
   @has_piece(piece) and not @is_spoiled(piece)
 }
 
+pub spec fn Job.is_flawless(self) -> Bool {
+  every layer in @layers { layer.flaws.is_empty() }
+}
+
 // The length of a roll that it takes to cut this piece again.
 pub spec fn Job.cloth_for(self, piece: Piece) -> Int {
   stack = @stacks.get(piece.stack) else return 0

@@ -1,5 +1,6 @@
 // What the older printer writes, copied by hand from legacy/ticket_writer.py. Only claims use this.
 // It's what the command is judged against, so it must not share code with the command.
+import ./job { Job }
 
 // Python's %-12s.
 pub spec fn left(text: [u8], width: Int) -> [u8] { text + repeated_byte(' ', width - text.size) }
@@ -42,3 +43,58 @@ pub spec fn format_ticket(t: OldTicket) -> [u8] {
     + body
     + ("+--------------------------------- CHECK " + check + " -+\n")
 }
+
+// The ticket for one part of a bundle. As in the Python, everything here counts from 1.
+pub spec fn print_part(
+  job: Job,
+  bundle: Int,
+  stack: Int,
+  part: Int,
+  first: Int,
+  last: Int,
+) -> [u8] {
+  stacked = job.stacks.get(stack - 1) else return []
+  drawn = stacked.parts.get(part - 1) else return []
+  roll = job.rolls[job.layers[0].roll]
+  format_ticket(OldTicket {
+    cut: job.cut.bytes,
+    style: job.style.bytes,
+    bundle,
+    size: stacked.size.bytes,
+    stack,
+    part,
+    part_name: drawn.name.bytes,
+    roll: roll.id.bytes,
+    shade: roll.shade.bytes,
+    first_layer: first,
+    last_layer: last,
+    note: [],
+  })
+}
+
+// The tickets for a bundle's first `parts` parts.
+pub spec fn print_parts(
+  job: Job,
+  bundle: Int,
+  stack: Int,
+  parts: Int,
+  first: Int,
+  last: Int,
+) -> [u8] {
+  if parts <= 0 { return [] }
+  print_parts(job, bundle, stack, parts - 1, first, last)
+    + print_part(job, bundle, stack, parts, first, last)
+}
+
+// What's left to print when the next bundle has this number, and starts at this stack and layer.
+pub spec fn print_from(job: Job, bundle: Int, stack: Int, first: Int) -> [u8] {
+  decreases (job.stacks.size - stack + 1, max(job.layers.size - first + 1, 0))
+
+  stacked = job.stacks.get(stack - 1) else return []
+  if first > job.layers.size { return print_from(job, bundle, stack + 1, 1) }
+  last = min(first + job.bundle_size - 1, job.layers.size)
+  print_parts(job, bundle, stack, stacked.parts.size, first, last)
+    + print_from(job, bundle + 1, stack, first + job.bundle_size)
+}
+
+pub spec fn print_job(job: Job) -> [u8] { print_from(job, 1, 1, 1) }

@@ -59,6 +59,30 @@ pub spec fn text_of(job: Job, lots: [Lot]) -> [u8] { lots.flat_map(lot => lot.te
 
 pub spec fn times_listed(lots: [Lot], piece: Piece) -> Int { lots.count(lot => lot.has(piece)) }
 
+// The lot for a part that has no flaw anywhere in the bundle.
+pub spec fn whole_lot(job: Job, bundle: Bundle, index: Int, part: Int) -> Lot {
+  Lot {
+    kind: :to_sew,
+    bundle: Size.of(index) else 0,
+    stack: bundle.stack,
+    part: Size.of(part) else 0,
+    from: bundle.from,
+    to: bundle.to,
+    roll: job.layers.get(bundle.from)?.roll else 0,
+  }
+}
+
+pub spec fn whole_lots_of_bundle(job: Job, bundle: Bundle, index: Int) -> [Lot] {
+  stack = job.stacks.get(bundle.stack) else return []
+  range_list(0, stack.parts.size).map(part => whole_lot(job, bundle, index, part))
+}
+
+// A lot for each part of each bundle, which is all that a flawless job has.
+pub spec fn whole_lots(job: Job, bundles: [Bundle]) -> [Lot] {
+  last = bundles.last() else return []
+  whole_lots(job, bundles[..bundles.size - 1]) + whole_lots_of_bundle(job, last, bundles.size - 1)
+}
+
 spec fn once_if(condition: Bool) -> Int {
   if condition { 1 } else { 0 }
 }
@@ -75,6 +99,8 @@ fn lots_of_part(job: Job, chosen: Recuts, bundle: Bundle, index: Size, part: Siz
     )
   }
 
+  claim if job.is_flawless() { result == [whole_lot(job, bundle, index, part)] }
+
   whole = Lot {
     kind: if bundle.is_held { :held } else { :to_sew },
     bundle: index,
@@ -88,6 +114,7 @@ fn lots_of_part(job: Job, chosen: Recuts, bundle: Bundle, index: Size, part: Siz
   var lots = List<Lot>(), from = bundle.from
   for layer in bundle.from..bundle.to {
     invariant bundle.from <= from <= layer
+    invariant if job.is_flawless() { lots.is_empty() and from == bundle.from }
     invariant every below in from..layer {
       job.is_usable(Piece { stack: bundle.stack, layer: below, part })
     }
@@ -118,8 +145,11 @@ fn lots_of_bundle(job: Job, chosen: Recuts, bundle: Bundle, index: Size) -> List
       == once_if(bundle.has(piece.garment()) and is_supplied(job, chosen, piece))
   }
 
+  claim if job.is_flawless() { result == whole_lots_of_bundle(job, bundle, index) }
+
   var lots = List<Lot>()
   for part in 0..job.stacks[bundle.stack].parts.size {
+    invariant if job.is_flawless() { lots == whole_lots_of_bundle(job, bundle, index)[..part] }
     invariant every piece: Piece {
       is_done = bundle.has(piece.garment()) and piece.part < part
       times_listed(lots, piece) == once_if(is_done and is_supplied(job, chosen, piece))
@@ -149,10 +179,13 @@ pub fn make_plan(job: Job) -> Plan {
     times_listed(result.lots, piece) == once_if(is_supplied(job, result.recuts, piece))
   }
 
+  claim if job.is_flawless() { result.lots == whole_lots(job, result.bundles) }
+
   chosen = recuts.choose(job)
   divided = bundles.divide(job, chosen.incomplete)
   var lots = List<Lot>()
   for index, bundle in divided {
+    invariant if job.is_flawless() { lots == whole_lots(job, divided[..index]) }
     invariant every lot in lots {
       lot.bundle < index and lot.is_sound(job, chosen, divided[lot.bundle])
     }

@@ -1,0 +1,69 @@
+// Proves that a flawless job from a single roll has the old printer's bytes.
+import ./bundles { Bundle, comes_next, leave_no_gap }
+import ./job { Job }
+import ./old_printer { print_from, print_job, print_part, print_parts }
+import ./plan { make_plan, text_of, whole_lot, whole_lots, whole_lots_of_bundle }
+
+spec fn is_simple(job: Job) -> Bool {
+  job.is_flawless() and every layer in job.layers { layer.roll == job.layers[0].roll }
+}
+
+pub proof fn simple_jobs_have_the_old_bytes(job: Job) {
+  require is_simple(job)
+  claim text_of(job, make_plan(job).lots) == print_job(job)
+
+  plan = make_plan(job)
+  prove every bundle in plan.bundles { not bundle.is_held }
+  prove every bundle in plan.bundles { is_tied_as_of_old(job, bundle) }
+  bundles_match(job, plan.bundles, job.stacks.size, 0)
+}
+
+// The bundle takes a full count of layers, or else the rest of its stack.
+spec fn is_tied_as_of_old(job: Job, bundle: Bundle) -> Bool {
+  bundle.stack < job.stacks.size
+    and bundle.from < job.layers.size
+    and bundle.to == min(bundle.from + job.bundle_size, job.layers.size)
+}
+
+// These bundles' tickets are what the old printer has printed when it gets to the next garment.
+proof fn bundles_match(job: Job, bundles: [Bundle], stack: Int, layer: Int) {
+  require is_simple(job) and bundles.size <= 99_999
+  require every bundle in bundles { is_tied_as_of_old(job, bundle) }
+  require leave_no_gap(job, bundles) and comes_next(job, bundles, stack, layer)
+  claim text_of(job, whole_lots(job, bundles))
+      + print_from(job, bundles.size + 1, stack + 1, layer + 1)
+    == print_job(job)
+
+  if bundles.last() is some(last) {
+    index = bundles.size - 1
+    earlier = bundles[..index]
+    prove every at in 0..index { earlier[..at] == bundles[..at] }
+    bundles_match(job, earlier, last.stack, last.from)
+    parts = job.stacks[last.stack].parts.size
+    parts_match(job, last, index, parts)
+    flat_map_join(
+      whole_lots(job, earlier),
+      whole_lots_of_bundle(job, last, index),
+      lot => lot.text(job),
+    )
+    prove print_from(job, index + 2, last.stack + 1, last.from + 1 + job.bundle_size)
+      == print_from(job, index + 2, stack + 1, layer + 1)
+    prove print_from(job, index + 1, last.stack + 1, last.from + 1)
+      == print_parts(job, index + 1, last.stack + 1, parts, last.from + 1, last.to)
+        + print_from(job, index + 2, stack + 1, layer + 1)
+  }
+}
+
+// A bundle's first `parts` tickets are the old printer's.
+proof fn parts_match(job: Job, bundle: Bundle, index: Int, parts: Int) {
+  require is_simple(job) and is_tied_as_of_old(job, bundle) and 0 <= index < 99_999
+  require 0 <= parts <= job.stacks[bundle.stack].parts.size
+  claim text_of(job, whole_lots_of_bundle(job, bundle, index)[..parts])
+    == print_parts(job, index + 1, bundle.stack + 1, parts, bundle.from + 1, bundle.to)
+
+  if parts > 0 {
+    parts_match(job, bundle, index, parts - 1)
+    prove whole_lot(job, bundle, index, parts - 1).text(job)
+      == print_part(job, index + 1, bundle.stack + 1, parts, bundle.from + 1, bundle.to)
+  }
+}
