@@ -23,9 +23,48 @@ Record is Json
 
 pub data Invalid { message: Text }
 
+// A ticket names a roll by its id, so that has to be enough to find it.
+pub spec fn have_own_ids(rolls: [Roll]) -> Bool {
+  every i in 0..rolls.size {
+    every j in 0..i { rolls[i].id != rolls[j].id }
+  }
+}
+
+// The roll that this layer is from, counting from 0 at the table, or none above the top layer.
+spec fn roll_at(spreads: [Spread], layer: Int) -> Name? {
+  last = spreads.last() else return none
+  earlier = spreads[..spreads.size - 1]
+  if layer < layer_count(earlier) { return roll_at(earlier, layer) }
+  if layer < layer_count(spreads) { last.roll } else { none }
+}
+
+spec fn layer_count(spreads: [Spread]) -> Int { spreads.sum(spread => spread.count) }
+
+spec fn are_spread(layers: [Layer], spreads: [Spread], rolls: [Roll]) -> Bool {
+  layers.size == layer_count(spreads) and every at, layer in layers {
+    layer.roll < rolls.size and roll_at(spreads, at) == some(rolls[layer.roll].id)
+  }
+}
+
+// Each flaw is in the layer that it was seen in, and there are no others.
+spec fn have_flaws(layers: [Layer], sightings: [Sighting]) -> Bool {
+  (every sighting in sightings { sighting.layer <= layers.size }) and every at, layer in layers {
+    layer.flaws == sightings
+      .filter(each => each.layer == at + 1)
+      .map(each => Flaw { along: each.along, across: each.across })
+  }
+}
+
 fn index_by_id(rolls: [Roll]) -> Map<Text, Size> {
+  claim if succeeds {
+    have_own_ids(rolls)
+      and every id, index in result { index < rolls.size and rolls[index].id == id }
+  }
+
   var indexes = Map<Text, Size>()
   for index, roll in rolls {
+    invariant have_own_ids(rolls[..index]) and every at in 0..index { indexes.has(rolls[at].id) }
+
     if indexes.has(roll.id) { fail Invalid { message: "roll {roll.id} is listed twice" } }
     indexes[roll.id] = index
   }
@@ -34,9 +73,20 @@ fn index_by_id(rolls: [Roll]) -> Map<Text, Size> {
 }
 
 fn spread_layers(record: Record) -> List<Layer> {
+  claim if succeeds {
+    have_own_ids(record.rolls) and 1 <= result.size <= max_layers
+  }
+
+  claim if succeeds {
+    are_spread(result, record.layers, record.rolls) and have_flaws(result, record.flaws)
+  }
+
   rolls = index_by_id(record.rolls)
   var layers = List<Layer>()
-  for spread in record.layers {
+  for done, spread in record.layers {
+    invariant layers.size <= max_layers and are_spread(layers, record.layers[..done], record.rolls)
+    invariant every layer in layers { layer.flaws.is_empty() }
+
     roll = rolls.get(spread.roll)
       else fail Invalid { message: "roll {spread.roll} has layers, but isn't in \"rolls\"" }
     if layers.size + spread.count > max_layers {
@@ -47,7 +97,10 @@ fn spread_layers(record: Record) -> List<Layer> {
   }
 
   if layers.is_empty() { fail Invalid { message: "there are no layers" } }
-  for sighting in record.flaws {
+  for done, sighting in record.flaws {
+    invariant are_spread(layers, record.layers, record.rolls)
+    invariant have_flaws(layers, record.flaws[..done])
+
     edit layer = layers.get(sighting.layer - 1) else fail Invalid {
       message: "a flaw is in layer {sighting.layer}, but the top layer is {layers.size}",
     }
@@ -58,9 +111,17 @@ fn spread_layers(record: Record) -> List<Layer> {
   layers
 }
 
-pub fn read_job(source: [u8]) -> Job {
-  // Reading is strict, so that a misspelled field can't be skipped without a word.
-  record = json.decode_strict<Record>(source) catch e { fail Invalid { message: "{e}" } }
+fn as_job(record: Record) -> Job {
+  claim if succeeds {
+    result.cut == record.cut
+      and result.style == record.style
+      and result.bundle_size == record.bundle_size
+      and result.rolls == record.rolls
+      and result.stacks == record.sizes
+      and are_spread(result.layers, record.layers, record.rolls)
+      and have_flaws(result.layers, record.flaws)
+  }
+
   Job {
     cut: record.cut,
     style: record.style,
@@ -69,4 +130,12 @@ pub fn read_job(source: [u8]) -> Job {
     layers: spread_layers(record),
     stacks: record.sizes,
   }
+}
+
+pub fn read_job(source: [u8]) -> Job {
+  claim if succeeds { have_own_ids(result.rolls) }
+
+  // Reading is strict, so that a misspelled field can't be skipped without a word.
+  record = json.decode_strict<Record>(source) catch e { fail Invalid { message: "{e}" } }
+  as_job(record)
 }
