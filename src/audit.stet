@@ -15,6 +15,7 @@ pub type Audit {
   garments: Map<Garment, SeenGarment> = Map(),
   problems: List<Text> = [],
 }
+  claim @cloth_left.size == @job.rolls.size
 
 pub fn Audit.new(job: Job) -> Audit { Audit { job, cloth_left: job.rolls.map(roll => roll.spare) } }
 
@@ -34,6 +35,8 @@ fn Audit.complain(edit self, ticket: Ticket, problem: Str) {
 
 // Checks where the ticket says that the piece came from. `roll` is the one that the ticket names.
 fn Audit.check_source(edit self, ticket: Ticket, piece: Piece, roll: Size) {
+  proved require @job.has_piece(piece) and roll < @job.rolls.size
+
   own = @job.rolls[@job.layers[piece.layer].roll]
   if ticket.shade != own.shade {
     @complain(ticket, "{piece.id()} is in shade {ticket.shade}, and its garment in {own.shade}")
@@ -60,6 +63,8 @@ fn Audit.check_source(edit self, ticket: Ticket, piece: Piece, roll: Size) {
 
 // Checks the piece against the ones that are already in its garment and its bundle.
 fn Audit.check_place(edit self, ticket: Ticket, piece: Piece) {
+  proved require @job.has_piece(piece)
+
   garment = piece.garment()
   is_held = ticket.note == hold_note
   kind = BundleKind { stack: piece.stack, roll: @job.layers[piece.layer].roll, is_held }
@@ -98,6 +103,8 @@ pub fn Audit.add(edit self, ticket: Ticket) {
 
 // Says whether one roll in the garment's shade has enough left over for all its flawed pieces.
 fn Audit.could_recut(self, garment: Garment) -> Bool {
+  proved require @job.has_garment(garment)
+
   var needed: i128 = 0
   for piece in @job.flawed_pieces(garment) { needed += @job.length_of(piece) }
   shade = @job.rolls[@job.layers[garment.layer].roll].shade
@@ -109,6 +116,8 @@ fn Audit.could_recut(self, garment: Garment) -> Bool {
 }
 
 fn Audit.check_garment(edit self, garment: Garment) {
+  proved require @job.has_garment(garment)
+
   seen = @garments.get(garment)
   var lacks_replacement = false
   for part in 0..@job.stacks[garment.stack].parts.size {

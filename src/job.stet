@@ -121,6 +121,7 @@ pub fn Job.is_flawed(self, piece: Piece) -> Bool {
 }
 
 pub fn Job.length_of(self, piece: Piece) -> Millimeters {
+  require piece.stack < @stacks.size and piece.part < @stacks[piece.stack].parts.size
   claim result == @cloth_for(piece)
 
   // No recut is free, and whatever fits in the part's box fits in the cloth that's set aside.
@@ -138,7 +139,11 @@ pub fn Job.length_of(self, piece: Piece) -> Millimeters {
   along.1 - along.0
 }
 
-pub fn Piece.id(self) -> Text { piece_id(@stack + 1, @layer + 1, @part + 1) }
+pub fn Piece.id(self) -> Text {
+  require @stack < max_stacks and @layer < max_layers and @part < max_parts
+
+  piece_id(@stack + 1, @layer + 1, @part + 1)
+}
 
 pub fn Piece.garment(self) -> Garment { Garment { stack: @stack, layer: @layer } }
 

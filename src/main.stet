@@ -1,4 +1,6 @@
 // The `tickets` command: its arguments, files, messages and exit codes.
+must only panic explicitly
+
 import cli
 import io
 import system

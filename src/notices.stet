@@ -4,10 +4,14 @@ import ./job { Garment, Job, Piece }
 import ./plan { Plan }
 
 fn describe(job: Job, piece: Piece) -> Text {
+  proved require job.has_piece(piece)
+
   "{piece.id()} {job.stacks[piece.stack].parts[piece.part].name}"
 }
 
 fn recut_notices(job: Job, plan: Plan) -> List<Text> {
+  proved require every lot in plan.lots { lot.is_printable(job) }
+
   plan.lots.filter(lot => lot.kind is :replacement).map(lot => {
     piece = lot.first_piece()
     source = "{job.length_of(piece)} mm of {job.rolls[lot.roll].id}"
@@ -16,6 +20,8 @@ fn recut_notices(job: Job, plan: Plan) -> List<Text> {
 }
 
 fn hold_notices(job: Job, plan: Plan) -> List<Text> {
+  proved require every bundle in plan.bundles { bundle.is_sound(job, plan.recuts.incomplete) }
+
   var notices = List<Text>()
   for index, bundle in plan.bundles {
     if not bundle.is_held { continue }
@@ -45,5 +51,8 @@ fn stray_flaw_notices(job: Job) -> List<Text> {
 }
 
 pub fn for_cutter(job: Job, plan: Plan) -> List<Text> {
+  proved require every lot in plan.lots { lot.is_printable(job) }
+  proved require every bundle in plan.bundles { bundle.is_sound(job, plan.recuts.incomplete) }
+
   recut_notices(job, plan) + hold_notices(job, plan) + stray_flaw_notices(job)
 }

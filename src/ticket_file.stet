@@ -7,7 +7,8 @@ const lines_per_batch = 1000 * lines_per_ticket
 
 fn parse_batch(batch: [u8], lines_before: Int) -> List<Ticket> {
   OldWriter.parse(batch) catch e {
-    fail Damaged { line: lines_before + e.line, reason: e.reason }
+    line = lines_before.checked_add(e.line) else panic("the parser names a line of the batch")
+    fail Damaged { line, reason: e.reason }
   }
 }
 

@@ -11,7 +11,7 @@ pub fn Trace.new() -> Trace { Trace { by_origin: Map() } }
 pub fn Trace.add(edit self, ticket: Ticket) {
   origin = Origin { cut: ticket.cut, roll: ticket.roll, shade: ticket.shade }
   edit found = @by_origin.get_or_insert(origin, Yield {})
-  found.pieces += ticket.quantity()
+  found.pieces = found.pieces.checked_add(ticket.quantity()) else panic("no run reads 2^63 pieces")
   found.bundles.add(ticket.bundle)
   if not ticket.note.is_empty() { found.notes.add("  {ticket.title()}: {ticket.note}\n") }
 }
