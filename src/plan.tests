@@ -1,5 +1,6 @@
 import ./audit { Audit }
 import ./job { Flaw }
+import ./model { Sketch }
 import ./printout
 import ./samples { back, front, job_of }
 
@@ -74,4 +75,9 @@ test "any job's tickets read back, and pass the audit" (
   var audit = Audit.new(job)
   for lot in lots { audit.add(lot.ticket(job)) }
   expect audit.finish() == []
+}
+
+test "any job has the plain planner's tickets" (sketch: Sketch) {
+  job = sketch.job()
+  expect make_plan(job).lots.map(lot => lot.ticket(job)) == model.expected_tickets(job)
 }
