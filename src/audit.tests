@@ -1,3 +1,5 @@
+import ./judge
+import ./model { Sketch }
 import ./plan { make_plan }
 import ./samples { back, front, job_of }
 
@@ -109,4 +111,82 @@ test "cloth that went to other garments doesn't count against a hold" {
   expect problems_with_more_cloth(flawed, [700, 0, 0], [1399, 0, 0]).is_empty()
   expect problems_with_more_cloth(flawed, [700, 0, 0], [1400, 0, 0])
     == ["stack 1, layer 2 is held, though there is cloth to complete it"]
+}
+
+type Small = Int where 1 <= it <= 9
+type RollIndex = Int where 0 <= it <= 3
+
+// Something that happens to one ticket, or to the job after its tickets were printed.
+type Mishap =
+  | lose
+  | double
+  | move_to_end
+  | split
+  | set_bundle(Small)
+  | merge_bundles
+  | set_layers(Small, Small)
+  | set_roll(RollIndex)
+  | set_shade(RollIndex)
+  | misname(Field)
+  | hold
+  | remark
+  | take_note_of_next
+  | set_spare(RollIndex, Small)
+  | forget_flaws
+  | set_bundle_size(Small)
+
+type Field = cut | style | size | part_name
+type Mishaps = List<(u8, Mishap)> where it.size <= 2
+
+fn befall(mishap: Mishap, at: Size, edit tickets: List<Ticket>, edit job: Job) {
+  was = copy tickets[at]
+  match mishap {
+    :lose => _ = tickets.remove(at)
+    :double => tickets.push(was)
+    :move_to_end => tickets.push(tickets.remove(at))
+    :split => if was.quantity() > 1 {
+      tickets[at].last_layer -= 1
+      tickets.push(Ticket { ..was, first_layer: was.last_layer })
+    }
+    :set_bundle(bundle) => tickets[at].bundle = bundle
+    :merge_bundles => for edit ticket in tickets {
+      if ticket.bundle == was.bundle + 1 { ticket.bundle = was.bundle }
+    }
+    :set_layers(a, b) => tickets[at] = Ticket {
+      ..was,
+      first_layer: min(a, b),
+      last_layer: max(a, b),
+    }
+    :set_roll(roll) => tickets[at] = Ticket {
+      ..was,
+      roll: job.rolls[roll].id,
+      shade: job.rolls[roll].shade,
+    }
+    :set_shade(roll) => tickets[at].shade = job.rolls[roll].shade
+    :misname(:cut) => tickets[at].cut = "X"
+    :misname(:style) => tickets[at].style = "X"
+    :misname(:size) => tickets[at].size = "X"
+    :misname(:part_name) => tickets[at].part_name = "X"
+    :hold => tickets[at].note = model.hold
+    :remark => tickets[at].note = "RUSH"
+    :take_note_of_next => tickets[at].note = tickets[(at + 1) % tickets.size].note
+    :set_spare(roll, spare) => job.rolls[roll].spare = spare - 1
+    :forget_flaws => job.layers[at % job.layers.size].flaws.clear()
+    :set_bundle_size(size) => job.bundle_size = size
+  }
+}
+
+test "the audit is content just when a plain judge is" (sketch: Sketch, mishaps: Mishaps) {
+  var job = sketch.job()
+  var tickets = model.expected_tickets(job)
+  expect judge.keep_the_rules(job, tickets)
+  for (place, mishap) in mishaps {
+    if not tickets.is_empty() {
+      befall(mishap, Int(place) % tickets.size, edit tickets, edit job)
+    }
+  }
+
+  var audit = Audit.new(job)
+  for ticket in tickets { audit.add(ticket) }
+  expect audit.finish().is_empty() == judge.keep_the_rules(job, tickets)
 }
