@@ -1,6 +1,6 @@
 // These tests run the real main on a simulated machine.
 import server/scenarios { CommandResult, run_command, start_command, write_file }
-import ./old_writer { OldWriter }
+import ./old_writer { Damaged, OldPrinter, OldWriter }
 
 const shirts_job: Str = embed "../examples/shirts.json"
 const simple_job: Str = embed "../examples/simple.json"
@@ -51,6 +51,34 @@ test "nothing is printed if the old parser reads something else" with scenarios 
     OldWriter.parse.answer_next([])
     expect run_command("print simple")
       == refused(1, "the old parser misread a ticket, so none were printed")
+  })
+}
+
+test "nothing is printed if the old parser refuses a ticket in a later batch" with scenarios {
+  with_tool(() => {
+    write_file(
+      "long",
+      simple_job.replace("14", "501").replace(`"bundle_size": 12`, `"bundle_size": 1`),
+    )
+    tickets = run_command("print long").stdout
+    expect tickets.count("| CUT ") == 1002
+
+    OldWriter.parse.answer_next(OldWriter.parse(tickets[..tickets.size / 1002 * 1000]))
+    OldWriter.parse.answer_next(Damaged { line: 1, reason: "smudged" })
+    expect run_command("print long")
+      == refused(1, "the old parser misread a ticket, so none were printed")
+  })
+}
+
+test "a difference from the old printer is shown, and fails the comparison" with scenarios {
+  with_tool(() => {
+    first = simple_tickets[..simple_tickets.size / 4]
+    OldPrinter.next.answer_next(copy first.replace("TEE", "TOP").bytes)
+    expect run_command("compare simple") == CommandResult {
+      exit_code: 1,
+      stdout: "The old printer:\n{first.replace("TEE", "TOP")}This command:\n{first}",
+      stderr: "tickets: ticket 1 differs\n",
+    }
   })
 }
 

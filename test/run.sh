@@ -36,5 +36,8 @@ expect_text err 'no such file or folder'
 expect_exit 3 sh -c '"$PROGRAM" print "$1" > /dev/full' sh "$examples/simple.json"
 expect_text err 'the output is incomplete'
 
+expect_exit 3 sh -c '"$PROGRAM" trace tickets > /dev/full'
+expect_text err 'the output is incomplete'
+
 expect_exit 0 "$PROGRAM" --help
 expect_text out usage
