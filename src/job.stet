@@ -145,7 +145,11 @@ pub fn Piece.id(self) -> Text {
   piece_id(@stack + 1, @layer + 1, @part + 1)
 }
 
-pub fn Piece.garment(self) -> Garment { Garment { stack: @stack, layer: @layer } }
+pub fn Piece.garment(self) -> Garment {
+  claim result.piece(@part) == self
+
+  Garment { stack: @stack, layer: @layer }
+}
 
 pub fn Garment.piece(self, part: Size) -> Piece { Piece { stack: @stack, layer: @layer, part } }
 

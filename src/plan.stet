@@ -201,7 +201,11 @@ pub fn make_plan(job: Job) -> Plan {
   Plan { recuts: chosen, bundles: divided, lots }
 }
 
-pub fn Lot.first_piece(self) -> Piece { Piece { stack: @stack, layer: @from, part: @part } }
+pub fn Lot.first_piece(self) -> Piece {
+  claim result.layer == @from and (@has(result) or @to <= @from)
+
+  Piece { stack: @stack, layer: @from, part: @part }
+}
 
 pub fn Lot.ticket(self, job: Job) -> Ticket {
   proved require @is_printable(job)

@@ -19,6 +19,17 @@ pub proof fn shades_never_mix(job: Job, first: Lot, second: Lot) {
   spec a = first.ticket(job)
   spec b = second.ticket(job)
   claim if share_a_garment(a, b) or a.bundle == b.bundle { a.shade == b.shade }
+
+  // Both tickets are in one bundle, and each has the shade of that bundle's lowest layer.
+  garments_stay_together(job, first, second)
+  ticket_has_its_bundles_shade(job, first)
+  ticket_has_its_bundles_shade(job, second)
+}
+
+proof fn ticket_has_its_bundles_shade(job: Job, lot: Lot) {
+  require make_plan(job).lots.has(lot)
+  claim lot.ticket(job).shade
+    == job.rolls[job.layers[make_plan(job).bundles[lot.bundle].from].roll].shade
 }
 
 pub proof fn garments_stay_together(job: Job, first: Lot, second: Lot) {
@@ -27,6 +38,18 @@ pub proof fn garments_stay_together(job: Job, first: Lot, second: Lot) {
   spec a = first.ticket(job)
   spec b = second.ticket(job)
   claim if share_a_garment(a, b) { a.bundle == b.bundle }
+}
+
+// The tickets that share a bundle number are for one stack, and span no more layers than the limit.
+pub proof fn bundles_are_never_too_large(job: Job, first: Lot, second: Lot) {
+  require make_plan(job).lots.has(first) and make_plan(job).lots.has(second)
+
+  spec a = first.ticket(job)
+  spec b = second.ticket(job)
+
+  claim if a.bundle == b.bundle {
+    a.stack == b.stack and a.last_layer - b.first_layer < job.bundle_size
+  }
 }
 
 // Each lot makes one ticket, so a usable piece is on exactly one ticket, and no piece is on two.
@@ -61,13 +84,28 @@ pub proof fn only_whole_garments_are_sewn(job: Job, piece: Piece) {
   claim every lot in make_plan(job).lots {
     if lot.has(piece) {
       lacks_part = any other: Piece {
-        other.garment() == piece.garment()
+        other.stack == piece.stack
+          and other.layer == piece.layer
           and job.has_piece(other)
           and times_listed(make_plan(job).lots, other) == 0
       }
 
       (lot.kind is :held) == lacks_part
     }
+  }
+
+  // A lot is held just when its garments are incomplete, and only those have unlisted pieces.
+  plan = make_plan(job)
+  prove every lot in plan.lots {
+    if lot.has(piece) {
+      (lot.kind is :held) == plan.recuts.incomplete.has(piece.garment())
+    }
+  }
+
+  // The missing pieces are the flawed ones of the incomplete garments.
+  prove every other: Piece {
+    (job.has_piece(other) and times_listed(plan.lots, other) == 0)
+      == (job.is_spoiled(other) and plan.recuts.incomplete.has(other.garment()))
   }
 }
 
