@@ -84,17 +84,11 @@ pub fn divide(job: Job, incomplete: Set<Garment>) -> List<Bundle> {
 
   var bundles = List<Bundle>()
   for stack in 0..job.stacks.size {
-    invariant are_in_order(bundles) and every bundle in bundles { bundle.stack < stack }
-    invariant bundles.size <= stack * job.layers.size
-    invariant leave_no_gap(job, bundles) and comes_next(job, bundles, stack, 0)
-    invariant every garment: Garment {
-      bundles.count(bundle => bundle.has(garment))
-        == if job.has_garment(garment) and garment.stack < stack { 1 } else { 0 }
-    }
-
     var from: Size = 0
     while from < job.layers.size {
       invariant from <= job.layers.size and bundles.size <= stack * job.layers.size + from
+
+      // Every bundle so far lies before the garment that the next one starts at.
       invariant are_in_order(bundles) and every bundle in bundles { bundle.ends_by(stack, from) }
       invariant leave_no_gap(job, bundles)
       invariant if from < job.layers.size {

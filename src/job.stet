@@ -180,8 +180,6 @@ pub fn Job.flawed_pieces(self, garment: Garment) -> List<Piece> {
       flawed.has(piece) == (piece.garment() == garment and piece.part < part and @is_spoiled(piece))
     }
 
-    invariant flawed.sum(piece => @cloth_for(piece)) == @cloth_needed(garment, part)
-
     if @is_flawed(garment.piece(part)) { flawed.push(garment.piece(part)) }
   }
 

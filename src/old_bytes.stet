@@ -37,17 +37,11 @@ proof fn bundles_match(job: Job, bundles: [Bundle], stack: Int, layer: Int) {
   if bundles.last() is some(last) {
     index = bundles.size - 1
     earlier = bundles[..index]
-    prove every at in 0..index { earlier[..at] == bundles[..at] }
     bundles_match(job, earlier, last.stack, last.from)
     parts = job.stacks[last.stack].parts.size
     parts_match(job, last, index, parts)
-    flat_map_join(
-      whole_lots(job, earlier),
-      whole_lots_of_bundle(job, last, index),
-      lot => lot.text(job),
-    )
-    prove print_from(job, index + 2, last.stack + 1, last.from + 1 + job.bundle_size)
-      == print_from(job, index + 2, stack + 1, layer + 1)
+
+    // The old printer's next bundle is this one, and it goes on from where this one ends.
     prove print_from(job, index + 1, last.stack + 1, last.from + 1)
       == print_parts(job, index + 1, last.stack + 1, parts, last.from + 1, last.to)
         + print_from(job, index + 2, stack + 1, layer + 1)

@@ -149,7 +149,6 @@ fn lots_of_bundle(job: Job, chosen: Recuts, bundle: Bundle, index: Size) -> List
 
   var lots = List<Lot>()
   for part in 0..job.stacks[bundle.stack].parts.size {
-    invariant if job.is_flawless() { lots == whole_lots_of_bundle(job, bundle, index)[..part] }
     invariant every piece: Piece {
       is_done = bundle.has(piece.garment()) and piece.part < part
       times_listed(lots, piece) == once_if(is_done and is_supplied(job, chosen, piece))

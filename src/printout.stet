@@ -47,8 +47,6 @@ pub fn check_read_back(job: Job, lots: [Lot]) {
 
   var done: Size = 0
   while done < lots.size {
-    invariant done <= lots.size and every at in 0..done { was_read_back(job, lots[at]) }
-
     batch = lots[done..].first_items(batch_size)
     check_batch(job, batch)
     done += batch.size

@@ -20,9 +20,13 @@ pub proof fn shades_never_mix(job: Job, first: Lot, second: Lot) {
   spec b = second.ticket(job)
   claim if share_a_garment(a, b) or a.bundle == b.bundle { a.shade == b.shade }
 
-  // Both tickets are in one bundle, and each has the shade of that bundle's lowest layer.
+  // Both tickets are in one bundle.
   garments_stay_together(job, first, second)
+
+  // The first has the shade of that bundle's lowest layer.
   ticket_has_its_bundles_shade(job, first)
+
+  // So has the second.
   ticket_has_its_bundles_shade(job, second)
 }
 

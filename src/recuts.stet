@@ -183,13 +183,7 @@ pub fn choose(job: Job) -> Recuts {
       and chosen.leaves(job, left)
       and chosen.misses_no_roll(job, left)
 
-    for layer in 0..job.layers.size {
-      invariant chosen.is_sound_below(job, stack, layer)
-        and chosen.leaves(job, left)
-        and chosen.misses_no_roll(job, left)
-
-      chosen.repair(job, Garment { stack, layer }, edit left)
-    }
+    for layer in 0..job.layers.size { chosen.repair(job, Garment { stack, layer }, edit left) }
   }
 
   chosen

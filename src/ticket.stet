@@ -57,28 +57,11 @@ pub spec fn says_replaces(note: [u8], stack: Int, layer: Int, part: Int, roll: [
     and note[22..] == roll
 }
 
-// A number that's small enough for its field fills it exactly, and reads back.
-proof fn number_fills(number: Int, width: Int) {
-  require (width == 2 and 0 <= number <= 99)
-    or (width == 3 and 0 <= number <= 999)
-    or (width == 5 and 0 <= number <= 99_999)
-  claim zero_padded(number, width).size == width
-  claim every byte in zero_padded(number, width) { '0' <= byte <= '9' }
-  claim parsed_int(zero_padded(number, width)) == some(number)
-
-  number_reads_back(number, width)
-  int_reads_back(number, width)
-  prove decimal(number).size <= width by { unfold decimal(number) 5 }
-}
-
 // Names a piece by its stack, layer and part, as in 02-015-01.
 pub fn piece_id(stack: StackNumber, layer: LayerNumber, part: PartNumber) -> Text {
   claim reads_as_piece(result, stack, layer, part)
   claim every byte in result.bytes { byte is ' '..='~' }
 
-  proof number_fills(stack, 2)
-  proof number_fills(layer, 3)
-  proof number_fills(part, 2)
   "{stack.zero_pad(2)}-{layer.zero_pad(3)}-{part.zero_pad(2)}"
 }
 
@@ -114,11 +97,7 @@ fn check_number(body: [u8]) -> Int {
   claim result == big_endian(body) % 97
 
   var remainder = 0
-  for at, byte in body {
-    invariant remainder == big_endian(body[..at]) % 97
-
-    remainder = (remainder * 256 + byte) % 97
-  }
+  for byte in body { remainder = (remainder * 256 + byte) % 97 }
 
   remainder
 }
