@@ -17,7 +17,7 @@ Ship the whole of out/.
   bundles to hold, and which flaws touch no piece.
 - **`trace TICKETS`** reads tickets with the old parser, from a file or from `-`, and says which
   bundles each roll went into. With `--job JOB`, it also reports pieces that are missing, doubled
-  or on the wrong ticket.
+  or on the wrong ticket, and garments that are held although a roll could complete them.
 - **`compare JOB`** compares a flawless single-roll job's tickets with the old printer's bytes.
 
 It exits with 1 if a check finds a problem, 2 for input that it can't use, and 3 if output was lost.
@@ -51,24 +51,45 @@ The layout has room for 999 layers, 99 stacks, 99 parts in a stack, and names of
 characters. NOTES.md has the rules for bundles and recuts.
 
 ## How sure it is
-**Proved** for every job that gets its tickets, about the tickets' fields (src/promises.stet,
-src/plan.stet, src/recuts.stet and src/bundles.stet):
+**Proved** for every job, about its tickets (src/promises.stet, src/plan.stet, src/recuts.stet and
+src/bundles.stet):
+- Planning always ends, without a panic, and every number and note fits its field on the ticket.
 - All the tickets for one garment are in one bundle, and all the tickets in a bundle have one shade.
-- Every usable piece is on exactly one ticket, which names its roll and that roll's shade.
+- A ticket has the cut, style, size and part name of its pieces.
+- Every usable piece is on exactly one ticket, which names its roll and that roll's shade. A piece
+  is usable unless a flaw in its layer shares a spot with its box (src/job.stet).
 - A flawed piece is listed only by its replacement, at most once. The replacement names its own
-  roll, which is in the same shade, and has a note made from the piece and the roll it came from.
+  roll, which is in the same shade, and its note reads as that piece's stack, layer, part and roll.
 - A ticket is marked HOLD just when its garments lack a piece.
-- No bundle is over the bundle size, and the recuts from a roll never add up to more than its spare
-  length.
+- No bundle is over the bundle size. One ends sooner only at the top of its stack, where the roll
+  changes, or between held and whole garments.
+- The recuts from a roll, each as long as its part, never add up to more than its spare length.
 - A garment is held only if no single roll in its shade has enough left over to complete it.
 
-**Checked on every run:** `print` prints nothing until the old parser has read every ticket back
-with the fields that were meant.
+**Proved** about what's read and printed, with where each proof stops:
+- A job that's accepted has just the rolls, sizes, layers and flaws of its record, and no two of its
+  rolls share an id (src/job_file.stet). Decoding the JSON into that record is only tested, and so
+  is accepting a valid job.
+- If `print` succeeds, its standard output is each of those tickets once, and nothing else
+  (src/main.stet and src/printout.stet). Its exit codes are only tested.
+- Every ticket is in the old layout, and a flawless single-roll job has the old printer's bytes
+  (src/ticket.stet and src/old_bytes.stet). Both are proved against src/old_printer.stet, a copy of
+  the Python printer's logic that was made by hand. That the Python itself gives those bytes is only
+  tested, on generated jobs and on two with the most layers and stacks.
+- No index, sum or field in src/'s Stet code is ever out of range, apart from counts that would have
+  to pass 2^63 and the line number that the old parser reports. That doesn't cover Stet's libraries,
+  a crash in Python, or running out of memory.
 
-**Only tested:** that simple jobs match the old printer's bytes, reading a job, finding which pieces
-a flaw touches and how long they are, the wording of notes and notices, that bundles are as full as
-they can be, which roll of a shade is preferred, `trace`, the Python module, and that no job makes
-the program panic.
+**Checked on every run:** the old parser has to read each ticket back with the fields that were
+meant. It's proved that `print` writes no ticket until all that it will write have passed.
+
+**Only tested:**
+- Which roll of a shade is preferred, which garments get the spare cloth first, and the order and
+  splitting of a flawed job's tickets. These are compared with a plain planner (src/model.tests).
+- What `trace` reports. The verdict of `trace --job` is compared with a plain judge's
+  (src/judge.tests), on tickets and jobs that were tampered with. It uses the same code as the
+  planner to find flaws, lengths and notes, and that code is proved.
+- The notices for the cutter, the verdict of `compare`, and the Python module.
 
 About 100,000 tickets print in 2 seconds. The largest job that the layout allows has 9.8
 million, and takes under 4 minutes and about 530 MB.
