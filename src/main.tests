@@ -38,6 +38,16 @@ test "the cutter is told of recuts, holds and flaws that touch nothing" with sce
   })
 }
 
+test "a print whose notices were lost fails" with scenarios {
+  with_tool(() => {
+    tickets = run_command("print shirts").stdout
+    Stderr.write.answer_next(:failed(each(:full, :closed, :other)))
+    printed = run_command("print shirts")
+    expect printed.exit_code == 3 and printed.stdout == tickets
+    expect printed.stderr.starts_with(`tickets: the output is incomplete: "standard error": `)
+  })
+}
+
 test "a job that can't be read is refused" with scenarios {
   with_tool(() => {
     expect run_command("print x") == refused(2, `"x": no such file or folder`)

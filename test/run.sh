@@ -39,5 +39,9 @@ expect_text err 'the output is incomplete'
 expect_exit 3 sh -c '"$PROGRAM" trace tickets > /dev/full'
 expect_text err 'the output is incomplete'
 
+# Standard error only matters if the job has notices for the cutter.
+expect_exit 3 sh -c '"$PROGRAM" print "$1" 2> /dev/full' sh "$examples/shirts.json"
+expect_exit 0 sh -c '"$PROGRAM" print "$1" 2> /dev/full' sh "$examples/simple.json"
+
 expect_exit 0 "$PROGRAM" --help
 expect_text out usage
