@@ -4,6 +4,7 @@ must only panic explicitly
 import cli
 import io
 import system
+import unix { Stderr }
 import ./audit { Audit }
 import ./job { Job }
 import ./job_file
@@ -129,6 +130,11 @@ fn compare_printers(job: Job) {
 }
 
 fn run(command: Command) {
+  // No command succeeds after losing something that it wrote to standard error.
+  claim if succeeds {
+    every Stderr.write(_) returned outcome { outcome is :done }
+  }
+
   claim if succeeds and command is :print(_) {
     any load_job(_) returned job { io.printed() == text_of(job, plan.make_plan(job).lots) }
   }
