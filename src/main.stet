@@ -52,6 +52,15 @@ fn output(fill: fn(fn([u8]) fails io.Error) fails io.Error) {
   io.with_stdout(fill) catch e { fail incomplete(e) }
 }
 
+// The notices are part of the output, so this can't use io.print_error, which ignores a failure.
+fn tell_cutter(lines: [Text]) {
+  for line in lines {
+    if Stderr.write("{line}\n") is :failed(reason) {
+      fail incomplete(io.Error { path: "standard error", reason })
+    }
+  }
+}
+
 fn print_tickets(job: Job) {
   // The output is one ticket for each of the plan's lots, in order, and nothing else.
   claim if succeeds { io.printed() == text_of(job, plan.make_plan(job).lots) }
@@ -73,7 +82,7 @@ fn print_tickets(job: Job) {
   }
 
   printout.write(job, planned.lots) catch e { fail incomplete(e) }
-  for notice in notices.for_cutter(job, planned) { io.print_error(notice) }
+  tell_cutter(notices.for_cutter(job, planned))
 }
 
 fn read_tickets(file: cli.FileOrDash, visit: fn(Ticket)) {
