@@ -1,5 +1,7 @@
+import ./model { Sketch }
 import ./plan { make_plan }
 import ./samples { back, front, job_of }
+import ./ticket { Ticket }
 
 test "a hold doesn't blame the shade when its rolls have the cloth between them" {
   // The back comes first, and takes R1's cloth. It could have come from R2, and the front from R1.
@@ -8,4 +10,74 @@ test "a hold doesn't blame the shade when its rolls have the cloth between them"
   expect for_cutter(job, make_plan(job)) == [
     "bundle 1: HOLD, no single roll of shade A has enough left to recut 01-001-01 BACK, 01-001-02 FRONT",
   ]
+}
+
+fn length_on(ticket: Ticket, job: Job) -> Int {
+  model.length(job.stacks[ticket.stack - 1].parts[ticket.part - 1])
+}
+
+// What the tickets' replacements leave on each roll of the shade.
+fn cloth_left(job: Job, tickets: [Ticket], shade: Str) -> List<Int> {
+  job.rolls.filter(roll => roll.shade == shade).map(roll => {
+    recuts = tickets.filter(each => each.note.starts_with("REPLACES") and each.roll == roll.id)
+    roll.spare - recuts.sum(each => length_on(each, job))
+  })
+}
+
+// Tries every way of sharing the lengths among the rolls.
+fn could_share(lengths: [Int], left: [Int]) -> Bool {
+  length = lengths.first() else return true
+  for roll in 0..left.size {
+    var rest = copy left
+    rest[roll] -= length
+    if rest[roll] >= 0 and could_share(lengths[1..], rest) { return true }
+  }
+
+  false
+}
+
+// Each garment that lacks pieces has a notice, which names them and gives a reason that's true.
+fn check_holds(job: Job) {
+  tickets = model.expected_tickets(job)
+  var notices = for_cutter(job, make_plan(job)).filter(each => each.contains("HOLD"))
+  for stack_index, stack in job.stacks {
+    for layer_index, layer in job.layers {
+      own = tickets.filter(
+        each => each.stack == stack_index + 1
+          and each.first_layer <= layer_index + 1 <= each.last_layer
+      )
+      var names = List<Text>(), lengths = List<Int>()
+      for at, part in stack.parts {
+        if own.any(each => each.part == at + 1) { continue }
+        names.push("0{stack_index + 1}-00{layer_index + 1}-0{at + 1} {part.name}")
+        lengths.push(model.length(part))
+      }
+
+      if names.is_empty() { continue }
+      notice = notices.remove(0)
+      expect own.all(each => notice.starts_with("bundle {each.bundle}: HOLD, "))
+      expect notice.ends_with(" to recut {names.join(", ")}")
+
+      shade = job.rolls[layer.roll].shade
+      left = cloth_left(job, tickets, shade)
+      if notice.contains("too little of shade {shade} ") {
+        expect not could_share(lengths, left)
+      } else {
+        expect notice.contains("no single roll of shade {shade} has enough left")
+        expect left.all(each => each < lengths.sum())
+      }
+    }
+  }
+
+  expect notices.is_empty()
+}
+
+test "any job's holds are reported truly" (sketch: Sketch) { check_holds(sketch.job()) }
+
+// A generated job seldom has just enough cloth, so this tries every small amount.
+test "a hold is reported truly however the cloth is divided between two rolls" {
+  var job = job_of([0], 5, [front(1), back(1)], [each(0..=5), each(0..=5), 9])
+  job.stacks[0].parts[0].along = (0, each(1..=3))
+  job.stacks[0].parts[1].along = (0, each(1..=3))
+  check_holds(job)
 }
