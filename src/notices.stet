@@ -19,6 +19,16 @@ fn recut_notices(job: Job, plan: Plan) -> List<Text> {
   })
 }
 
+// The planner doesn't try every way to share several recuts among a shade's rolls, so then it can't
+// say that the shade has too little.
+fn shortage(shade: Str, pieces: Int) -> Text {
+  if pieces == 1 {
+    "too little of shade {shade}"
+  } else {
+    "no single roll of shade {shade} has enough left"
+  }
+}
+
 fn hold_notices(job: Job, plan: Plan) -> List<Text> {
   proved require every bundle in plan.bundles { bundle.is_sound(job, plan.recuts.incomplete) }
 
@@ -29,7 +39,7 @@ fn hold_notices(job: Job, plan: Plan) -> List<Text> {
     for layer in bundle.from..bundle.to {
       flawed = job.flawed_pieces(Garment { stack: bundle.stack, layer })
       names = flawed.map(piece => describe(job, piece)).join(", ")
-      notices.push("bundle {index + 1}: HOLD, too little of shade {shade} to recut {names}")
+      notices.push("bundle {index + 1}: HOLD, {shortage(shade, flawed.size)} to recut {names}")
     }
   }
 
