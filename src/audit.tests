@@ -1,3 +1,4 @@
+import ./job { Part }
 import ./judge
 import ./model { Sketch }
 import ./plan { make_plan }
@@ -35,6 +36,12 @@ test "lost replacements are found when they were all that a garment had" {
   expect problems_in(job_of([0], 2, flawed, [1200, 0, 0]), tickets => tickets.remove_range(0, 2))
     == ["stack 1, layer 1 has no replacements, though there is cloth for them"]
   expect problems_in(job_of([0], 2, flawed, [1199, 0, 9000]), _ => {}).is_empty()
+}
+
+test "lost replacements are found when they came from two rolls" {
+  job = job_of([0], 2, [front(1), back(1)], [700, 500, 0])
+  expect problems_in(job, tickets => tickets.remove_range(0, 2))
+    == ["stack 1, layer 1 has no replacements, though there is cloth for them"]
 }
 
 test "a ticket that's printed twice is found" {
@@ -104,6 +111,16 @@ test "a garment that's held while a roll of its shade could complete it is found
   expect problems_with_more_cloth([front(2)], [0, 0, 0], each([700, 0, 0], [0, 700, 0]))
     == ["stack 1, layer 2 is held, though there is cloth to complete it"]
   expect problems_with_more_cloth([front(2)], [0, 0, 0], [699, 699, 9000]).is_empty()
+}
+
+test "a garment that's held while print would complete it from two rolls is found" {
+  var job = job_of([0], 2, [front(1), back(1)])
+  job.stacks[0].parts.push(Part { name: "CUFF", along: (0, 100), across: (1200, 1300) })
+  held = make_plan(job).lots.map(lot => lot.ticket(job))
+  job.rolls[0].spare = 700
+  job.rolls[1].spare = 500
+  expect problems_in(job, tickets => tickets = held)
+    == ["stack 1, layer 1 is held, though there is cloth to complete it"]
 }
 
 test "cloth that went to other garments doesn't count against a hold" {
