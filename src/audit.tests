@@ -130,6 +130,31 @@ test "cloth that went to other garments doesn't count against a hold" {
     == ["stack 1, layer 2 is held, though there is cloth to complete it"]
 }
 
+// Print's tickets pass the audit, and don't once any are lost. This asks no judge, since one that's
+// written from the audit's rules would share their mistakes.
+fn check_loss(job: Job, is_lost: fn(Size) -> Bool) {
+  var audit = Audit.new(job), is_whole = true
+  for at, lot in make_plan(job).lots {
+    if is_lost(at) { is_whole = false } else { audit.add(lot.ticket(job)) }
+  }
+
+  expect audit.finish().is_empty() == is_whole
+}
+
+test "any job's lost tickets are found" (sketch: Sketch, lost: List<Bool>) {
+  check_loss(sketch.job(), at => lost.get(at) == true)
+}
+
+// A generated job seldom has just enough cloth, so this tries every small amount.
+test "lost tickets are found however the cloth is divided between two rolls" {
+  flawed = [front(1), back(1), front(2), back(2)]
+  var job = job_of([0, 0], 2, flawed, [each(0..=4), each(0..=4), 0])
+  job.stacks[0].parts[0].along = (0, each(1, 2))
+  job.stacks[0].parts[1].along = (0, 1)
+  lost = each(0..16)  // This has a bit for each of the first four tickets.
+  check_loss(job, at => at < 4 and ((lost >> at) & 1) == 1)
+}
+
 type Small = Int where 1 <= it <= 9
 type RollIndex = Int where 0 <= it <= 3
 
