@@ -29,4 +29,4 @@
 - `compare` refuses a job with any recorded flaw, even one that touches no piece.
 - `trace` stops at the first damaged ticket, and refuses an empty file. It takes LF or CR LF line endings.
 - `trace --job` accepts any order and any bundling that keeps the rules. A note that isn't the HOLD note, and doesn't begin with REPLACES, is just a remark.
-- `trace --job` reports a held garment if one roll in its shade could complete it, with what the tickets' replacements leave. It doesn't try to combine rolls.
+- `trace --job` reports a held garment if what the tickets' replacements leave could complete it, either from one roll in its shade or from the rolls that `print` would use. It tries no other way to combine rolls.

@@ -1,6 +1,7 @@
 // Checks a set of tickets against their job. It goes by the rules and not by the plan, so it also
 // accepts tickets that were bundled another way, and it's a second opinion on the planner.
 import ./job { Garment, Job, Millimeters, Piece }
+import ./recuts { Recuts }
 import ./ticket { BundleNumber, Ticket, hold_note, replacement_note }
 
 // What all the garments in a bundle have in common.
@@ -10,14 +11,17 @@ data SeenGarment { bundle: BundleNumber, is_held: Bool, parts: Set<Size> = Set()
 
 pub type Audit {
   job: read Job,
+  planned: Recuts,  // This only suggests how a garment could have been completed.
   cloth_left: List<Millimeters>,
   bundles: Map<BundleNumber, SeenBundle> = Map(),
   garments: Map<Garment, SeenGarment> = Map(),
   problems: List<Text> = [],
 }
-  claim @cloth_left.size == @job.rolls.size
+  claim @cloth_left.size == @job.rolls.size and @planned.is_sound(@job)
 
-pub fn Audit.new(job: Job) -> Audit { Audit { job, cloth_left: job.rolls.map(roll => roll.spare) } }
+pub fn Audit.new(job: Job) -> Audit {
+  Audit { job, planned: recuts.choose(job), cloth_left: job.rolls.map(roll => roll.spare) }
+}
 
 fn is_for_job(ticket: Ticket, job: Job) -> Bool {
   stack = job.stacks.get(ticket.stack - 1) else return false
@@ -102,7 +106,7 @@ pub fn Audit.add(edit self, ticket: Ticket) {
 }
 
 // Says whether one roll in the garment's shade has enough left over for all its flawed pieces.
-fn Audit.could_recut(self, garment: Garment) -> Bool {
+fn Audit.could_recut_from_one_roll(self, garment: Garment) -> Bool {
   proved require @job.has_garment(garment)
 
   var needed: i128 = 0
@@ -113,6 +117,22 @@ fn Audit.could_recut(self, garment: Garment) -> Bool {
   }
 
   false
+}
+
+// Says whether the rolls that the planner would recut the garment from still have the cloth.
+// Choosing again from what's left could find a way that the planner missed, and so reject its own
+// tickets.
+fn Audit.could_recut_as_planned(self, garment: Garment) -> Bool {
+  proved require @job.has_garment(garment)
+
+  var left = copy @cloth_left
+  for piece in @job.flawed_pieces(garment) {
+    recut = @planned.by_piece.get(piece) else return false
+    if left[recut.roll] < recut.length { return false }
+    left[recut.roll] -= recut.length
+  }
+
+  true
 }
 
 fn Audit.check_garment(edit self, garment: Garment) {
@@ -130,7 +150,8 @@ fn Audit.check_garment(edit self, garment: Garment) {
     }
   }
 
-  if lacks_replacement and @could_recut(garment) {
+  if lacks_replacement
+      and (@could_recut_from_one_roll(garment) or @could_recut_as_planned(garment)) {
     place = "stack {garment.stack + 1}, layer {garment.layer + 1}"
 
     // A garment that's flawed all over has no tickets but its replacements, which may be lost.

@@ -1,4 +1,4 @@
-import ./job { Part }
+import ./job { Flaw, Part }
 import ./judge
 import ./model { Sketch }
 import ./plan { make_plan }
@@ -153,6 +153,24 @@ test "lost tickets are found however the cloth is divided between two rolls" {
   job.stacks[0].parts[1].along = (0, 1)
   lost = each(0..16)  // This has a bit for each of the first four tickets.
   check_loss(job, at => at < 4 and ((lost >> at) & 1) == 1)
+}
+
+// The lower garment is held, and the upper one then takes 3 mm of R1. If rolls were chosen again
+// after that, the lower one would fit.
+test "print's own hold passes, even if less cloth would have led to a better choice" {
+  var job = job_of([0, 0], 2, [], [7, 9, 7])
+  job.rolls[2].shade = "A"
+  lengths: List<Size> = [5, 7, 4, 4, 3]
+  job.stacks[0].parts = List.filled_by(5, at => Part {
+    name: "P{at}",
+    along: (0, lengths[at]),
+    across: (at * 10, at * 10 + 5),
+  })
+
+  job.layers[0].flaws.push(Flaw { along: (0, 0), across: (0, 35) })
+  job.layers[1].flaws.push(Flaw { along: (0, 0), across: (40, 45) })
+  expect make_plan(job).bundles[0].is_held
+  expect problems_in(job, _ => {}).is_empty()
 }
 
 type Small = Int where 1 <= it <= 9

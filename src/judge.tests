@@ -1,6 +1,6 @@
 // A slow, plain judge of tickets, written from NOTES.md. It must not call the code that it checks.
 import ./job { Job }
-import ./model { hold, is_bad, length, replacing }
+import ./model { expected_tickets, hold, is_bad, length, replacing }
 import ./ticket { Ticket }
 
 // One piece on one ticket, with its layer counted from 1.
@@ -56,6 +56,15 @@ fn garment_is_right(job: Job, stack: Size, layer: Size, all_entries: [Entry]) ->
   for at, left in cloth_left(job, all_entries) {
     is_in_shade = job.rolls[at].shade == job.rolls[job.layers[layer].roll].shade
     if is_in_shade and left >= needed { return false }
+  }
+
+  // Nor may there be cloth for the replacements that the plain planner would give it.
+  planned = expected_tickets(job)
+    .filter(each => each.stack == stack + 1 and each.first_layer == layer + 1)
+    .map(ticket => Entry { ticket, layer: layer + 1 })
+    .filter(each => each.is_replacement())
+  if not planned.is_empty() and cloth_left(job, planned + all_entries).all(left => left >= 0) {
+    return false
   }
 
   entries.all(each => each.is_held())
