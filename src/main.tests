@@ -157,6 +157,19 @@ test "a hold doesn't agree with a job that has the cloth for a recut" with scena
   })
 }
 
+test "no tickets agree with a job that has none, and are refused for any other" with scenarios {
+  with_tool(() => {
+    flaw = `"flaws": [{"layer": 1, "along": [10, 20], "across": [0, 1100]}], "sizes"`
+    write_file("ruined", simple_job.replace("14", "1").replace(`"sizes"`, flaw))
+    printed = run_command("print ruined")
+    expect printed.exit_code == 0 and printed.stdout == ""
+    expect run_command("trace - --job ruined", input: "")
+      == CommandResult { stdout: "the tickets agree with the job\n" }
+    expect run_command("trace - --job simple", input: "")
+      == refused(2, "-: line 1: there are no tickets")
+  })
+}
+
 test "tickets are read with either line ending, and across batches" with scenarios {
   with_tool(() => {
     write_file("tickets", simple_tickets.replace("\n", each("\n", "\r\n")).repeat(250))
