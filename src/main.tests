@@ -1,5 +1,7 @@
 // These tests run the real main on a simulated machine.
+import json
 import server/scenarios { CommandResult, run_command, start_command, write_file }
+import ./model { Sketch }
 import ./old_writer { Damaged, OldPrinter, OldWriter }
 
 const shirts_job: Str = embed "../examples/shirts.json"
@@ -167,6 +169,39 @@ test "no tickets agree with a job that has none, and are refused for any other" 
       == CommandResult { stdout: "the tickets agree with the job\n" }
     expect run_command("trace - --job simple", input: "")
       == refused(2, "-: line 1: there are no tickets")
+  })
+}
+
+fn record_of(job: Job) -> Text {
+  var layers = List<Text>(), flaws = List<Text>()
+  for at, layer in job.layers {
+    layers.push("\{\"roll\": {json.encode(job.rolls[layer.roll].id)}, \"count\": 1}")
+    for flaw in layer.flaws {
+      flaws.push("""
+        \{"layer": {at + 1}, "along": {json.encode(flaw.along)}, "across": {json.encode(flaw.across)}}
+        """)
+    }
+  }
+
+  """
+    \{
+      "cut": "{job.cut}", "style": "{job.style}", "bundle_size": {job.bundle_size},
+      "rolls": {json.encode(job.rolls)}, "sizes": {json.encode(job.stacks)},
+      "layers": [{layers.join(", ")}], "flaws": [{flaws.join(", ")}]
+    }
+    """
+}
+
+test "any job's record is printed, and traced back to it" (sketch: Sketch) with scenarios {
+  job = sketch.job()
+  with_tool(() => {
+    write_file("job", record_of(job))
+    printed = run_command("print job")
+    expect printed.exit_code == 0
+    expect OldWriter.parse(printed.stdout) == model.expected_tickets(job)
+
+    checked = run_command("trace - --job job", input: printed.stdout)
+    expect checked.exit_code == 0 and checked.stdout.ends_with("the tickets agree with the job\n")
   })
 }
 
