@@ -27,6 +27,6 @@
 - Shades and roll ids are compared exactly, so `A` and `a` are different shades.
 - A job is refused if it has a field that isn't known, or lists a roll twice.
 - `compare` refuses a job with any recorded flaw, even one that touches no piece.
-- `trace` stops at the first damaged ticket, and refuses an empty file. It takes LF or CR LF line endings.
+- `trace` stops at the first damaged ticket, and refuses an empty file, unless `--job` names a job that has no tickets. It takes LF or CR LF line endings.
 - `trace --job` accepts any order and any bundling that keeps the rules. A note that isn't the HOLD note, and doesn't begin with REPLACES, is just a remark.
 - `trace --job` reports a held garment if what the tickets' replacements leave could complete it, either from one roll in its shade or from the rolls that `print` would use. It tries no other way to combine rolls.

@@ -96,9 +96,14 @@ fn read_tickets(file: cli.FileOrDash, visit: fn(Ticket)) {
   }
 }
 
+fn no_tickets(file: cli.FileOrDash) -> Failure {
+  Failure { trouble: :bad_input, message: "{file.text()}: line 1: there are no tickets" }
+}
+
 fn trace_tickets(file: cli.FileOrDash) {
   var traced = Trace.new()
   read_tickets(file, ticket => traced.add(ticket))
+  if traced.is_empty() { fail no_tickets(file) }
   output(add => add(traced.report()))
 }
 
@@ -108,6 +113,9 @@ fn audit_tickets(file: cli.FileOrDash, job: Job) {
     traced.add(ticket)
     audited.add(ticket)
   })
+
+  // A job has no tickets if all its pieces are flawed, and none can be recut.
+  if traced.is_empty() and not plan.make_plan(job).lots.is_empty() { fail no_tickets(file) }
 
   problems = audited.finish()
   output(add => {

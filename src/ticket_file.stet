@@ -25,6 +25,5 @@ pub fn each_ticket(take input: io.Reader, visit: fn(Ticket)) {
     }
   })
 
-  if lines_read == 0 { fail Damaged { line: 1, reason: "there are no tickets" } }
   for ticket in parse_batch(batch, lines_parsed) { visit(ticket) }
 }

@@ -8,6 +8,8 @@ pub type Trace { by_origin: Map<Origin, Yield> }
 
 pub fn Trace.new() -> Trace { Trace { by_origin: Map() } }
 
+pub fn Trace.is_empty(self) -> Bool { @by_origin.is_empty() }
+
 pub fn Trace.add(edit self, ticket: Ticket) {
   origin = Origin { cut: ticket.cut, roll: ticket.roll, shade: ticket.shade }
   edit found = @by_origin.get_or_insert(origin, Yield {})
