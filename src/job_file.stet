@@ -111,16 +111,25 @@ fn spread_layers(record: Record) -> List<Layer> {
   layers
 }
 
-fn as_job(record: Record) -> Job {
-  claim if succeeds {
-    result.cut == record.cut
-      and result.style == record.style
-      and result.bundle_size == record.bundle_size
-      and result.rolls == record.rolls
-      and result.stacks == record.sizes
-      and are_spread(result.layers, record.layers, record.rolls)
-      and have_flaws(result.layers, record.flaws)
+spec fn Record.describes(self, job: Job) -> Bool {
+  job.cut == @cut
+    and job.style == @style
+    and job.bundle_size == @bundle_size
+    and job.rolls == @rolls
+    and job.stacks == @sizes
+    and are_spread(job.layers, @layers, @rolls)
+    and have_flaws(job.layers, @flaws)
+}
+
+// These bytes are the JSON of a record of this job.
+pub spec fn describes(source: [u8], job: Job) -> Bool {
+  any record: Record {
+    json.means_strictly(json.unmarked(source), record) and record.describes(job)
   }
+}
+
+fn as_job(record: Record) -> Job {
+  claim if succeeds { record.describes(result) }
 
   Job {
     cut: record.cut,
@@ -134,6 +143,7 @@ fn as_job(record: Record) -> Job {
 
 pub fn read_job(source: [u8]) -> Job {
   claim if succeeds { have_own_ids(result.rolls) }
+  claim if succeeds { describes(source, result) }
 
   // Reading is strict, so that a misspelled field can't be skipped without a word.
   record = json.decode_strict<Record>(source) catch e { fail Invalid { message: "{e}" } }

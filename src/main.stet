@@ -38,6 +38,12 @@ table Trouble  | exit_code: u8 {
 type Failure { trouble: Trouble, message: Text }
 
 fn load_job(file: cli.File) -> Job {
+  claim if succeeds {
+    any io.read(path, _) returned source {
+      path == file.path() and job_file.describes(source, result)
+    }
+  }
+
   source = io.read(file.path()) catch e { fail Failure { trouble: :bad_input, message: "{e}" } }
   job_file.read_job(source) catch e {
     fail Failure { trouble: :bad_input, message: "{file}: {e.message}" }
@@ -152,8 +158,10 @@ fn run(command: Command) {
     every Stderr.write(_) returned outcome { outcome is :done }
   }
 
-  claim if succeeds and command is :print(_) {
-    any load_job(_) returned job { io.printed() == text_of(job, plan.make_plan(job).lots) }
+  claim if succeeds and command is :print(file) {
+    any load_job(loaded) returned job {
+      loaded == file and io.printed() == text_of(job, plan.make_plan(job).lots)
+    }
   }
 
   match command {
