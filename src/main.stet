@@ -60,6 +60,10 @@ fn output(fill: fn(fn([u8]) fails io.Error) fails io.Error) {
 
 // The notices are part of the output, so this can't use io.print_error, which ignores a failure.
 fn tell_cutter(lines: [Text]) {
+  claim if succeeds {
+    Stderr.write.calls.flat_map(call => call.args.bytes) == lines.flat_map(line => "{line}\n".bytes)
+  }
+
   for line in lines {
     if Stderr.write("{line}\n") is :failed(reason) {
       fail incomplete(io.Error { path: "standard error", reason })
@@ -70,6 +74,13 @@ fn tell_cutter(lines: [Text]) {
 fn print_tickets(job: Job) {
   // The output is one ticket for each of the plan's lots, in order, and nothing else.
   claim if succeeds { io.printed() == text_of(job, plan.make_plan(job).lots) }
+
+  // The cutter is told of the plan that was printed.
+  claim if succeeds {
+    any notices.for_cutter(told_job, told) returned lines {
+      told_job == job and identical(told, plan.make_plan(job)) and tell_cutter(lines) returned _
+    }
+  }
 
   // No ticket is printed until the old parser has read them all back.
   claim before io.with_stdout(_) { printout.check_read_back returned _ }
@@ -173,6 +184,15 @@ fn run(command: Command) {
 }
 
 fn main() -> u8 {
+  // Exit code 0 means that the command succeeded, and nothing is added to its output.
+  claim if result == 0 { run never failed }
+  claim before run(asked) {
+    any cli.read<Command>(_, _, _, _, _) returned given { given == asked }
+  }
+
+  claim every cli.read<Command>(_, _, _, _, _) returned _ { run.calls.size == 1 }
+  claim never uses Stdout except [run, cli.read, cli.report]
+
   command = cli.read<Command>("tickets") catch e { return cli.report(e) }
   run(command) catch failure {
     return io.report(failure.trouble.exit_code, "tickets: {system.unquoted_line(failure.message)}")
