@@ -1,3 +1,4 @@
+import ./job { Layer }
 import ./model { Sketch }
 import ./plan { make_plan }
 import ./samples { back, front, job_of }
@@ -80,4 +81,30 @@ test "a hold is reported truly however the cloth is divided between two rolls" {
   job.stacks[0].parts[0].along = (0, each(1..=3))
   job.stacks[0].parts[1].along = (0, each(1..=3))
   check_holds(job)
+}
+
+test "any job's recuts are reported as they're ticketed" (sketch: Sketch) {
+  job = sketch.job()
+  replacements = model.expected_tickets(job).filter(each => each.note.starts_with("REPLACES"))
+  expected = replacements.map(each => {
+    piece = "0{each.stack}-00{each.first_layer}-0{each.part} {each.part_name}"
+    "bundle {each.bundle}: recut {piece} from {length_on(each, job)} mm of {each.roll}"
+  })
+
+  expect for_cutter(job, make_plan(job)).filter(each => each.contains(": recut ")) == expected
+}
+
+test "any job's flaws are reported just when they touch no piece" (sketch: Sketch) {
+  job = sketch.job()
+  var expected = List<Text>()
+  for at, layer in job.layers {
+    for flaw in layer.flaws {
+      alone = Layer { roll: layer.roll, flaws: [flaw] }
+      if job.stacks.any(stack => stack.parts.any(part => model.is_bad(alone, part))) { continue }
+      place = "{flaw.along.0} mm along and {flaw.across.0} mm across"
+      expected.push("layer {at + 1}: the flaw at {place} touches no piece")
+    }
+  }
+
+  expect for_cutter(job, make_plan(job)).filter(each => each.starts_with("layer ")) == expected
 }
