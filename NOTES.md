@@ -2,7 +2,8 @@
 
 ## Open questions about the spec
 - **What if no cloth of the right shade is left for a recut?** The spec forbids another shade, and still wants every usable piece on a ticket. So the garment's usable pieces go in a bundle of their own, marked HOLD, and the rest of the job is printed as usual.
-- **Should recuts be shared among rolls so as to hold the fewest garments?** The spec doesn't say. Here each part in turn takes the first roll that will do. So a garment that needs 500 mm and then 700 mm is held if its own roll has 700 and another in its shade has 500, although the other way round would complete it.
+- **Should recuts be shared among rolls so as to hold the fewest garments?** The spec doesn't say. Here each part in turn takes the first roll that will do. So a garment that needs 500 mm and then 700 mm is held if its own roll has 700 and another in its shade has 500, although the other way round would complete it. Its notice says that no single roll has enough, so the cutter can try by hand. The alternative is to search for a way to share the rolls. That would complete this garment, but could take the cloth that now completes two later ones, and can be very slow for a garment with many flawed parts.
+- **Should a flaw that touches no piece stop the job?** It may lie in the waste, so here it only gets a notice, and `print` exits with 0. But a flaw that was mistyped can look the same, and then its piece goes to sewing.
 - **Can a layer be spliced from two rolls?** The spec doesn't say. Here each layer comes from one roll, and the job has no way to record a splice.
 - **May two rolls of one shade share a bundle?** Here they may not, since a ticket has room for one roll. Only a replacement brings a second roll into a bundle, on its own ticket.
 - **What is the old layout?** The spec gives none, so legacy/ticket_writer.py defines it. Its field widths are the only limits on a job.

@@ -17,10 +17,12 @@ Ship the whole of out/.
   bundles to hold, and which flaws touch no piece.
 - **`trace TICKETS`** reads tickets with the old parser, from a file or from `-`, and says which
   bundles each roll went into. With `--job JOB`, it also reports pieces that are missing, doubled
-  or on the wrong ticket, and garments that are held although a roll could complete them.
+  or on the wrong ticket, and garments that are held although it finds cloth to complete them.
 - **`compare JOB`** compares a flawless single-roll job's tickets with the old printer's bytes.
 
-It exits with 1 if a check finds a problem, 2 for input that it can't use, and 3 if output was lost.
+It exits with 1 if a check finds a problem, 2 for input that it can't use, and 3 if output was lost,
+which includes the notices for the cutter. A closed pipe on standard output ends it with 141, and a
+crash in Python with 101.
 
 This ticket is for a front that was recut from roll R-101. It replaces the piece in stack 01, layer
 005, part 01, which came from the same roll:
@@ -64,14 +66,15 @@ src/bundles.stet):
 - No bundle is over the bundle size. One ends sooner only at the top of its stack, where the roll
   changes, or between held and whole garments.
 - The recuts from a roll, each as long as its part, never add up to more than its spare length.
-- A garment is held only if no single roll in its shade has enough left over to complete it.
+- A garment is held only if no single roll in its shade has enough left over to complete it. Several
+  rolls together still might (see NOTES.md).
 
 **Proved** about what's read and printed, with where each proof stops:
-- A job that's accepted has just the rolls, sizes, layers and flaws of its record, and no two of its
-  rolls share an id (src/job_file.stet). Decoding the JSON into that record is only tested, and so
-  is accepting a valid job.
-- If `print` succeeds, its standard output is each of those tickets once, and nothing else
-  (src/main.stet and src/printout.stet). Its exit codes are only tested.
+- A job that's accepted has just the rolls, sizes, layers and flaws in the named file's JSON, and no
+  two of its rolls share an id (src/job_file.stet). That a valid job is accepted is only tested.
+- If `print` succeeds, its standard output is each of those tickets once, and nothing else, and it
+  has written every notice (src/main.stet and src/printout.stet).
+- A command that fails never exits with 0. Which code it has instead is only tested.
 - Every ticket is in the old layout, and a flawless single-roll job has the old printer's bytes
   (src/ticket.stet and src/old_bytes.stet). Both are proved against src/old_printer.stet, a copy of
   the Python printer's logic that was made by hand. That the Python itself gives those bytes is only
@@ -88,8 +91,8 @@ meant. It's proved that `print` writes no ticket until all that it will write ha
   splitting of a flawed job's tickets. These are compared with a plain planner (src/model.tests).
 - What `trace` reports. The verdict of `trace --job` is compared with a plain judge's
   (src/judge.tests), on tickets and jobs that were tampered with. It uses the same code as the
-  planner to find flaws, lengths and notes, and that code is proved.
-- The notices for the cutter, the verdict of `compare`, and the Python module.
+  planner to find flaws, lengths, notes and a way to combine rolls.
+- What the notices for the cutter say, the verdict of `compare`, and the Python module.
 
 About 100,000 tickets print in 2 seconds. The largest job that the layout allows has 9.8
 million, and takes under 4 minutes and about 530 MB.
