@@ -1,12 +1,7 @@
 # Notes
 
 ## Open questions about the spec
-- **What if no cloth of the right shade is left for a recut?** The spec forbids another shade, and still wants every usable piece on a ticket. So the garment's usable pieces go in a bundle of their own, marked HOLD, and the rest of the job is printed as usual.
-- **Should recuts be shared among rolls so as to hold the fewest garments?** The spec doesn't say. Here each part in turn takes the first roll that will do. So a garment that needs 500 mm and then 700 mm is held if its own roll has 700 and another in its shade has 500, although the other way round would complete it. Its notice says that no single roll has enough, so the cutter can try by hand. The alternative is to search for a way to share the rolls. That would complete this garment, but could take the cloth that now completes two later ones, and can be very slow for a garment with many flawed parts.
-- **Should a flaw that touches no piece stop the job?** It may lie in the waste, so here it only gets a notice, and `print` exits with 0. But a flaw that was mistyped can look the same, and then its piece goes to sewing.
-- **Can a layer be spliced from two rolls?** The spec doesn't say. Here each layer comes from one roll, and the job has no way to record a splice.
-- **May two rolls of one shade share a bundle?** Here they may not, since a ticket has room for one roll. Only a replacement brings a second roll into a bundle, on its own ticket.
-- **What is the old layout?** The spec gives none, so legacy/ticket_writer.py defines it. Its field widths are the only limits on a job.
+- **Should `amend` be told what has been cut, other than by the tickets?** Two losses leave a set that looks just like a true one: a held garment's replacement ticket, and all the tickets of a garment whose every piece is flawed. `amend` then takes that cloth to be unspent, and may order the recut again. It refuses a set that has lost a usable piece, or only part of a whole garment.
 
 ## Rules that must always hold
 1. All parts of one garment come from the same dye shade, and no bundle mixes shades.
@@ -16,18 +11,37 @@
 5. No roll is asked for more spare cloth than it has.
 6. The old parser reads every ticket as it was meant.
 7. A flawless job from a single roll prints the same bytes as the old printer.
+8. Amending never renumbers a bundle, moves a garment whose hold hasn't changed, or undoes or repeats a recut.
+9. However often a set is amended, it keeps rules 1 to 6, and `trace --job` accepts it.
 
 ## Other rules
-- A bundle holds neighboring layers of one stack. It ends when it's full, where the roll changes, and on either side of a run of held garments. Bundles are numbered stack by stack, from the table up.
+- legacy/ticket_writer.py defines the old layout. Its field widths are the only limits on a job.
+- Each layer comes from one roll, and a job has no way to record a splice.
+- Two rolls never share a bundle, even in one shade. Only a replacement brings a second roll into a bundle, on its own ticket.
+- If no cloth of the right shade is left for a recut, the garment's usable pieces go in a bundle that's marked HOLD, and the rest of the job is printed as usual.
+- A flaw that touches no piece only gets a notice, and doesn't change the exit code.
+- In `print`, a bundle holds neighboring layers of one stack. It ends when it's full, where the roll changes, and on either side of a run of held garments. Bundles are numbered stack by stack, from the table up.
 - A bundle has a ticket for each part. A flawed piece splits that ticket, and its replacement's ticket comes in its place.
 - A flaw spoils every piece in its layer whose box it touches, even at the edge.
 - A replacement comes from the piece's own roll if that has enough spare, or else from the first roll listed in the same shade that has. A roll needs no layers to be used for this.
+- There is no search among rolls: each part in turn takes the first that will do. So a garment that needs 500 mm and then 700 mm is held if its own roll has 700 and another has 500. Its notice says that no single roll has enough.
 - Each replacement uses up its part's whole length along the marker. Spare cloth is taken to be flawless.
-- Spare cloth goes to garments in the order of their bundles, and a garment gets all its recuts or none. Another order might sometimes complete more garments.
-- A held bundle doesn't change `print`'s exit code. If all its pieces are flawed, it has a number and a notice but no tickets.
+- Spare cloth goes to garments by stack and then layer, and a garment gets all that it lacks or nothing. Another order might sometimes complete more garments.
+- A held bundle doesn't change `print`'s exit code. If all its pieces are flawed, `print` gives it a number and a notice but no tickets.
 - Shades and roll ids are compared exactly, so `A` and `a` are different shades.
 - A job is refused if it has a field that isn't known, or lists a roll twice.
 - `compare` refuses a job with any recorded flaw, even one that touches no piece.
 - `trace` stops at the first damaged ticket, and refuses an empty file, unless `--job` names a job that has no tickets. It takes LF or CR LF line endings.
-- `trace --job` accepts any order and any bundling that keeps the rules. A note that isn't the HOLD note, and doesn't begin with REPLACES, is just a remark.
-- `trace --job` reports a held garment if what the tickets' replacements leave could complete it, either from one roll in its shade or from the rolls that `print` would use. It tries no other way to combine rolls.
+- `trace --job` accepts any order and any bundling that keeps the rules. A note that isn't the HOLD note, and doesn't begin with `REPLACES` or `HOLD REPL `, is just a remark.
+- A held garment's replacement has a note such as `HOLD REPL 01-005-01 OF R-101`, which reads `REPLACES` again on release. `trace --job` checks it both as held and as a replacement.
+- `trace --job` reports a held garment if what the tickets' replacements leave could complete it, either from one roll in its shade or from the rolls that `print` would use. It counts only the flawed pieces that have no replacement, and tries no other way to combine rolls.
+
+### Amending
+- `amend` takes tickets that disagree with the job only by listing a piece that's now flawed, or by leaving a garment incomplete that there's now cloth for. It lists anything else that `trace --job` would report, prints no tickets, and exits with 1. An empty file is a set of no tickets.
+- Replacements on the tickets keep their rolls and cloth. When a garment's turn comes for what's left, its rolls are chosen as `print` chooses. If that fails, it gets the rolls that `print` would use for those pieces in the whole job, if they still have the cloth.
+- Less cloth can lead to a luckier choice of rolls. So amending can, rarely, release a garment although the job hasn't changed.
+- If a bundle would mix held and whole garments, those whose hold changed move together to one new bundle. Otherwise nothing moves. A bundle's layers may have gaps.
+- A garment with no usable piece or replacement is in no bundle, so it makes none mixed, and gets no notice of a move. One that had no tickets and is now complete gets a new bundle of its own.
+- New bundles are numbered on from the highest on the tickets, by stack and then lowest layer. So a higher number that has no tickets can be given out again. Passing 99999 is refused with exit 2.
+- A ticket that's still true stays as it is, with any remark. Any other is pulled, and its good pieces get a ticket for each run of neighboring layers in a bundle. Those have no remark, and never join another ticket's pieces.
+- The notices are the same with or without `--new`: the pulled tickets, in the order that they were read; the moves, by stack and layer; the new recuts, in ticket order; every held garment, by stack and layer, with the pieces that it still lacks; and the flaws that touch no piece.
