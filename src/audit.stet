@@ -2,7 +2,7 @@
 // accepts tickets that were bundled another way, and it's a second opinion on the planner.
 import ./job { Garment, Job, Millimeters, Piece }
 import ./recuts { Recuts }
-import ./ticket { BundleNumber, Ticket, hold_note, replacement_note }
+import ./ticket { BundleNumber, Ticket, held_replacement_note, replacement_note }
 
 // What all the garments in a bundle have in common.
 data BundleKind { stack: Size, roll: Size, is_held: Bool }
@@ -15,6 +15,7 @@ pub type Audit {
   cloth_left: List<Millimeters>,
   bundles: Map<BundleNumber, SeenBundle> = Map(),
   garments: Map<Garment, SeenGarment> = Map(),
+  replaced: Set<Piece> = Set(),
   problems: List<Text> = [],
 }
   claim @cloth_left.size == @job.rolls.size and @planned.is_sound(@job)
@@ -46,13 +47,19 @@ fn Audit.check_source(edit self, ticket: Ticket, piece: Piece, roll: Size) {
     @complain(ticket, "{piece.id()} is in shade {ticket.shade}, and its garment in {own.shade}")
   }
 
-  if not ticket.note.starts_with("REPLACES") {
+  if not ticket.is_replacement() {
     if ticket.roll != own.id { @complain(ticket, "{piece.id()} was cut from {own.id}") }
     if @job.is_flawed(piece) { @complain(ticket, "{piece.id()} is flawed") }
     return
   }
 
-  note = replacement_note(piece.stack + 1, piece.layer + 1, piece.part + 1, own.id)
+  @replaced.add(piece)
+  note = if ticket.is_held() {
+    held_replacement_note(piece.stack + 1, piece.layer + 1, piece.part + 1, own.id)
+  } else {
+    replacement_note(piece.stack + 1, piece.layer + 1, piece.part + 1, own.id)
+  }
+
   if ticket.note != note { @complain(ticket, "the note should be {note}") }
   if not @job.is_flawed(piece) {
     @complain(ticket, "{piece.id()} is replaced, but isn't flawed")
@@ -70,7 +77,7 @@ fn Audit.check_place(edit self, ticket: Ticket, piece: Piece) {
   proved require @job.has_piece(piece)
 
   garment = piece.garment()
-  is_held = ticket.note == hold_note
+  is_held = ticket.is_held()
   kind = BundleKind { stack: piece.stack, roll: @job.layers[piece.layer].roll, is_held }
   var problems = List<Text>()
 
@@ -105,12 +112,18 @@ pub fn Audit.add(edit self, ticket: Ticket) {
   }
 }
 
-// Says whether one roll in the garment's shade has enough left over for all its flawed pieces.
+fn Audit.lacking(self, garment: Garment) -> List<Piece> {
+  proved require @job.has_garment(garment)
+
+  @job.flawed_pieces(garment).filter(piece => not @replaced.has(piece))
+}
+
+// Says whether one roll in the garment's shade has enough left over for all that it lacks.
 fn Audit.could_recut_from_one_roll(self, garment: Garment) -> Bool {
   proved require @job.has_garment(garment)
 
   var needed: i128 = 0
-  for piece in @job.flawed_pieces(garment) { needed += @job.length_of(piece) }
+  for piece in @lacking(garment) { needed += @job.length_of(piece) }
   shade = @job.rolls[@job.layers[garment.layer].roll].shade
   for index, roll in @job.rolls {
     if roll.shade == shade and @cloth_left[index] >= needed { return true }
@@ -126,7 +139,7 @@ fn Audit.could_recut_as_planned(self, garment: Garment) -> Bool {
   proved require @job.has_garment(garment)
 
   var left = copy @cloth_left
-  for piece in @job.flawed_pieces(garment) {
+  for piece in @lacking(garment) {
     recut = @planned.by_piece.get(piece) else return false
     if left[recut.roll] < recut.length { return false }
     left[recut.roll] -= recut.length

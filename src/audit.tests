@@ -3,6 +3,7 @@ import ./judge
 import ./model { Sketch }
 import ./plan { make_plan }
 import ./samples { back, front, job_of }
+import ./ticket { hold_note }
 
 // The first stack's tickets are, by index:
 //   0: bundle 1, FRONT 1    1: its replacement for 2    2: BACK 1-2
@@ -21,7 +22,7 @@ fn problems_in(job: Job, change: fn(edit List<Ticket>)) -> List<Text> {
 
 test "right tickets pass, in any order and with remarks" {
   expect problems_after(tickets => tickets.reverse()).is_empty()
-  expect problems_after(tickets => tickets[0].note = "RUSH").is_empty()
+  expect problems_after(tickets => tickets[0].note = each("RUSH", "HOLD REPLY")).is_empty()
 }
 
 test "a lost ticket is found" {
@@ -130,6 +131,48 @@ test "cloth that went to other garments doesn't count against a hold" {
     == ["stack 1, layer 2 is held, though there is cloth to complete it"]
 }
 
+// The first garment's front was recut from R1, and then its back turned out to be flawed too.
+fn problems_with_held_front(spare: [Millimeters; 3], change: fn(edit Ticket)) -> List<Text> {
+  printed_for = job_of([0], 2, [front(1)], [700, 0, 0])
+  problems_in(job_of([0], 2, [front(1), back(1)], spare), tickets => {
+    tickets = make_plan(printed_for).lots.map(lot => lot.ticket(printed_for))
+    _ = tickets.remove(1)
+    tickets[0].note = "HOLD REPL 01-001-01 OF R1"
+    change(edit tickets[0])
+  })
+}
+
+test "a held garment needs cloth only for the pieces that it still lacks" {
+  expect problems_with_held_front([1199, 499, 9000], _ => {}).is_empty()
+  expect problems_with_held_front(each([1200, 0, 0], [700, 500, 0]), _ => {})
+    == ["stack 1, layer 1 is held, though there is cloth to complete it"]
+}
+
+test "a held replacement is checked as a replacement" {
+  expect problems_with_held_front([699, 0, 0], _ => {})[0]
+    == "bundle 1, M FRONT, layer 1: R1 has too little spare cloth"
+  expect problems_with_held_front([700, 0, 0], ticket => ticket.note = "HOLD REPL 01-001-02 OF R1")
+    == ["bundle 1, M FRONT, layer 1: the note should be HOLD REPL 01-001-01 OF R1"]
+  expect problems_after(tickets => tickets[5].note = "HOLD REPL 01-004-01 OF R3")[0]
+    == "bundle 3, M FRONT, layer 4: 01-004-01 is replaced, but isn't flawed"
+}
+
+test "a held replacement is checked as held" {
+  expect problems_with_held_front([700, 0, 0], ticket => ticket.note = "REPLACES 01-001-01 OF R1")
+    == ["bundle 1: the garment in layer 1 needs a recut, but isn't held"]
+  expect problems_after(tickets => tickets[1].note = "HOLD REPL 01-002-01 OF R1") == [
+    "bundle 1, M FRONT, layer 2: the bundle mixes stacks, rolls, or held and whole garments",
+    "bundle 1: the garment in layer 2 is held, but needs no recut",
+  ]
+}
+
+test "a flawed piece that's still on a ticket is one that its garment lacks" {
+  printed_for = job_of([0], 2, [front(1)])
+  held = make_plan(printed_for).lots.map(lot => lot.ticket(printed_for))
+  expect problems_in(job_of([0], 2, [front(1), back(1)], [700, 0, 0]), tickets => tickets = held)
+    == ["bundle 1, M BACK, layer 1: 01-001-02 is flawed"]
+}
+
 // Print's tickets pass the audit, and don't once any are lost. This asks no judge, since one that's
 // written from the audit's rules would share their mistakes.
 fn check_loss(job: Job, is_lost: fn(Size) -> Bool) {
@@ -189,6 +232,7 @@ type Mishap =
   | set_shade(RollIndex)
   | misname(Field)
   | hold
+  | hold_replacement
   | remark
   | take_note_of_next
   | set_spare(RollIndex, Small)
@@ -228,6 +272,7 @@ fn befall(mishap: Mishap, at: Size, edit tickets: List<Ticket>, edit job: Job) {
     :misname(:size) => tickets[at].size = "X"
     :misname(:part_name) => tickets[at].part_name = "X"
     :hold => tickets[at].note = model.hold
+    :hold_replacement => tickets[at].note = was.note.replace("REPLACES", "HOLD REPL")
     :remark => tickets[at].note = "RUSH"
     :take_note_of_next => tickets[at].note = tickets[(at + 1) % tickets.size].note
     :set_spare(roll, spare) => job.rolls[roll].spare = spare - 1

@@ -1,14 +1,18 @@
 // A slow, plain judge of tickets, written from NOTES.md. It must not call the code that it checks.
 import ./job { Job }
-import ./model { expected_tickets, hold, is_bad, length, replacing }
+import ./model { expected_tickets, held_replacing, hold, is_bad, length, replacing }
 import ./ticket { Ticket }
 
 // One piece on one ticket, with its layer counted from 1.
 data Entry { ticket: Ticket, layer: Int }
 
-fn Entry.is_replacement(self) -> Bool { @ticket.note.starts_with("REPLACES") }
+fn Entry.is_replacement(self) -> Bool {
+  @ticket.note.starts_with("REPLACES") or @ticket.note.starts_with("HOLD REPL ")
+}
 
-fn Entry.is_held(self) -> Bool { @ticket.note == hold }
+fn Entry.is_held(self) -> Bool {
+  @ticket.note == hold or @ticket.note.starts_with("HOLD REPL ")
+}
 
 fn Entry.is_true(self, job: Job) -> Bool {
   stack = job.stacks.get(@ticket.stack - 1) else return false
@@ -16,7 +20,8 @@ fn Entry.is_true(self, job: Job) -> Bool {
   layer = job.layers.get(@layer - 1) else return false
   own = job.rolls[layer.roll]
   has_right_source = if is_bad(layer, part) {
-    @ticket.note == replacing(@ticket.stack, @layer, @ticket.part, own.id)
+    (@ticket.note == replacing(@ticket.stack, @layer, @ticket.part, own.id)
+        or @ticket.note == held_replacing(@ticket.stack, @layer, @ticket.part, own.id))
       and job.rolls.any(roll => roll.id == @ticket.roll and roll.shade == own.shade)
   } else {
     @ticket.roll == own.id and not @is_replacement()
@@ -58,9 +63,11 @@ fn garment_is_right(job: Job, stack: Size, layer: Size, all_entries: [Entry]) ->
     if is_in_shade and left >= needed { return false }
   }
 
-  // Nor may there be cloth for the replacements that the plain planner would give it.
+  // Nor may there be cloth for the replacements that the plain planner would give its missing
+  // parts.
   planned = expected_tickets(job)
     .filter(each => each.stack == stack + 1 and each.first_layer == layer + 1)
+    .filter(each => not entries.any(entry => entry.ticket.part == each.part))
     .map(ticket => Entry { ticket, layer: layer + 1 })
     .filter(each => each.is_replacement())
   if not planned.is_empty() and cloth_left(job, planned + all_entries).all(left => left >= 0) {

@@ -72,6 +72,10 @@ pub fn replacing(stack: Int, layer: Int, part: Int, roll: Str) -> Text {
   "REPLACES 0{stack}-00{layer}-0{part} OF {roll}"
 }
 
+pub fn held_replacing(stack: Int, layer: Int, part: Int, roll: Str) -> Text {
+  "HOLD REPL 0{stack}-00{layer}-0{part} OF {roll}"
+}
+
 pub const hold = "HOLD: GARMENT INCOMPLETE"
 
 type Source = own | recut(Size) | missing

@@ -79,6 +79,24 @@ pub fn replacement_note(
   "REPLACES {piece_id(stack, layer, part)} OF {roll}"
 }
 
+// "HOLD" and "REPLACES" together wouldn't leave room for the longest roll id.
+pub fn held_replacement_note(
+  stack: StackNumber,
+  layer: LayerNumber,
+  part: PartNumber,
+  roll: Name,
+) -> Note {
+  "HOLD REPL {piece_id(stack, layer, part)} OF {roll}"
+}
+
+fn Ticket.is_held_replacement(self) -> Bool { @note.starts_with("HOLD REPL ") }
+
+pub fn Ticket.is_held(self) -> Bool { @note == hold_note or @is_held_replacement() }
+
+pub fn Ticket.is_replacement(self) -> Bool {
+  @note.starts_with("REPLACES") or @is_held_replacement()
+}
+
 pub fn Ticket.quantity(self) -> Int { @last_layer - @first_layer + 1 }
 
 // Says which ticket this is, in a report.
