@@ -139,13 +139,7 @@ fn Audit.could_recut_as_planned(self, garment: Garment) -> Bool {
   proved require @job.has_garment(garment)
 
   var left = copy @cloth_left
-  for piece in @lacking(garment) {
-    recut = @planned.by_piece.get(piece) else return false
-    if left[recut.roll] < recut.length { return false }
-    left[recut.roll] -= recut.length
-  }
-
-  true
+  @planned.follow(@lacking(garment), edit left) is not none
 }
 
 fn Audit.check_garment(edit self, garment: Garment) {

@@ -139,6 +139,22 @@ fn record(edit by_piece: Map<Piece, Recut>, pieces: [Piece], recuts: [Recut]) {
   }
 }
 
+// Takes cloth for all of these pieces from the rolls that were chosen here, or for none of them.
+pub fn Recuts.follow(self, pieces: [Piece], edit left: List<Millimeters>) -> List<Recut>? {
+  proved require every _, recut in @by_piece { recut.roll < left.size }
+
+  var recuts = List<Recut>(), trial = copy left
+  for piece in pieces {
+    recut = try @by_piece.get(piece)
+    if trial[recut.roll] < recut.length { return none }
+    trial[recut.roll] -= recut.length
+    recuts.push(recut)
+  }
+
+  left = trial
+  recuts
+}
+
 // Recuts the flawed pieces of the next garment, or else marks it as incomplete.
 fn Recuts.repair(edit self, job: Job, garment: Garment, edit left: List<Millimeters>) {
   proved require job.has_garment(garment)
@@ -184,6 +200,56 @@ pub fn choose(job: Job) -> Recuts {
       and chosen.misses_no_roll(job, left)
 
     for layer in 0..job.layers.size { chosen.repair(job, Garment { stack, layer }, edit left) }
+  }
+
+  chosen
+}
+
+// Returns the garment's flawed pieces that have no replacement.
+pub fn lacking(job: Job, by_piece: Map<Piece, Recut>, garment: Garment) -> List<Piece> {
+  proved require job.has_garment(garment)
+
+  job.flawed_pieces(garment).filter(piece => not by_piece.has(piece))
+}
+
+fn cloth_after(job: Job, cut: Map<Piece, Recut>) -> List<Millimeters> {
+  var left: List<Millimeters> = job.rolls.map(roll => roll.spare)
+  for _, recut in cut {
+    if left[recut.roll] < recut.length { panic("the audit refuses overspent cloth") }
+    left[recut.roll] -= recut.length
+  }
+
+  left
+}
+
+// Gives a garment all that it lacks, or else marks it as incomplete. Choosing from what's left can
+// miss the way that `planned` found, which the audit would then report, so that's tried too.
+fn Recuts.top_up(
+  edit self,
+  job: Job,
+  planned: Recuts,
+  garment: Garment,
+  edit left: List<Millimeters>,
+) {
+  pieces = lacking(job, @by_piece, garment)
+  if pieces.is_empty() { return }
+  found = recut_all(job, pieces, edit left) else planned.follow(pieces, edit left)
+  if found is some(recuts) {
+    record(edit @by_piece, pieces, recuts)
+  } else {
+    @incomplete.add(garment)
+  }
+}
+
+// Keeps the replacements that are already cut, and gives out the cloth that they leave.
+pub fn choose_after(job: Job, cut: Map<Piece, Recut>) -> Recuts {
+  planned = choose(job)
+  var chosen = Recuts { by_piece: cut, incomplete: Set() }
+  var left = cloth_after(job, cut)
+  for stack in 0..job.stacks.size {
+    for layer in 0..job.layers.size {
+      chosen.top_up(job, planned, Garment { stack, layer }, edit left)
+    }
   }
 
   chosen

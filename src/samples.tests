@@ -44,3 +44,24 @@ pub fn job_of(
 // The pieces of the first stack, with layers numbered as on tickets.
 pub fn front(layer: Int) -> Piece { Piece { stack: 0, layer: layer - 1, part: 0 } }
 pub fn back(layer: Int) -> Piece { Piece { stack: 0, layer: layer - 1, part: 1 } }
+
+// Two garments from R1, with these flawed parts. The parts are 5, 7, 4, 4 and 3 mm long, and the
+// rolls, all in one shade, have 7, 9, 7 and `last_spare` mm. Taking the first roll that will do
+// finds cloth for the first four parts only if R1 has lost some.
+pub fn awkward_job(lower: [Size], upper: [Size], last_spare: Millimeters) -> Job {
+  var job = job_of([0, 0], 2, [], [7, 9, 7])
+  job.rolls[2].shade = "A"
+  job.rolls.push(Roll { id: "R4", shade: "A", spare: last_spare })
+  lengths: List<Size> = [5, 7, 4, 4, 3]
+  job.stacks[0].parts = List.filled_by(5, at => Part {
+    name: "P{at}",
+    along: (0, lengths[at]),
+    across: (at * 10, at * 10 + 5),
+  })
+
+  for layer, parts in [lower, upper] {
+    job.layers[layer].flaws = parts.map(at => Flaw { along: (0, 0), across: (at * 10, at * 10) })
+  }
+
+  job
+}
