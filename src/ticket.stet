@@ -1,6 +1,7 @@
 // A ticket's fields, and the fixed layout that the older writer set for them.
 import ./old_printer { OldTicket, format_body, format_ticket, left }
 
+pub const max_bundles = 99_999
 pub const max_layers = 999
 pub const max_stacks = 99
 pub const max_parts = 99
@@ -16,7 +17,7 @@ pub type Name = Text
     "must be 1 to 12 printable ASCII characters, with no space at either end"
 
 pub type Note = Text where fits(it, 35)
-pub type BundleNumber = Int where 1 <= it <= 99_999
+pub type BundleNumber = Int where 1 <= it <= max_bundles
 pub type StackNumber = Int where 1 <= it <= max_stacks
 pub type PartNumber = Int where 1 <= it <= max_parts
 pub type LayerNumber = Int where 1 <= it <= max_layers
