@@ -3,13 +3,36 @@ import ./bundles { Bundle }
 import ./job { Job, Piece }
 import ./old_printer { format_ticket }
 import ./recuts { Recuts }
-import ./ticket { Ticket, hold_note, replacement_note }
+import ./ticket { Note, Ticket, held_replacement_note, hold_note, replacement_note }
 
-pub type Kind = to_sew | held | replacement
+pub table Kind     | is_held: Bool | is_replacement: Bool {
+  to_sew           | false         | false
+  held             | true          | false
+  replacement      | false         | true
+  held_replacement | true          | true
+}
+
+pub fn kind_of(is_held: Bool, is_replacement: Bool) -> Kind {
+  if is_replacement {
+    if is_held { :held_replacement } else { :replacement }
+  } else {
+    if is_held { :held } else { :to_sew }
+  }
+}
 
 // The pieces that go on one ticket: one part of a stack, from the layer `from` up to but not
-// including `to`. `bundle` is an index in the plan's bundles, and `roll` in the job's rolls.
-pub data Lot { kind: Kind, bundle: Size, stack: Size, part: Size, from: Size, to: Size, roll: Size }
+// including `to`. `bundle` is one less than the number on the ticket, and `roll` is an index in the
+// job's rolls.
+pub data Lot {
+  kind: Kind,
+  bundle: Size,
+  stack: Size,
+  part: Size,
+  from: Size,
+  to: Size,
+  roll: Size,
+  remark: Frozen<Note>? = none,  // Few have one, and a job can have ten million lots.
+}
 
 pub data Plan { recuts: Recuts, bundles: List<Bundle>, lots: List<Lot> }
 
@@ -24,6 +47,8 @@ pub spec fn Lot.is_sound(self, job: Job, chosen: Recuts, bundle: Bundle) -> Bool
     and bundle.from <= @from < @to <= bundle.to
     and job.has_piece(@first_piece())
     and (@kind is :held) == bundle.is_held
+    and @kind is not :held_replacement
+    and @remark is none
     and if @kind is :replacement {
       @to == @from + 1
         and job.is_spoiled(@first_piece())
@@ -212,6 +237,7 @@ pub fn Lot.ticket(self, job: Job) -> Ticket {
 
   stack = job.stacks[@stack]
   roll = job.rolls[@roll]
+  own = job.rolls[job.layers[@from].roll]
   Ticket {
     cut: job.cut,
     style: job.style,
@@ -225,10 +251,33 @@ pub fn Lot.ticket(self, job: Job) -> Ticket {
     first_layer: @from + 1,
     last_layer: @to,
     note: match @kind {
-      :to_sew => ""
+      :to_sew => if @remark is some(remark) { remark } else { "" }
       :held => hold_note
-      :replacement =>
-        replacement_note(@stack + 1, @from + 1, @part + 1, job.rolls[job.layers[@from].roll].id)
+      :replacement => replacement_note(@stack + 1, @from + 1, @part + 1, own.id)
+      :held_replacement => held_replacement_note(@stack + 1, @from + 1, @part + 1, own.id)
     },
   }
+}
+
+// Returns the lot that prints as this ticket, or none if no lot of this job does.
+pub fn lot_on(ticket: Ticket, job: Job) -> Lot? {
+  stack = try job.stacks.get(ticket.stack - 1)
+  if ticket.part > stack.parts.size or ticket.last_layer > job.layers.size { return none }
+  kind = kind_of(ticket.is_held(), ticket.is_replacement())
+  lot = Lot {
+    kind,
+    bundle: ticket.bundle - 1,
+    stack: ticket.stack - 1,
+    part: ticket.part - 1,
+    from: ticket.first_layer - 1,
+    to: ticket.last_layer,
+    roll: try job.rolls.find_where(roll => roll.id == ticket.roll),
+    remark: if kind is :to_sew and not ticket.note.is_empty() {
+      Frozen.of(ticket.note)
+    } else {
+      none
+    },
+  }
+
+  if lot.ticket(job) == ticket { lot } else { none }
 }
