@@ -1,7 +1,9 @@
-// What the cutter has to know beside the tickets: what to recut, what to hold, and which flaws may
-// have been recorded wrongly.
+// What the cutter has to know beside the tickets: what to pull, move, recut and hold, and which
+// flaws may have been recorded wrongly.
+import ./amendment { Amendment }
 import ./job { Garment, Job, Piece }
-import ./plan { Plan }
+import ./plan { Lot, Plan }
+import ./recuts
 
 fn describe(job: Job, piece: Piece) -> Text {
   proved require job.has_piece(piece)
@@ -9,10 +11,10 @@ fn describe(job: Job, piece: Piece) -> Text {
   "{piece.id()} {job.stacks[piece.stack].parts[piece.part].name}"
 }
 
-fn recut_notices(job: Job, plan: Plan) -> List<Text> {
-  proved require every lot in plan.lots { lot.is_printable(job) }
+fn recut_notices(job: Job, lots: [Lot]) -> List<Text> {
+  proved require every lot in lots { lot.is_printable(job) }
 
-  plan.lots.filter(lot => lot.kind is :replacement).map(lot => {
+  lots.filter(lot => lot.kind is :replacement).map(lot => {
     piece = lot.first_piece()
     source = "{job.length_of(piece)} mm of {job.rolls[lot.roll].id}"
     "bundle {lot.bundle + 1}: recut {describe(job, piece)} from {source}"
@@ -29,17 +31,24 @@ fn shortage(shade: Str, pieces: Int) -> Text {
   }
 }
 
+fn hold_notice(job: Job, bundle: Size?, garment: Garment, lacking: [Piece]) -> Text {
+  proved require job.has_garment(garment) and every piece in lacking { job.has_piece(piece) }
+
+  place = if bundle is some(index) { "bundle {index + 1}" } else { "no bundle" }
+  shade = job.rolls[job.layers[garment.layer].roll].shade
+  names = lacking.map(piece => describe(job, piece)).join(", ")
+  "{place}: HOLD, {shortage(shade, lacking.size)} to recut {names}"
+}
+
 fn hold_notices(job: Job, plan: Plan) -> List<Text> {
   proved require every bundle in plan.bundles { bundle.is_sound(job, plan.recuts.incomplete) }
 
   var notices = List<Text>()
   for index, bundle in plan.bundles {
     if not bundle.is_held { continue }
-    shade = job.rolls[job.layers[bundle.from].roll].shade
     for layer in bundle.from..bundle.to {
-      flawed = job.flawed_pieces(Garment { stack: bundle.stack, layer })
-      names = flawed.map(piece => describe(job, piece)).join(", ")
-      notices.push("bundle {index + 1}: HOLD, {shortage(shade, flawed.size)} to recut {names}")
+      garment = Garment { stack: bundle.stack, layer }
+      notices.push(hold_notice(job, index, garment, job.flawed_pieces(garment)))
     }
   }
 
@@ -64,5 +73,24 @@ pub fn for_cutter(job: Job, plan: Plan) -> List<Text> {
   proved require every lot in plan.lots { lot.is_printable(job) }
   proved require every bundle in plan.bundles { bundle.is_sound(job, plan.recuts.incomplete) }
 
-  recut_notices(job, plan) + hold_notices(job, plan) + stray_flaw_notices(job)
+  recut_notices(job, plan.lots) + hold_notices(job, plan) + stray_flaw_notices(job)
+}
+
+pub fn for_amendment(job: Job, amended: Amendment) -> List<Text> {
+  var notices = amended.pulled.map(lot => "pull {lot.ticket(job).title()}")
+  for garment, now in amended.outcome.places {
+    if amended.was.get(garment) is some(was) and was.bundle != now.bundle {
+      notices.push(
+        "bundle {was.bundle + 1}: move layer {garment.layer + 1} to bundle {now.bundle + 1}"
+      )
+    }
+  }
+
+  notices.append(recut_notices(job, amended.to_cut))
+  for garment in amended.outcome.recuts.incomplete {
+    lacking = recuts.lacking(job, amended.outcome.recuts.by_piece, garment)
+    notices.push(hold_notice(job, amended.outcome.places.get(garment)?.bundle, garment, lacking))
+  }
+
+  notices + stray_flaw_notices(job)
 }

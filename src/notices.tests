@@ -1,4 +1,5 @@
-import ./job { Layer }
+import ./amendment { amend }
+import ./job { Flaw, Layer }
 import ./model { Sketch }
 import ./plan { make_plan }
 import ./samples { back, front, job_of }
@@ -107,4 +108,21 @@ test "any job's flaws are reported just when they touch no piece" (sketch: Sketc
   }
 
   expect for_cutter(job, make_plan(job)).filter(each => each.starts_with("layer ")) == expected
+}
+
+test "an amendment's notices are pulls, moves, recuts, holds and stray flaws, in that order" {
+  layers: List<Size> = [0, 0, 0, 0, 0]
+  in_use = make_plan(job_of(layers, 5, [front(2)], [700, 0, 0])).lots.reversed()
+  var job = job_of(layers, 5, [back(1), front(2), back(2), front(5), back(5)], [700, 500, 0])
+  job.layers[0].flaws.push(Flaw { along: (9000, 9000), across: (1, 1) })
+  expect for_amendment(job, amend(job, in_use)) == [
+    "pull bundle 1, M BACK, layers 1-5",
+    "pull bundle 1, M FRONT, layers 3-5",
+    "pull bundle 1, M FRONT, layer 2",
+    "bundle 1: move layer 2 to bundle 3",
+    "bundle 1: recut 01-001-02 BACK from 500 mm of R2",
+    "bundle 3: HOLD, too little of shade A to recut 01-002-02 BACK",
+    "no bundle: HOLD, no single roll of shade A has enough left to recut 01-005-01 FRONT, 01-005-02 BACK",
+    "layer 1: the flaw at 9000 mm along and 1 mm across touches no piece",
+  ]
 }
