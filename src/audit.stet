@@ -11,7 +11,8 @@ data SeenGarment { bundle: BundleNumber, is_held: Bool, parts: Set<Size> = Set()
 
 pub type Audit {
   job: read Job,
-  planned: Recuts,  // This only suggests how a garment could have been completed.
+  planned: Recuts,       // This only suggests how a garment could have been completed.
+  allows_changes: Bool,  // The job may have more flaws and cloth than the tickets were made for.
   cloth_left: List<Millimeters>,
   bundles: Map<BundleNumber, SeenBundle> = Map(),
   garments: Map<Garment, SeenGarment> = Map(),
@@ -20,9 +21,16 @@ pub type Audit {
 }
   claim @cloth_left.size == @job.rolls.size and @planned.is_sound(@job)
 
-pub fn Audit.new(job: Job) -> Audit {
-  Audit { job, planned: recuts.choose(job), cloth_left: job.rolls.map(roll => roll.spare) }
+pub fn Audit.new(job: Job, allows_changes: Bool = false) -> Audit {
+  Audit {
+    job,
+    planned: recuts.choose(job),
+    allows_changes,
+    cloth_left: job.rolls.map(roll => roll.spare),
+  }
 }
+
+pub fn Audit.has_problems(self) -> Bool { not @problems.is_empty() }
 
 fn is_for_job(ticket: Ticket, job: Job) -> Bool {
   stack = job.stacks.get(ticket.stack - 1) else return false
@@ -49,7 +57,7 @@ fn Audit.check_source(edit self, ticket: Ticket, piece: Piece, roll: Size) {
 
   if not ticket.is_replacement() {
     if ticket.roll != own.id { @complain(ticket, "{piece.id()} was cut from {own.id}") }
-    if @job.is_flawed(piece) { @complain(ticket, "{piece.id()} is flawed") }
+    if not @allows_changes and @job.is_flawed(piece) { @complain(ticket, "{piece.id()} is flawed") }
     return
   }
 
@@ -158,6 +166,7 @@ fn Audit.check_garment(edit self, garment: Garment) {
   }
 
   if lacks_replacement
+      and not @allows_changes
       and (@could_recut_from_one_roll(garment) or @could_recut_as_planned(garment)) {
     place = "stack {garment.stack + 1}, layer {garment.layer + 1}"
 

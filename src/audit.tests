@@ -295,3 +295,39 @@ test "the audit is content just when a plain judge is" (sketch: Sketch, mishaps:
   for ticket in tickets { audit.add(ticket) }
   expect audit.finish().is_empty() == judge.keep_the_rules(job, tickets)
 }
+
+// The sample's tickets, checked as they are before amending, against a job with these flaws.
+fn unexplained(
+  flawed: [Piece],
+  spare: [Millimeters; 3],
+  change: fn(edit List<Ticket>),
+) -> List<Text> {
+  var tickets = make_plan(sample()).lots.map(lot => lot.ticket(sample()))
+  change(edit tickets)
+  job = job_of([0, 0, 0, 2], 2, flawed, spare)
+  var audit = Audit.new(job, allows_changes: true)
+  for ticket in tickets { audit.add(ticket) }
+  audit.finish()
+}
+
+test "further flaws and cloth are allowed before amending" {
+  flawed = [front(2), back(4), each(front(1), back(2), front(4))]
+  expect unexplained(flawed, [700, 0, each(400, 9000)], _ => {}).is_empty()
+}
+
+test "fewer flaws or less cloth aren't allowed before amending" {
+  expect unexplained([back(4)], [700, 0, 400], _ => {})
+    == ["bundle 1, M FRONT, layer 2: 01-002-01 is replaced, but isn't flawed"]
+  expect unexplained([front(2)], [700, 0, 400], _ => {})
+    == ["01-004-02 is on no ticket", "bundle 3: the garment in layer 4 is held, but needs no recut"]
+  expect unexplained([front(2), back(4)], [699, 9000, 400], _ => {})
+    == ["bundle 1, M FRONT, layer 2: R1 has too little spare cloth"]
+}
+
+test "a further flaw doesn't explain why its piece's ticket is lost or doubled" {
+  flawed = [front(1), front(2), back(4)]
+  expect unexplained(flawed, [9000, 0, 400], tickets => _ = tickets.remove(0))
+    == ["bundle 1: the garment in layer 1 needs a recut, but isn't held"]
+  expect unexplained(flawed, [9000, 0, 400], tickets => tickets.push(tickets[0]))
+    == ["bundle 1, M FRONT, layer 1: 01-001-01 is already on a ticket"]
+}
