@@ -5,28 +5,37 @@ import cli
 import io
 import system
 import unix { Stderr }
+import ./amendment
 import ./audit { Audit }
 import ./job { Job }
 import ./job_file
 import ./notices
 import ./old_writer { Damaged }
-import ./plan { text_of }
+import ./places { OutOfNumbers }
+import ./plan { Lot, text_of }
 import ./printout
-import ./ticket { Ticket }
+import ./ticket { Ticket, max_bundles }
 import ./ticket_file
 import ./trace { Trace }
 
 // Writes bundle tickets for a cutting room.
 type Command =
   | print(job: cli.File)  // print a job's tickets
+  // amend tickets for further flaws and cloth
+  | amend(job: cli.File, tickets: cli.FileOrDash, AmendOptions)
   | trace(tickets: cli.FileOrDash, TraceOptions)  // follow tickets back to their rolls
   | compare(job: cli.File)  // compare a flawless single-roll job's tickets with the old printer's
+
+data AmendOptions {
+  only_new: Bool,  // print only the tickets that aren't in TICKETS
+}
 
 data TraceOptions {
   job: cli.File?,  // also check the tickets against this job
 }
 
 Command is cli.Cli
+AmendOptions is cli.Cli { only_new as "--new" }
 TraceOptions is cli.Cli { job as "--job JOB" }
 
 table Trouble  | exit_code: u8 {
@@ -71,6 +80,19 @@ fn tell_cutter(lines: [Text]) {
   }
 }
 
+fn print_lots(job: Job, lots: [Lot]) {
+  proved require every lot in lots { lot.is_printable(job) }
+
+  printout.check_read_back(job, lots) catch _ {
+    fail Failure {
+      trouble: :failed_check,
+      message: "the old parser misread a ticket, so none were printed",
+    }
+  }
+
+  printout.write(job, lots) catch e { fail incomplete(e) }
+}
+
 fn print_tickets(job: Job) {
   // The output is one ticket for each of the plan's lots, in order, and nothing else.
   claim if succeeds { io.printed() == text_of(job, plan.make_plan(job).lots) }
@@ -91,14 +113,7 @@ fn print_tickets(job: Job) {
   }
 
   planned = plan.make_plan(job)
-  printout.check_read_back(job, planned.lots) catch _ {
-    fail Failure {
-      trouble: :failed_check,
-      message: "the old parser misread a ticket, so none were printed",
-    }
-  }
-
-  printout.write(job, planned.lots) catch e { fail incomplete(e) }
+  print_lots(job, planned.lots)
   tell_cutter(notices.for_cutter(job, planned))
 }
 
@@ -146,6 +161,34 @@ fn audit_tickets(file: cli.FileOrDash, job: Job) {
   }
 }
 
+// Refuses tickets that differ from the job by more than further flaws and cloth explain.
+fn load_in_use(file: cli.FileOrDash, job: Job) -> List<Lot> {
+  var in_use = List<Lot>(), audited = Audit.new(job, allows_changes: true)
+  read_tickets(file, ticket => {
+    audited.add(ticket)
+    if not audited.has_problems() {
+      in_use.push(plan.lot_on(ticket, job) else panic("the audit refuses a ticket that has no lot"))
+    }
+  })
+
+  problems = audited.finish()
+  if not problems.is_empty() {
+    tell_cutter(problems.map(problem => "problem: {problem}"))
+    fail Failure { trouble: :failed_check, message: "the tickets don't agree with the job" }
+  }
+
+  in_use
+}
+
+fn amend_tickets(job: Job, file: cli.FileOrDash, only_new: Bool) {
+  amended = amendment.amend(job, load_in_use(file, job)) catch OutOfNumbers {} {
+    fail Failure { trouble: :bad_input, message: "a new bundle's number would pass {max_bundles}" }
+  }
+
+  print_lots(job, if only_new { amended.issued } else { amended.lots })
+  tell_cutter(notices.for_amendment(job, amended))
+}
+
 fn compare_printers(job: Job) {
   lots = plan.make_plan(job).lots
   difference = printout.compare(job, lots) catch e {
@@ -177,6 +220,7 @@ fn run(command: Command) {
 
   match command {
     :print(file) => print_tickets(load_job(file))
+    :amend(record, file, options) => amend_tickets(load_job(record), file, options.only_new)
     :trace(file, TraceOptions { job: none }) => trace_tickets(file)
     :trace(file, TraceOptions { job: some(record) }) => audit_tickets(file, load_job(record))
     :compare(file) => compare_printers(load_job(file))

@@ -1,6 +1,7 @@
 // These tests run the real main on a simulated machine.
 import json
 import server/scenarios { CommandResult, run_command, start_command, write_file }
+import ./job { Flaw, Layer, Millimeters, Part, Roll, Stack }
 import ./model { Sketch }
 import ./old_writer { Damaged, OldPrinter, OldWriter }
 
@@ -230,5 +231,209 @@ test "a reader that goes away ends the tool with 141" with scenarios {
     process = start_command("print simple")
     process.close_output()
     expect process.wait_for_exit(1m) == 141
+  })
+}
+
+// Six layers of one size from R1, in bundles of four. `fronts` and `backs` are the flawed layers.
+fn tees(spare: Millimeters, fronts: [Int] = [], backs: [Int] = [], second: Roll? = none) -> Text {
+  var layers = List.filled(6, Layer { roll: 0 })
+  for layer in fronts {
+    layers[layer - 1].flaws.push(Flaw { along: (100, 110), across: (100, 110) })
+  }
+
+  for layer in backs {
+    layers[layer - 1].flaws.push(Flaw { along: (100, 110), across: (700, 710) })
+  }
+
+  var rolls: List<Roll> = [Roll { id: "R1", shade: "A", spare }]
+  if second is some(roll) { rolls.push(roll) }
+  parts: List<Part> = [
+    Part { name: "FRONT", along: (0, 720), across: (0, 540) },
+    Part { name: "BACK", along: (0, 740), across: (560, 1100) },
+  ]
+
+  record_of(Job {
+    cut: "C7",
+    style: "TEE",
+    bundle_size: 4,
+    rolls,
+    layers,
+    stacks: [Stack { size: "M", parts }],
+  })
+}
+
+fn printed_for(record: Str) -> Text {
+  write_file("job", record)
+  run_command("print job").stdout
+}
+
+// Leaves the record in the file "job".
+fn amend_for(record: Str, tickets: Str, options: Str = "") -> CommandResult {
+  write_file("job", record)
+  write_file("tickets", tickets)
+  run_command("amend job tickets {options}".trim())
+}
+
+// Returns a line for each ticket of a command that succeeded.
+fn summary(done: CommandResult) -> List<Text> {
+  if done.exit_code != 0 { panic("{done.stderr}") }
+  OldWriter.parse(done.stdout).map(each => {
+    line =
+      "{each.bundle} {each.part_name} {each.first_layer}-{each.last_layer} {each.roll} {each.note}"
+    copy line.trim()
+  })
+}
+
+test "only the new tickets are printed with --new, and the notices are the same" with scenarios {
+  with_tool(() => {
+    tickets = printed_for(tees(720))
+    amended = amend_for(tees(720, fronts: [2]), tickets, "--new")
+    expect summary(amended)
+      == ["1 FRONT 1-1 R1", "1 FRONT 2-2 R1 REPLACES 01-002-01 OF R1", "1 FRONT 3-4 R1"]
+    expect amended.stderr.lines()
+      == ["pull bundle 1, M FRONT, layers 1-4", "bundle 1: recut 01-002-01 FRONT from 720 mm of R1"]
+    expect run_command("amend job tickets")
+      == CommandResult { ..amended, stdout: amended.stdout + tickets[tickets.size / 4..] }
+  })
+}
+
+test "a new flaw doesn't take cloth that's already cut" with scenarios {
+  with_tool(() => {
+    record = tees(720, fronts: [5, 2], second: Roll { id: "R2", shade: "B", spare: 5000 })
+    amended = amend_for(record, printed_for(tees(720, fronts: [5])))
+    expect amended.stderr.contains("bundle 1: move layer 2 to bundle 3\n")
+    expect summary(amended) == [
+      "1 FRONT 1-1 R1",
+      "1 FRONT 3-4 R1",
+      "1 BACK 1-1 R1",
+      "1 BACK 3-4 R1",
+      "2 FRONT 5-5 R1 REPLACES 01-005-01 OF R1",
+      "2 FRONT 6-6 R1",
+      "2 BACK 5-6 R1",
+      "3 BACK 2-2 R1 HOLD: GARMENT INCOMPLETE",
+    ]
+  })
+}
+
+test "a new roll releases a held bundle, which keeps its number" with scenarios {
+  with_tool(() => {
+    tickets = printed_for(tees(0, backs: [2]))
+    write_file("job", tees(0, backs: [2], second: Roll { id: "R2", shade: "A", spare: 740 }))
+    amended = run_command("amend job - --new", input: tickets)
+    expect summary(amended) == ["2 FRONT 2-2 R1", "2 BACK 2-2 R2 REPLACES 01-002-02 OF R1"]
+    expect amended.stderr.contains("bundle 2: recut 01-002-02 BACK from 740 mm of R2\n")
+  })
+}
+
+test "a garment with a replacement is held, traced and released" with scenarios {
+  with_tool(() => {
+    held = amend_for(tees(720, fronts: [2], backs: [2]), printed_for(tees(720, fronts: [2])))
+    expect held.stderr.ends_with("bundle 3: HOLD, too little of shade A to recut 01-002-02 BACK\n")
+    expect summary(held) == [
+      "1 FRONT 1-1 R1",
+      "1 FRONT 3-4 R1",
+      "1 BACK 1-1 R1",
+      "1 BACK 3-4 R1",
+      "2 FRONT 5-6 R1",
+      "2 BACK 5-6 R1",
+      "3 FRONT 2-2 R1 HOLD REPL 01-002-01 OF R1",
+    ]
+
+    expect run_command("trace - --job job", input: held.stdout) == CommandResult {
+      stdout: """
+        cut C7, roll R1, shade A: 11 pieces, in bundles 1-3
+          bundle 3, M FRONT, layer 2: HOLD REPL 01-002-01 OF R1
+        the tickets agree with the job
+
+        """,
+    }
+
+    released = amend_for(tees(1460, fronts: [2], backs: [2]), held.stdout, "--new")
+    expect summary(released)
+      == ["3 FRONT 2-2 R1 REPLACES 01-002-01 OF R1", "3 BACK 2-2 R1 REPLACES 01-002-02 OF R1"]
+    expect released.stderr.lines()
+      == ["pull bundle 3, M FRONT, layer 2", "bundle 3: recut 01-002-02 BACK from 740 mm of R1"]
+  })
+}
+
+test "new bundles are numbered on from the highest, by their lowest layer" with scenarios {
+  with_tool(() => {
+    record =
+      tees(0, fronts: [1, 3, 4], backs: [1], second: Roll { id: "R2", shade: "A", spare: 2180 })
+    amended = amend_for(record, printed_for(tees(0, fronts: [1, 3, 4], backs: [1])))
+    expect amended.stderr.contains("bundle 3: move layer 3 to bundle 6\n")
+    expect summary(amended) == [
+      "2 FRONT 2-2 R1",
+      "2 BACK 2-2 R1",
+      "3 BACK 4-4 R1 HOLD: GARMENT INCOMPLETE",
+      "4 FRONT 5-6 R1",
+      "4 BACK 5-6 R1",
+      "5 FRONT 1-1 R2 REPLACES 01-001-01 OF R1",
+      "5 BACK 1-1 R2 REPLACES 01-001-02 OF R1",
+      "6 FRONT 3-3 R2 REPLACES 01-003-01 OF R1",
+      "6 BACK 3-3 R1",
+    ]
+  })
+}
+
+test "tickets that further flaws and cloth don't explain are refused" with scenarios {
+  with_tool(() => {
+    expect amend_for(tees(720, backs: [6]), printed_for(tees(720, fronts: [2]))) == CommandResult {
+      exit_code: 1,
+      stderr: """
+        problem: bundle 1, M FRONT, layer 2: 01-002-01 is replaced, but isn't flawed
+        tickets: the tickets don't agree with the job
+
+        """,
+    }
+
+    withdrawn = amend_for(tees(720), printed_for(tees(720, fronts: [2])))
+    expect withdrawn.exit_code == 1
+      and withdrawn.stdout == ""
+      and withdrawn.stderr.contains("01-002-01")
+
+    foreign = amend_for(tees(720), simple_tickets)
+    expect foreign.exit_code == 1 and foreign.stderr.count("isn't for this job") == 4
+  })
+}
+
+test "an empty file is amended as a set of no tickets" with scenarios {
+  with_tool(() => {
+    lost = amend_for(tees(0), "")
+    expect lost.exit_code == 1 and lost.stdout == "" and lost.stderr.count("is on no ticket") == 12
+
+    all: List<Int> = [1, 2, 3, 4, 5, 6]
+    ruined = amend_for(tees(0, fronts: all, backs: all), "")
+    expect summary(ruined).is_empty() and ruined.stderr.count("no bundle: HOLD") == 6
+    expect summary(amend_for(tees(1460, fronts: all, backs: all), ""))
+      == ["1 FRONT 1-1 R1 REPLACES 01-001-01 OF R1", "1 BACK 1-1 R1 REPLACES 01-001-02 OF R1"]
+  })
+}
+
+test "amending is refused if a new bundle would pass the last number" with scenarios {
+  with_tool(() => {
+    var tickets = OldWriter.parse(printed_for(tees(0)))
+    for edit ticket in tickets { ticket.bundle += 99_997 }
+    text = tickets.map(each => each.printed()).join("")
+    expect amend_for(tees(0), text) == CommandResult { stdout: text }
+    expect amend_for(tees(0, fronts: [1]), text)
+      == refused(2, "a new bundle's number would pass 99999")
+  })
+}
+
+test "amending fails for damaged tickets, a misread ticket or lost notices" with scenarios {
+  with_tool(() => {
+    tickets = printed_for(tees(0))
+    record = tees(0, fronts: [1])
+    expect amend_for(record, tickets[..47 * 10])
+      == refused(2, "tickets: line 9: the ticket is cut short")
+
+    OldWriter.parse.answer_next(OldWriter.parse(tickets))
+    OldWriter.parse.answer_next([])
+    expect amend_for(record, tickets, each("", "--new"))
+      == refused(1, "the old parser misread a ticket, so none were printed")
+
+    Stderr.write.answer_next(:failed(:full))
+    expect amend_for(record, tickets).exit_code == 3
   })
 }

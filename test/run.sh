@@ -43,5 +43,14 @@ expect_text err 'the output is incomplete'
 expect_exit 3 sh -c '"$PROGRAM" print "$1" 2> /dev/full' sh "$examples/shirts.json"
 expect_exit 0 sh -c '"$PROGRAM" print "$1" 2> /dev/full' sh "$examples/simple.json"
 
+# More of shade B releases the held bundle, and amending again then changes nothing.
+sed 's/"spare": 300/"spare": 740/' "$examples/shirts.json" > more.json
+"$PROGRAM" amend more.json tickets > amended 2> notices
+expect_text notices 'bundle 5: recut 01-023-02 BACK from 740 mm of R-205'
+expect_exit 0 "$PROGRAM" amend more.json - < amended
+cmp out amended
+expect_exit 3 sh -c '"$PROGRAM" amend more.json tickets --new > /dev/full'
+expect_exit 3 sh -c '"$PROGRAM" amend more.json tickets 2> /dev/full'
+
 expect_exit 0 "$PROGRAM" --help
 expect_text out usage
