@@ -1,6 +1,12 @@
-import ./job { Millimeters }
-import ./plan { make_plan }
-import ./samples { back, front, job_of }
+import random
+import ./amend_model { amended_tickets, covers, is_replacement }
+import ./audit { Audit }
+import ./job { Flaw, Millimeters, Part }
+import ./judge
+import ./model { Sketch }
+import ./plan { lot_on, make_plan }
+import ./samples { awkward_job, back, front, job_of }
+import ./ticket { Ticket }
 
 // Returns a line for each lot of the first stack.
 fn lines_of(job: Job, lots: [Lot]) -> List<Text> {
@@ -68,4 +74,99 @@ test "a remark stays on a ticket that's still true, and goes with one that's pul
   in_use = make_plan(lay([])).lots.map(lot => Lot { ..lot, remark: Frozen.of("RUSH") })
   expect lines_of(job, amend(job, in_use).lots)
     == ["1 FRONT 1-1 R1 REPLACES 01-001-01 OF R1", "1 FRONT 2-4 R1", "1 BACK 1-4 R1 RUSH"]
+}
+
+fn problems_in(job: Job, tickets: [Ticket], allows_changes: Bool) -> List<Text> {
+  var audit = Audit.new(job, allows_changes)
+  for ticket in tickets { audit.add(ticket) }
+  audit.finish()
+}
+
+fn share_a_garment(a: Ticket, b: Ticket) -> Bool {
+  covers(a, b.stack, max(a.first_layer, b.first_layer)) and a.first_layer <= b.last_layer
+}
+
+// This goes by what would hurt on the floor, and not by the rules that the plain amender follows.
+fn check_no_harm(before: [Ticket], after: [Ticket]) {
+  for was in before {
+    for now in after.filter(each => share_a_garment(was, each) and each.bundle != was.bundle) {
+      expect now.is_held() != was.is_held() and before.all(each => each.bundle < now.bundle)
+      expect after.any(each => each.bundle == was.bundle)
+    }
+
+    if is_replacement(was) {
+      same_piece = after.filter(each => share_a_garment(was, each) and each.part == was.part)
+      expect same_piece.map(each => (is_replacement(each), each.roll)) == [(true, was.roll)]
+    }
+  }
+}
+
+// Amends the tickets, checks the result in every way, and returns it.
+fn checked_amendment(job: Job, tickets: [Ticket]) -> List<Ticket> {
+  expect problems_in(job, tickets, allows_changes: true) == []
+  amended = amend(job, tickets.map(each => lot_on(each, job) else panic("it passed the audit")))
+  after = amended.lots.map(lot => lot.ticket(job))
+  expect after == amended_tickets(job, tickets)
+  expect problems_in(job, after, allows_changes: false) == [] and judge.keep_the_rules(job, after)
+  check_no_harm(tickets, after)
+
+  issued = after.filter(each => not tickets.has(each))
+  expect amended.issued.map(lot => lot.ticket(job)) == issued
+  expect amended.pulled.map(lot => lot.ticket(job)) == tickets.filter(each => not after.has(each))
+  expect amended.to_cut.map(lot => lot.ticket(job)) == issued.filter(
+    now => is_replacement(now)
+      and not tickets.any(
+        was => is_replacement(was) and was.part == now.part and share_a_garment(was, now)
+      )
+  )
+  after
+}
+
+// Adds a few flaws and some cloth, and sometimes splits a ticket as a person might have.
+fn move_on(edit job: Job, edit tickets: List<Ticket>, edit rng: random.Rng) {
+  for _ in 0..rng.below(4) {
+    (along, across) = (rng.below(6), rng.below(6))
+    job.layers[rng.below(job.layers.size)].flaws.push(Flaw {
+      along: (along, along),
+      across: (across, across),
+    })
+  }
+
+  if rng.below(2) == 0 { job.rolls[rng.below(job.rolls.size)].spare += rng.below(6) }
+  rng.shuffle(edit tickets)
+  if edit tickets.last() is some(last) and last.quantity() > 1 {
+    top = Ticket { ..last, first_layer: last.last_layer }
+    last.last_layer -= 1
+    tickets.push(top)
+  }
+}
+
+fn check_history(take job: Job, seed: Int) {
+  var tickets = model.expected_tickets(job), rng = random.new(seed)
+  for _ in 0..5 {
+    move_on(edit job, edit tickets, edit rng)
+    tickets = checked_amendment(job, tickets)
+  }
+}
+
+test "any job is amended again and again as the plain amender does it" (sketch: Sketch, seed: Int) {
+  check_history(sketch.job(), seed)
+}
+
+// A generated job seldom has long bundles, or parts that a flaw can hit one at a time.
+test "long bundles are amended again and again as the plain amender does it" {
+  var job = job_of([0, 0, 0, 0, 0, 0, 1], 4)
+  for edit stack in job.stacks {
+    stack.parts[0] = Part { name: "FRONT", along: (0, 3), across: (0, 2) }
+    stack.parts[1] = Part { name: "BACK", along: (2, 4), across: (3, 5) }
+  }
+
+  check_history(job, each(0..200))
+}
+
+test "the audit finds no cloth for a garment that amending holds, however awkward the rolls" {
+  job = awkward_job(lower: [4], upper: [0, 1, 2, 3], last_spare: 3)
+  var earlier = copy job
+  for at in 0..3 { earlier.rolls[at].spare = 0 }
+  expect checked_amendment(job, model.expected_tickets(earlier)).all(each => not each.is_held())
 }

@@ -78,10 +78,10 @@ pub fn held_replacing(stack: Int, layer: Int, part: Int, roll: Str) -> Text {
 
 pub const hold = "HOLD: GARMENT INCOMPLETE"
 
-type Source = own | recut(Size) | missing
+pub type Source = own | recut(Size) | missing
 
 // Returns where each part of the garment comes from, and takes the cloth for its recuts.
-fn sources(job: Job, layer: Layer, parts: [Part], edit left: List<Int>) -> List<Source> {
+pub fn sources(job: Job, layer: Layer, parts: [Part], edit left: List<Int>) -> List<Source> {
   var found = List<Source>(), trial = copy left
   for part in parts {
     if not is_bad(layer, part) {
