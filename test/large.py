@@ -1,84 +1,12 @@
 #!/usr/bin/env python3
-"""Runs the built program, $PROGRAM, on the largest lay: 999 layers of 99 stacks of 99 parts.
+"""Prints, traces and compares the largest lay."""
 
-The tickets are judged here from where the flaws were put, with none of the program's own code.
-"""
-
-import json
-import os
-import pathlib
 import random
-import subprocess
 import sys
-from collections import Counter
 
 sys.dont_write_bytecode = True
-sys.path.insert(0, str(pathlib.Path(__file__).resolve().parent.parent / "legacy"))
 
-from ticket_writer import parse_tickets
-
-LAYERS, STACKS, PARTS, LENGTH = 999, 99, 99, 500
-ROLLS = {"ROLL-NO-%04d" % n: "SHADE-%d" % (n % 3) for n in range(9)}
-ROLL_OF_LAYER = {layer: list(ROLLS)[(layer - 1) // 111] for layer in range(1, LAYERS + 1)}
-SPARE = {roll: n * n * 5000 for n, roll in enumerate(ROLLS)}
-
-
-def box(stack, part, margin=0):
-    return {
-        "along": [stack * 600 + margin, stack * 600 + LENGTH - margin],
-        "across": [part * 20 + margin, part * 20 + 10 - margin],
-    }
-
-
-def write_job(name, layers, flawed, bundle_size=100, parts=PARTS):
-    job = {
-        "cut": "BIG", "style": "BIG", "bundle_size": bundle_size, "layers": layers,
-        "rolls": [{"id": roll, "shade": ROLLS[roll], "spare": SPARE[roll]} for roll in ROLLS],
-        "sizes": [
-            {"size": "S%d" % stack,
-             "parts": [{"name": "P%d" % part, **box(stack, part)} for part in range(1, parts + 1)]}
-            for stack in range(1, STACKS + 1)
-        ],
-        "flaws": [{"layer": layer, **box(stack, part, 5)} for stack, layer, part in sorted(flawed)],
-    }
-    pathlib.Path(name).write_text(json.dumps(job))
-
-
-def run(*arguments, text=None):
-    done = subprocess.run([os.environ["PROGRAM"], *arguments], input=text, capture_output=True, text=True)
-    assert done.returncode == 0, (arguments, done.returncode, done.stderr[-500:])
-    return done.stdout
-
-
-def bits(first, last):
-    return (1 << last + 1) - (1 << first)
-
-
-def judge(tickets, flawed):
-    ticketed, used, replaced, held = Counter(), Counter(), set(), set()
-    for t in tickets:
-        own = ROLL_OF_LAYER[t.first_layer]
-        assert own == ROLL_OF_LAYER[t.last_layer] and t.shade == ROLLS[own] == ROLLS[t.roll], t
-        if t.note.startswith("REPLACES"):
-            piece = (t.stack, t.first_layer, t.part)
-            assert t.note == "REPLACES %02d-%03d-%02d OF %s" % (*piece, own), t
-            assert t.first_layer == t.last_layer and piece in flawed and piece not in replaced, t
-            replaced.add(piece)
-            used[t.roll] += LENGTH
-            continue
-        layers = bits(t.first_layer, t.last_layer)
-        assert t.roll == own and not ticketed[t.stack, t.part] & layers, t
-        ticketed[t.stack, t.part] |= layers
-        if t.note:
-            held.update((t.stack, layer) for layer in range(t.first_layer, t.last_layer + 1))
-
-    usable = {(s, p): bits(1, LAYERS) for s in range(1, STACKS + 1) for p in range(1, PARTS + 1)}
-    for stack, layer, part in flawed:
-        usable[stack, part] -= 1 << layer
-    assert dict(ticketed) == usable
-    assert held == {(stack, layer) for stack, layer, _ in flawed - replaced}
-    assert held and replaced and all(used[roll] <= SPARE[roll] for roll in ROLLS)
-
+from lay import LAYERS, PARTS, ROLLS, STACKS, judge, parse_tickets, run, write_job
 
 rng = random.Random(1)
 flawed = {(rng.randint(1, STACKS), rng.randint(1, LAYERS), rng.randint(1, PARTS)) for _ in range(3000)}
