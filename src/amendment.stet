@@ -1,8 +1,8 @@
 // Works out how the tickets in use change, when their job has more flaws or more cloth.
 import ./job { Garment, Job, Piece }
-import ./places { Place }
-import ./plan { Lot, kind_of }
-import ./recuts { Recut, Recuts }
+import ./places { Place, join_none, move_only_to_unmix }
+import ./plan { Lot, is_supplied, kind_of, once_if, times_listed }
+import ./recuts { Recut, Recuts, are_replacements }
 
 // What becomes of each flawed piece, and of each garment that has anything to ticket.
 pub data Outcome { recuts: Recuts, places: Map<Garment, Place> }
@@ -16,7 +16,68 @@ pub data Amendment {
   lots: List<Lot>,    // The whole amended set.
 }
 
-fn already_cut(job: Job, in_use: [Lot]) -> Map<Piece, Recut> {
+pub spec fn could_be_in_use(job: Job, lots: [Lot]) -> Bool {
+  every lot in lots { lot.could_be_in_use(job) }
+}
+
+// Just the garments with anything to ticket have a place, and it's held if they're incomplete.
+pub spec fn Outcome.is_sound(self, job: Job) -> Bool {
+  are_replacements(job, @recuts.by_piece)
+    and (every piece: Piece {
+      if is_supplied(job, @recuts, piece) { @places.has(piece.garment()) }
+    })
+    and (every garment, place in @places {
+      place.bundle < 99_999 and place.is_held == @recuts.incomplete.has(garment)
+    })
+}
+
+// The lot has this piece's bundle, hold and roll, and is a replacement just if the piece is flawed.
+pub spec fn Outcome.agrees_on(self, job: Job, lot: Lot, piece: Piece) -> Bool {
+  job.has_piece(piece)
+    and @places.get(piece.garment()) is some(place)
+    and place.bundle == lot.bundle
+    and place.is_held == lot.kind.is_held
+    and lot.kind.is_replacement == job.is_spoiled(piece)
+    and if lot.kind.is_replacement {
+      @recuts.by_piece.get(piece) is some(recut) and recut.roll == lot.roll
+    } else {
+      job.layers[piece.layer].roll == lot.roll
+    }
+}
+
+pub spec fn Outcome.agrees_with(self, job: Job, lot: Lot) -> Bool {
+  lot.could_be_in_use(job) and every piece: Piece {
+    if lot.has(piece) { @agrees_on(job, lot, piece) }
+  }
+}
+
+// The lot stands for cloth that's still good: a usable piece, or a flawed one's replacement.
+pub spec fn has_good(job: Job, lot: Lot, piece: Piece) -> Bool {
+  lot.has(piece) and lot.kind.is_replacement == job.is_spoiled(piece)
+}
+
+// The amendment has what it takes to print its tickets and notices.
+pub spec fn Amendment.is_printable(self, job: Job) -> Bool {
+  (every lot in @pulled { lot.is_printable(job) })
+    and (every lot in @to_cut { lot.is_printable(job) })
+    and (every lot in @issued { lot.is_printable(job) })
+    and (every lot in @lots { lot.is_printable(job) })
+    and (every garment in @outcome.recuts.incomplete { job.has_garment(garment) })
+}
+
+pub fn already_cut(job: Job, in_use: [Lot]) -> Map<Piece, Recut> {
+  proved require could_be_in_use(job, in_use)
+  claim are_replacements(job, result)
+  claim every lot in in_use {
+    if lot.kind.is_replacement { result.has(lot.first_piece()) }
+  }
+
+  claim every piece, recut in result {
+    any lot in in_use {
+      lot.kind.is_replacement and lot.has(piece) and lot.roll == recut.roll
+    }
+  }
+
   var cut = Map<Piece, Recut>()
   for lot in in_use {
     if not lot.kind.is_replacement { continue }
@@ -27,7 +88,17 @@ fn already_cut(job: Job, in_use: [Lot]) -> Map<Piece, Recut> {
   cut
 }
 
-fn places_of(lots: [Lot]) -> Map<Garment, Place> {
+pub fn places_of(lots: [Lot]) -> Map<Garment, Place> {
+  claim every garment: Garment {
+    result.has(garment) == any lot in lots { lot.covers(garment) }
+  }
+
+  claim every garment, place in result {
+    any lot in lots {
+      lot.covers(garment) and lot.bundle == place.bundle and lot.kind.is_held == place.is_held
+    }
+  }
+
   var found = Map<Garment, Place>()
   for lot in lots {
     place = Place { bundle: lot.bundle, is_held: lot.kind.is_held }
@@ -37,15 +108,48 @@ fn places_of(lots: [Lot]) -> Map<Garment, Place> {
   found
 }
 
+fn has_any_piece(job: Job, chosen: Recuts, garment: Garment) -> Bool {
+  proved require job.has_garment(garment) and are_replacements(job, chosen.by_piece)
+  claim result == any piece: Piece {
+    piece.garment() == garment and is_supplied(job, chosen, piece)
+  }
+
+  for part in 0..job.stacks[garment.stack].parts.size {
+    invariant every piece: Piece {
+      not (piece.garment() == garment and piece.part < part and is_supplied(job, chosen, piece))
+    }
+
+    piece = garment.piece(part)
+    if not job.is_flawed(piece) or chosen.by_piece.has(piece) { return true }
+  }
+
+  false
+}
+
 // Has each garment with a usable piece or a replacement, by stack and layer, and whether it's held.
-fn holds_of(job: Job, chosen: Recuts) -> Map<Garment, Bool> {
+pub fn holds_of(job: Job, chosen: Recuts) -> Map<Garment, Bool> {
+  proved require are_replacements(job, chosen.by_piece)
+  claim every piece: Piece {
+    if is_supplied(job, chosen, piece) { result.has(piece.garment()) }
+  }
+
+  claim every garment, is_held in result { is_held == chosen.incomplete.has(garment) }
+
   var holds = Map<Garment, Bool>()
   for stack in 0..job.stacks.size {
+    invariant every piece: Piece {
+      if piece.stack < stack and is_supplied(job, chosen, piece) { holds.has(piece.garment()) }
+    }
+
     for layer in 0..job.layers.size {
-      garment = Garment { stack, layer }
-      if recuts.lacking(job, chosen.by_piece, garment).size < job.stacks[stack].parts.size {
-        holds[garment] = chosen.incomplete.has(garment)
+      invariant every piece: Piece {
+        if piece.garment().is_before(stack, layer) and is_supplied(job, chosen, piece) {
+          holds.has(piece.garment())
+        }
       }
+
+      garment = Garment { stack, layer }
+      if has_any_piece(job, chosen, garment) { holds[garment] = chosen.incomplete.has(garment) }
     }
   }
 
@@ -54,6 +158,12 @@ fn holds_of(job: Job, chosen: Recuts) -> Map<Garment, Bool> {
 
 // Returns the lot that this piece would have to itself, or none if its garment lacks it.
 fn Outcome.lot_for(self, job: Job, piece: Piece) -> Lot? {
+  proved require @is_sound(job) and job.has_piece(piece)
+  claim (result is not none) == is_supplied(job, @recuts, piece)
+  claim if result is some(lot) {
+    lot.first_piece() == piece and lot.to == piece.layer + 1 and @agrees_with(job, lot)
+  }
+
   place = try @places.get(piece.garment())
   is_flawed = job.is_flawed(piece)
   Lot {
@@ -76,7 +186,14 @@ fn say_the_same(a: Lot, b: Lot) -> Bool {
 }
 
 fn Outcome.leaves_true(self, job: Job, lot: Lot) -> Bool {
+  proved require @is_sound(job) and lot.could_be_in_use(job)
+  claim result == @agrees_with(job, lot)
+
   for layer in lot.from..lot.to {
+    invariant every piece: Piece {
+      if lot.has(piece) and piece.layer < layer { @agrees_on(job, lot, piece) }
+    }
+
     now = @lot_for(job, Piece { stack: lot.stack, layer, part: lot.part }) else return false
     if not say_the_same(lot, now) { return false }
   }
@@ -86,8 +203,29 @@ fn Outcome.leaves_true(self, job: Job, lot: Lot) -> Bool {
 
 // Returns the lots for a pulled ticket's good pieces. A new replacement isn't one of those.
 fn Outcome.reissue(self, job: Job, pulled: Lot) -> List<Lot> {
+  proved require @is_sound(job) and pulled.could_be_in_use(job)
+  claim every lot in result { @agrees_with(job, lot) }
+  claim every piece: Piece {
+    times_listed(result, piece)
+      == once_if(has_good(job, pulled, piece) and is_supplied(job, @recuts, piece))
+  }
+
   var lots = List<Lot>()
   for layer in pulled.from..pulled.to {
+    invariant every lot in lots {
+      @agrees_with(job, lot)
+        and lot.stack == pulled.stack
+        and lot.part == pulled.part
+        and pulled.from <= lot.from
+        and lot.to <= layer
+    }
+
+    invariant every piece: Piece {
+      times_listed(lots, piece) == once_if(
+        piece.layer < layer and has_good(job, pulled, piece) and is_supplied(job, @recuts, piece)
+      )
+    }
+
     now = @lot_for(job, Piece { stack: pulled.stack, layer, part: pulled.part }) else continue
     if now.kind.is_replacement != pulled.kind.is_replacement { continue }
     if edit lots.last() is some(below) and below.to == layer and say_the_same(below, now) {
@@ -101,35 +239,93 @@ fn Outcome.reissue(self, job: Job, pulled: Lot) -> List<Lot> {
 }
 
 fn Outcome.new_replacements(self, job: Job, cut: Map<Piece, Recut>) -> List<Lot> {
-  @recuts.by_piece.keys().filter(piece => not cut.has(piece)).map(piece => {
-    @lot_for(job, piece) else panic("a garment with a replacement has a place")
-  })
+  proved require @is_sound(job)
+  claim every lot in result { @agrees_with(job, lot) }
+  claim every piece: Piece {
+    times_listed(result, piece) == once_if(@recuts.by_piece.has(piece) and not cut.has(piece))
+  }
+
+  var lots = List<Lot>()
+  for piece, _ in @recuts.by_piece {
+    invariant every other: Piece {
+      times_listed(lots, other)
+        == once_if(@recuts.by_piece.has(other) and not _rest.has(other) and not cut.has(other))
+    }
+
+    if cut.has(piece) { continue }
+    lots.push(@lot_for(job, piece) else panic("a garment with a replacement has a place"))
+  }
+
+  lots
 }
 
 fn in_ticket_order(take lots: List<Lot>) -> List<Lot> {
+  claim is_permutation(result, old lots)
+
   lots.sort_by(lot => (lot.bundle, lot.part, lot.from))
   lots
 }
 
-// The lots in use have to have passed the audit, apart from what further flaws and cloth explain.
-pub fn amend(job: Job, in_use: [Lot]) -> Amendment {
-  cut = already_cut(job, in_use)
-  chosen = recuts.choose_after(job, cut)
-  was = places_of(in_use)
-  first_free = if in_use.max_by(lot => lot.bundle) is some(highest) {
-    highest.bundle + 1
-  } else {
-    0
+pub fn first_free_bundle(lots: [Lot]) -> Size {
+  proved require every lot in lots { lot.bundle < 99_999 }
+  claim every lot in lots { lot.bundle < result }
+
+  if lots.max_by(lot => lot.bundle) is some(highest) { highest.bundle + 1 } else { 0 }
+}
+
+// Keeps the lots that are still true, and pulls the rest.
+fn carry_out(
+  job: Job,
+  in_use: [Lot],
+  cut: Map<Piece, Recut>,
+  take was: Map<Garment, Place>,
+  take outcome: Outcome,
+) -> Amendment {
+  proved require could_be_in_use(job, in_use) and outcome.is_sound(job)
+  claim identical(result.outcome, old outcome) and identical(result.was, old was)
+  claim could_be_in_use(job, result.pulled)
+    and could_be_in_use(job, result.to_cut)
+    and could_be_in_use(job, result.issued)
+  claim every lot in result.lots { result.outcome.agrees_with(job, lot) }
+  claim every lot in in_use {
+    if result.outcome.agrees_with(job, lot) { result.lots.has(lot) }
   }
 
-  outcome = Outcome {
-    places: places.regroup(was, holds_of(job, chosen), first_free),
-    recuts: chosen,
+  claim every piece: Piece {
+    times_listed(result.to_cut, piece)
+      == once_if(result.outcome.recuts.by_piece.has(piece) and not cut.has(piece))
+  }
+
+  claim every piece: Piece {
+    times_listed(result.lots, piece)
+      == times_listed(result.to_cut, piece)
+        + if is_supplied(job, result.outcome.recuts, piece) {
+          in_use.count(lot => has_good(job, lot, piece))
+        } else {
+          0
+        }
   }
 
   to_cut = in_ticket_order(outcome.new_replacements(job, cut))
   var kept = List<Lot>(), pulled = List<Lot>(), issued = copy to_cut
-  for lot in in_use {
+  for done, lot in in_use {
+    invariant could_be_in_use(job, pulled)
+    invariant every each in kept { outcome.agrees_with(job, each) }
+    invariant every each in issued { outcome.agrees_with(job, each) }
+    invariant every each in in_use[..done] {
+      if outcome.agrees_with(job, each) { kept.has(each) }
+    }
+
+    invariant every piece: Piece {
+      times_listed(kept, piece) + times_listed(issued, piece)
+        == times_listed(to_cut, piece)
+          + if is_supplied(job, outcome.recuts, piece) {
+            in_use[..done].count(each => has_good(job, each, piece))
+          } else {
+            0
+          }
+    }
+
     if outcome.leaves_true(job, lot) {
       kept.push(lot)
     } else {
@@ -147,4 +343,16 @@ pub fn amend(job: Job, in_use: [Lot]) -> Amendment {
     issued: in_ticket_order(issued),
     lots: in_ticket_order(kept),
   }
+}
+
+// The lots in use have to have passed the audit, apart from what further flaws and cloth explain.
+pub fn amend(job: Job, in_use: [Lot]) -> Amendment {
+  proved require could_be_in_use(job, in_use)
+  claim if succeeds { result.is_printable(job) }
+
+  cut = already_cut(job, in_use)
+  chosen = recuts.choose_after(job, cut)
+  was = places_of(in_use)
+  now = places.regroup(was, holds_of(job, chosen), first_free_bundle(in_use))
+  carry_out(job, in_use, cut, was, Outcome { recuts: chosen, places: now })
 }

@@ -163,6 +163,8 @@ fn audit_tickets(file: cli.FileOrDash, job: Job) {
 
 // Refuses tickets that differ from the job by more than further flaws and cloth explain.
 fn load_in_use(file: cli.FileOrDash, job: Job) -> List<Lot> {
+  claim if succeeds { amendment.could_be_in_use(job, result) }
+
   var in_use = List<Lot>(), audited = Audit.new(job, allows_changes: true)
   read_tickets(file, ticket => {
     audited.add(ticket)

@@ -77,6 +77,8 @@ pub fn for_cutter(job: Job, plan: Plan) -> List<Text> {
 }
 
 pub fn for_amendment(job: Job, amended: Amendment) -> List<Text> {
+  proved require amended.is_printable(job)
+
   var notices = amended.pulled.map(lot => "pull {lot.ticket(job).title()}")
   for garment, now in amended.outcome.places {
     if amended.was.get(garment) is some(was) and was.bundle != now.bundle {

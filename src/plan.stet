@@ -1,6 +1,6 @@
 // Works out the tickets for a job.
 import ./bundles { Bundle }
-import ./job { Job, Piece }
+import ./job { Garment, Job, Piece }
 import ./old_printer { format_ticket }
 import ./recuts { Recuts }
 import ./ticket { Note, Ticket, held_replacement_note, hold_note, replacement_note }
@@ -13,6 +13,8 @@ pub table Kind     | is_held: Bool | is_replacement: Bool {
 }
 
 pub fn kind_of(is_held: Bool, is_replacement: Bool) -> Kind {
+  claim result.is_held == is_held and result.is_replacement == is_replacement
+
   if is_replacement {
     if is_held { :held_replacement } else { :replacement }
   } else {
@@ -38,6 +40,10 @@ pub data Plan { recuts: Recuts, bundles: List<Bundle>, lots: List<Lot> }
 
 pub spec fn Lot.has(self, piece: Piece) -> Bool {
   piece.stack == @stack and piece.part == @part and @from <= piece.layer < @to
+}
+
+pub spec fn Lot.covers(self, garment: Garment) -> Bool {
+  garment.stack == @stack and @from <= garment.layer < @to
 }
 
 // A replacement is a single piece, from the roll that was chosen for it. Any other lot has only
@@ -68,6 +74,14 @@ pub spec fn Lot.is_printable(self, job: Job) -> Bool {
     and @from < @to <= job.layers.size
     and @roll < job.rolls.size
     and @bundle < 99_999
+}
+
+// The lot could be on a ticket that was made before the job had all its flaws.
+pub spec fn Lot.could_be_in_use(self, job: Job) -> Bool {
+  @is_printable(job)
+    and if @kind.is_replacement {
+      @to == @from + 1 and job.is_spoiled(@first_piece()) and job.matches_shade(@roll, @from)
+    }
 }
 
 // Says whether there's cloth in this piece's place: the piece itself, or its replacement.
@@ -108,7 +122,7 @@ pub spec fn whole_lots(job: Job, bundles: [Bundle]) -> [Lot] {
   whole_lots(job, bundles[..bundles.size - 1]) + whole_lots_of_bundle(job, last, bundles.size - 1)
 }
 
-spec fn once_if(condition: Bool) -> Int {
+pub spec fn once_if(condition: Bool) -> Int {
   if condition { 1 } else { 0 }
 }
 
@@ -259,8 +273,10 @@ pub fn Lot.ticket(self, job: Job) -> Ticket {
   }
 }
 
-// Returns the lot that prints as this ticket, or none if no lot of this job does.
+// Returns the lot that prints as this ticket, or none if this job couldn't have had it.
 pub fn lot_on(ticket: Ticket, job: Job) -> Lot? {
+  claim if result is some(lot) { lot.could_be_in_use(job) and lot.ticket(job) == ticket }
+
   stack = try job.stacks.get(ticket.stack - 1)
   if ticket.part > stack.parts.size or ticket.last_layer > job.layers.size { return none }
   kind = kind_of(ticket.is_held(), ticket.is_replacement())
@@ -277,6 +293,14 @@ pub fn lot_on(ticket: Ticket, job: Job) -> Lot? {
     } else {
       none
     },
+  }
+
+  if kind.is_replacement {
+    own = job.rolls[job.layers[lot.from].roll]
+    is_in_shade = job.rolls[lot.roll].shade == own.shade
+    if ticket.quantity() > 1 or not is_in_shade or not job.is_flawed(lot.first_piece()) {
+      return none
+    }
   }
 
   if lot.ticket(job) == ticket { lot } else { none }

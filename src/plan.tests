@@ -90,7 +90,7 @@ test "any job's tickets are read back as its lots" (sketch: Sketch) {
 fn first_ticket(job: Job) -> Ticket { make_plan(job).lots[0].ticket(job) }
 
 test "a ticket's lot keeps a remark, and a held replacement's note" {
-  job = job_of([0], 5)
+  job = job_of([0], 5, [front(1)], [700, 0, 0])
   ticket = Ticket { ..first_ticket(job), note: each("RUSH", "HOLD REPL 01-001-01 OF R1") }
   expect lot_on(ticket, job)?.ticket(job) == ticket
 }
@@ -98,12 +98,13 @@ test "a ticket's lot keeps a remark, and a held replacement's note" {
 test "a ticket that this job couldn't have has no lot" {
   job = job_of([0], 5)
   var ticket = first_ticket(job)
-  match each(0..6) {
+  match each(0..7) {
     0 => ticket.stack = 3
     1 => ticket.part = 3
     2 => ticket.last_layer = 2
     3 => ticket.roll = "R9"
     4 => ticket.shade = "B"
+    5 => ticket.note = "REPLACES 01-001-01 OF R1"
     else => ticket.note = "REPLACES 01-002-01 OF R1"
   }
 

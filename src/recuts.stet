@@ -29,7 +29,7 @@ pub spec fn Recuts.is_sound_below(self, job: Job, stack: Int, layer: Int) -> Boo
 
 pub spec fn Recuts.is_sound(self, job: Job) -> Bool { @is_sound_below(job, job.stacks.size, 0) }
 
-spec fn cloth_used(recuts: [Recut], roll: Int) -> Int {
+pub spec fn cloth_used(recuts: [Recut], roll: Int) -> Int {
   recuts.sum(recut => if recut.roll == roll { recut.length } else { 0 })
 }
 
@@ -142,6 +142,13 @@ fn record(edit by_piece: Map<Piece, Recut>, pieces: [Piece], recuts: [Recut]) {
 // Takes cloth for all of these pieces from the rolls that were chosen here, or for none of them.
 pub fn Recuts.follow(self, pieces: [Piece], edit left: List<Millimeters>) -> List<Recut>? {
   proved require every _, recut in @by_piece { recut.roll < left.size }
+  claim left.size == (old left).size
+  claim if result is none { left == old left }
+  claim if result is some(recuts) {
+    recuts.size == pieces.size
+      and (every at, piece in pieces { @by_piece.get(piece) == recuts[at] })
+      and (every roll in 0..left.size { left[roll] + cloth_used(recuts, roll) == (old left)[roll] })
+  }
 
   var recuts = List<Recut>(), trial = copy left
   for piece in pieces {
@@ -205,16 +212,75 @@ pub fn choose(job: Job) -> Recuts {
   chosen
 }
 
+// Each is for a flawed piece, and is as long as that piece and in its shade.
+pub spec fn are_replacements(job: Job, by_piece: Map<Piece, Recut>) -> Bool {
+  every piece, recut in by_piece { job.is_spoiled(piece) and recut.is_for(job, piece) }
+}
+
+// What's already cut is unchanged. Before this stack and layer, each other flawed piece is either
+// recut or belongs to an incomplete garment. Nothing else is recut, or counted as incomplete.
+pub spec fn Recuts.adds_below(
+  self,
+  job: Job,
+  cut: Map<Piece, Recut>,
+  stack: Int,
+  layer: Int,
+) -> Bool {
+  are_replacements(job, @by_piece)
+    and (every piece, recut in cut { @by_piece.get(piece) == recut })
+    and (every piece: Piece {
+      cut.has(piece)
+        or @by_piece.has(piece)
+          == (piece.garment().is_before(stack, layer)
+            and job.is_spoiled(piece)
+            and not @incomplete.has(piece.garment()))
+    })
+    and (every garment in @incomplete {
+      garment.is_before(stack, layer) and any piece: Piece {
+        piece.garment() == garment and job.is_spoiled(piece) and not cut.has(piece)
+      }
+    })
+}
+
+pub spec fn Recuts.adds_to(self, job: Job, cut: Map<Piece, Recut>) -> Bool {
+  @adds_below(job, cut, job.stacks.size, 0)
+}
+
+// No roll is asked for more than it has.
+pub spec fn Recuts.is_within_spare(self, job: Job) -> Bool {
+  every index, roll in job.rolls { cloth_used(@by_piece.values(), index) <= roll.spare }
+}
+
 // Returns the garment's flawed pieces that have no replacement.
 pub fn lacking(job: Job, by_piece: Map<Piece, Recut>, garment: Garment) -> List<Piece> {
   proved require job.has_garment(garment)
+  claim every piece: Piece {
+    result.has(piece)
+      == (piece.garment() == garment and job.is_spoiled(piece) and not by_piece.has(piece))
+  }
+
+  claim every i in 0..result.size {
+    every j in 0..i { result[j].part < result[i].part }
+  }
 
   job.flawed_pieces(garment).filter(piece => not by_piece.has(piece))
 }
 
 fn cloth_after(job: Job, cut: Map<Piece, Recut>) -> List<Millimeters> {
+  proved require are_replacements(job, cut)
+  claim result.size == job.rolls.size
+  claim every index, roll in job.rolls {
+    cloth_used(cut.values(), index) + result[index] == roll.spare
+  }
+
   var left: List<Millimeters> = job.rolls.map(roll => roll.spare)
-  for _, recut in cut {
+  recuts = cut.values()
+  for done, recut in recuts {
+    invariant left.size == job.rolls.size
+    invariant every index, roll in job.rolls {
+      cloth_used(recuts[..done], index) + left[index] == roll.spare
+    }
+
     if left[recut.roll] < recut.length { panic("the audit refuses overspent cloth") }
     left[recut.roll] -= recut.length
   }
@@ -227,11 +293,16 @@ fn cloth_after(job: Job, cut: Map<Piece, Recut>) -> List<Millimeters> {
 fn Recuts.top_up(
   edit self,
   job: Job,
+  cut: Map<Piece, Recut>,
   planned: Recuts,
   garment: Garment,
   edit left: List<Millimeters>,
 ) {
-  pieces = lacking(job, @by_piece, garment)
+  proved require job.has_garment(garment) and are_replacements(job, planned.by_piece)
+  proved require @adds_below(job, cut, garment.stack, garment.layer) and @leaves(job, left)
+  claim @adds_below(job, cut, garment.stack, garment.layer + 1) and @leaves(job, left)
+
+  pieces = lacking(job, cut, garment)
   if pieces.is_empty() { return }
   found = recut_all(job, pieces, edit left) else planned.follow(pieces, edit left)
   if found is some(recuts) {
@@ -243,12 +314,17 @@ fn Recuts.top_up(
 
 // Keeps the replacements that are already cut, and gives out the cloth that they leave.
 pub fn choose_after(job: Job, cut: Map<Piece, Recut>) -> Recuts {
+  proved require are_replacements(job, cut)
+  claim result.adds_to(job, cut) and result.is_within_spare(job)
+
   planned = choose(job)
   var chosen = Recuts { by_piece: cut, incomplete: Set() }
   var left = cloth_after(job, cut)
   for stack in 0..job.stacks.size {
+    invariant chosen.adds_below(job, cut, stack, 0) and chosen.leaves(job, left)
+
     for layer in 0..job.layers.size {
-      chosen.top_up(job, planned, Garment { stack, layer }, edit left)
+      chosen.top_up(job, cut, planned, Garment { stack, layer }, edit left)
     }
   }
 

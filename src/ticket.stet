@@ -40,7 +40,7 @@ pub data Ticket {
 
 pub const hold_note = "HOLD: GARMENT INCOMPLETE"
 
-// These two say how a person reads a note, for claims about the code that writes it.
+// These three say how a person reads a note, for claims about the code that writes it.
 pub spec fn reads_as_piece(id: [u8], stack: Int, layer: Int, part: Int) -> Bool {
   id.size == 9
     and id[2] == '-'
@@ -56,6 +56,20 @@ pub spec fn says_replaces(note: [u8], stack: Int, layer: Int, part: Int, roll: [
     and reads_as_piece(note[9..18], stack, layer, part)
     and note[18..22] == " OF "
     and note[22..] == roll
+}
+
+pub spec fn says_held_replacement(
+  note: [u8],
+  stack: Int,
+  layer: Int,
+  part: Int,
+  roll: [u8],
+) -> Bool {
+  note.size == 23 + roll.size
+    and note[..10] == "HOLD REPL "
+    and reads_as_piece(note[10..19], stack, layer, part)
+    and note[19..23] == " OF "
+    and note[23..] == roll
 }
 
 // Names a piece by its stack, layer and part, as in 02-015-01.
@@ -87,6 +101,9 @@ pub fn held_replacement_note(
   part: PartNumber,
   roll: Name,
 ) -> Note {
+  claim never panics
+  claim says_held_replacement(result, stack, layer, part, roll)
+
   "HOLD REPL {piece_id(stack, layer, part)} OF {roll}"
 }
 
