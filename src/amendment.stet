@@ -1,6 +1,8 @@
 // Works out how the tickets in use change, when their job has more flaws or more cloth.
+import ./amend_lemmas as lemmas
+import ./amend_promises as promises
 import ./job { Garment, Job, Piece }
-import ./places { Place, join_none, move_only_to_unmix }
+import ./places { Place }
 import ./plan { Lot, is_supplied, kind_of, once_if, times_listed }
 import ./recuts { Recut, Recuts, are_replacements }
 
@@ -65,18 +67,9 @@ pub spec fn Amendment.is_printable(self, job: Job) -> Bool {
     and (every garment in @outcome.recuts.incomplete { job.has_garment(garment) })
 }
 
-pub fn already_cut(job: Job, in_use: [Lot]) -> Map<Piece, Recut> {
+fn already_cut(job: Job, in_use: [Lot]) -> Map<Piece, Recut> {
   proved require could_be_in_use(job, in_use)
-  claim are_replacements(job, result)
-  claim every lot in in_use {
-    if lot.kind.is_replacement { result.has(lot.first_piece()) }
-  }
-
-  claim every piece, recut in result {
-    any lot in in_use {
-      lot.kind.is_replacement and lot.has(piece) and lot.roll == recut.roll
-    }
-  }
+  claim are_replacements(job, result) and lemmas.are_recuts_of(in_use, result)
 
   var cut = Map<Piece, Recut>()
   for lot in in_use {
@@ -88,16 +81,8 @@ pub fn already_cut(job: Job, in_use: [Lot]) -> Map<Piece, Recut> {
   cut
 }
 
-pub fn places_of(lots: [Lot]) -> Map<Garment, Place> {
-  claim every garment: Garment {
-    result.has(garment) == any lot in lots { lot.covers(garment) }
-  }
-
-  claim every garment, place in result {
-    any lot in lots {
-      lot.covers(garment) and lot.bundle == place.bundle and lot.kind.is_held == place.is_held
-    }
-  }
+fn places_of(lots: [Lot]) -> Map<Garment, Place> {
+  claim lemmas.are_places_of(lots, result)
 
   var found = Map<Garment, Place>()
   for lot in lots {
@@ -127,13 +112,17 @@ fn has_any_piece(job: Job, chosen: Recuts, garment: Garment) -> Bool {
 }
 
 // Has each garment with a usable piece or a replacement, by stack and layer, and whether it's held.
-pub fn holds_of(job: Job, chosen: Recuts) -> Map<Garment, Bool> {
+fn holds_of(job: Job, chosen: Recuts) -> Map<Garment, Bool> {
   proved require are_replacements(job, chosen.by_piece)
   claim every piece: Piece {
     if is_supplied(job, chosen, piece) { result.has(piece.garment()) }
   }
 
-  claim every garment, is_held in result { is_held == chosen.incomplete.has(garment) }
+  claim every garment, is_held in result {
+    is_held == chosen.incomplete.has(garment) and any piece: Piece {
+      piece.garment() == garment and is_supplied(job, chosen, piece)
+    }
+  }
 
   var holds = Map<Garment, Bool>()
   for stack in 0..job.stacks.size {
@@ -266,7 +255,7 @@ fn in_ticket_order(take lots: List<Lot>) -> List<Lot> {
   lots
 }
 
-pub fn first_free_bundle(lots: [Lot]) -> Size {
+fn first_free_bundle(lots: [Lot]) -> Size {
   proved require every lot in lots { lot.bundle < 99_999 }
   claim every lot in lots { lot.bundle < result }
 
@@ -348,11 +337,62 @@ fn carry_out(
 // The lots in use have to have passed the audit, apart from what further flaws and cloth explain.
 pub fn amend(job: Job, in_use: [Lot]) -> Amendment {
   proved require could_be_in_use(job, in_use)
-  claim if succeeds { result.is_printable(job) }
+  claim if succeeds {
+    result.is_printable(job) and promises.name_their_rolls(job, result.lots)
+  }
+
+  claim if succeeds {
+    promises.are_within_spare(job, result.lots, result.outcome.recuts)
+  }
+
+  // A lot that's still true stays as it is.
+  claim if succeeds {
+    every lot in in_use {
+      if result.outcome.agrees_with(job, lot) { result.lots.has(lot) }
+    }
+  }
+
+  // The audit checks this of the lots in use, and it's true again of the result.
+  spec is_in_order = promises.list_pieces_once(job, in_use) and promises.are_bundled(job, in_use)
+  claim if succeeds and is_in_order { promises.list_pieces_once(job, result.lots) }
+  claim if succeeds and is_in_order { promises.are_bundled(job, result.lots) }
+  claim if succeeds and is_in_order { promises.hold_incomplete_garments(job, result.lots) }
+  claim if succeeds and is_in_order { promises.keep_recuts(in_use, result.lots, result.to_cut) }
+  claim if succeeds and is_in_order { promises.keep_bundles(in_use, result.lots) }
+  claim if succeeds and is_in_order { promises.only_split_bundles(in_use, result.lots) }
 
   cut = already_cut(job, in_use)
   chosen = recuts.choose_after(job, cut)
   was = places_of(in_use)
-  now = places.regroup(was, holds_of(job, chosen), first_free_bundle(in_use))
-  carry_out(job, in_use, cut, was, Outcome { recuts: chosen, places: now })
+  holds = holds_of(job, chosen)
+  first_free = first_free_bundle(in_use)
+  outcome = Outcome { recuts: chosen, places: places.regroup(was, holds, first_free) }
+  amended = carry_out(job, in_use, cut, was, outcome)
+  prove if is_in_order { lemmas.ticket_all(job, amended.lots, amended.outcome) } by {
+    prove every piece: Piece {
+      times_listed(amended.lots, piece) == once_if(is_supplied(job, amended.outcome.recuts, piece))
+    } by {
+      lemmas.good_pieces_are_listed_once(job, in_use, cut, piece)
+    }
+  }
+
+  prove if is_in_order { promises.hold_incomplete_garments(job, amended.lots) } by {
+    lemmas.holds_are_true(job, amended.lots, cut, amended.outcome)
+  }
+
+  prove if is_in_order { promises.keep_recuts(in_use, amended.lots, amended.to_cut) } by {
+    lemmas.recuts_are_kept(job, in_use, amended.lots, amended.to_cut, cut, amended.outcome)
+  }
+
+  prove if is_in_order {
+    promises.are_bundled(job, amended.lots)
+      and promises.keep_bundles(in_use, amended.lots)
+      and promises.only_split_bundles(in_use, amended.lots)
+  } by {
+    lemmas.bundles_are_kept(
+      job, in_use, amended.lots, amended.was, holds, first_free, amended.outcome,
+    )
+  }
+
+  amended
 }

@@ -1,0 +1,240 @@
+// Why the promises follow from what each step of `amend` claims.
+import ./amend_promises as promises
+import ./amendment { Outcome, could_be_in_use, has_good }
+import ./job { Garment, Job, Piece }
+import ./places { Place, is_anchored, join_none, move_only_to_unmix, share_a_bundle }
+import ./plan { Lot, is_supplied, once_if, times_listed }
+import ./recuts { Recut }
+
+// Each of these lots' garments has a place, and each place is that of one of its garment's lots.
+pub spec fn are_places_of(lots: [Lot], placed: Map<Garment, Place>) -> Bool {
+  (every garment: Garment {
+    placed.has(garment) == any lot in lots { lot.covers(garment) }
+  })
+    and every garment, place in placed {
+      any lot in lots {
+        lot.covers(garment) and lot.bundle == place.bundle and lot.kind.is_held == place.is_held
+      }
+    }
+}
+
+// Each replacement among these lots is in `cut`, and nothing else is.
+pub spec fn are_recuts_of(lots: [Lot], cut: Map<Piece, Recut>) -> Bool {
+  (every lot in lots {
+    if lot.kind.is_replacement { cut.has(lot.first_piece()) }
+  })
+    and every piece, recut in cut {
+      any lot in lots {
+        lot.kind.is_replacement and lot.has(piece) and lot.roll == recut.roll
+      }
+    }
+}
+
+// The lots are true, and list each usable piece and each replacement once.
+pub spec fn ticket_all(job: Job, lots: [Lot], outcome: Outcome) -> Bool {
+  (every lot in lots { outcome.agrees_with(job, lot) }) and every piece: Piece {
+    times_listed(lots, piece) == once_if(is_supplied(job, outcome.recuts, piece))
+  }
+}
+
+spec fn lie_in(lots: [Lot], placed: Map<Garment, Place>) -> Bool {
+  every lot in lots {
+    every garment: Garment {
+      if lot.covers(garment) {
+        placed.has(garment)
+          and placed[garment].bundle == lot.bundle
+          and placed[garment].is_held == lot.kind.is_held
+      }
+    }
+  }
+}
+
+// Any two garments in one bundle are alike.
+spec fn are_unmixed(job: Job, placed: Map<Garment, Place>) -> Bool {
+  every x: Garment {
+    every y: Garment {
+      if x != y and share_a_bundle(placed, x, y) {
+        x.stack == y.stack
+          and promises.are_from_one_roll(job, x, y)
+          and placed[x].is_held == placed[y].is_held
+      }
+    }
+  }
+}
+
+proof fn bundled_lots_lie_in_their_places(job: Job, lots: [Lot], placed: Map<Garment, Place>) {
+  require promises.are_bundled(job, lots) and are_places_of(lots, placed)
+  claim lie_in(lots, placed) and are_unmixed(job, placed)
+}
+
+proof fn true_lots_lie_in_their_places(job: Job, lots: [Lot], outcome: Outcome) {
+  require every lot in lots { outcome.agrees_with(job, lot) }
+  claim lie_in(lots, outcome.places)
+
+  prove every lot in lots {
+    every garment: Garment {
+      if lot.covers(garment) { outcome.agrees_on(job, lot, garment.piece(lot.part)) }
+    }
+  }
+}
+
+proof fn regrouping_mixes_nothing(
+  job: Job,
+  was: Map<Garment, Place>,
+  holds: Map<Garment, Bool>,
+  first_free: Int,
+  now: Map<Garment, Place>,
+) {
+  require are_unmixed(job, was) and every _, place in was { place.bundle < first_free }
+  require move_only_to_unmix(was, holds, first_free, now) and join_none(was, now)
+  claim are_unmixed(job, now)
+}
+
+proof fn unmixed_lots_are_bundled(job: Job, lots: [Lot], placed: Map<Garment, Place>) {
+  require could_be_in_use(job, lots) and lie_in(lots, placed) and are_unmixed(job, placed)
+  claim promises.are_bundled(job, lots)
+}
+
+proof fn each_place_has_a_lot(job: Job, lots: [Lot], outcome: Outcome, holds: Map<Garment, Bool>) {
+  require ticket_all(job, lots, outcome)
+  require every garment, _ in holds {
+    any piece: Piece {
+      piece.garment() == garment and is_supplied(job, outcome.recuts, piece)
+    }
+  }
+
+  claim every garment, _ in holds {
+    any lot in lots { lot.covers(garment) }
+  }
+}
+
+proof fn only_changed_garments_move(
+  before: [Lot],
+  after: [Lot],
+  was: Map<Garment, Place>,
+  holds: Map<Garment, Bool>,
+  first_free: Int,
+  now: Map<Garment, Place>,
+) {
+  require lie_in(before, was)
+    and lie_in(after, now)
+    and move_only_to_unmix(was, holds, first_free, now)
+  require every lot in before { lot.bundle < first_free }
+  require every garment, _ in holds {
+    any lot in after { lot.covers(garment) }
+  }
+
+  claim promises.keep_bundles(before, after)
+
+  // The garment that anchors a bundle keeps a ticket in it.
+  prove every bundle: Int {
+    if is_anchored(was, holds, bundle) {
+      any lot in after { lot.bundle == bundle }
+    }
+  }
+}
+
+proof fn no_bundles_are_joined(
+  before: [Lot],
+  after: [Lot],
+  was: Map<Garment, Place>,
+  now: Map<Garment, Place>,
+) {
+  require are_places_of(before, was) and lie_in(after, now) and join_none(was, now)
+  claim promises.only_split_bundles(before, after)
+}
+
+pub proof fn bundles_are_kept(
+  job: Job,
+  before: [Lot],
+  after: [Lot],
+  was: Map<Garment, Place>,
+  holds: Map<Garment, Bool>,
+  first_free: Int,
+  outcome: Outcome,
+) {
+  require promises.are_bundled(job, before)
+    and are_places_of(before, was)
+    and ticket_all(job, after, outcome)
+  require every lot in before { lot.bundle < first_free }
+  require every garment, _ in holds {
+    any piece: Piece {
+      piece.garment() == garment and is_supplied(job, outcome.recuts, piece)
+    }
+  }
+
+  require move_only_to_unmix(was, holds, first_free, outcome.places)
+    and join_none(was, outcome.places)
+  claim promises.are_bundled(job, after)
+  claim promises.keep_bundles(before, after)
+  claim promises.only_split_bundles(before, after)
+
+  bundled_lots_lie_in_their_places(job, before, was)
+  true_lots_lie_in_their_places(job, after, outcome)
+  regrouping_mixes_nothing(job, was, holds, first_free, outcome.places)
+  unmixed_lots_are_bundled(job, after, outcome.places)
+  each_place_has_a_lot(job, after, outcome, holds)
+  only_changed_garments_move(before, after, was, holds, first_free, outcome.places)
+  no_bundles_are_joined(before, after, was, outcome.places)
+}
+
+pub proof fn good_pieces_are_listed_once(
+  job: Job,
+  lots: [Lot],
+  cut: Map<Piece, Recut>,
+  piece: Piece,
+) {
+  require could_be_in_use(job, lots)
+    and promises.list_pieces_once(job, lots)
+    and are_recuts_of(lots, cut)
+  claim lots.count(lot => has_good(job, lot, piece))
+    == once_if(job.is_usable(piece) or cut.has(piece))
+
+  prove lots.count(lot => has_good(job, lot, piece)) <= times_listed(lots, piece) <= 1
+  prove (any lot in lots { has_good(job, lot, piece) }) == (job.is_usable(piece) or cut.has(piece))
+}
+
+pub proof fn holds_are_true(job: Job, lots: [Lot], cut: Map<Piece, Recut>, outcome: Outcome) {
+  require outcome.is_sound(job)
+    and outcome.recuts.adds_to(job, cut)
+    and ticket_all(job, lots, outcome)
+  claim promises.hold_incomplete_garments(job, lots)
+
+  true_lots_lie_in_their_places(job, lots, outcome)
+
+  // The missing pieces are those of the incomplete garments that are flawed and weren't already
+  // cut.
+  prove every piece: Piece {
+    (job.has_piece(piece) and times_listed(lots, piece) == 0)
+      == (job.is_spoiled(piece)
+        and not cut.has(piece)
+        and outcome.recuts.incomplete.has(piece.garment()))
+  }
+}
+
+pub proof fn recuts_are_kept(
+  job: Job,
+  before: [Lot],
+  after: [Lot],
+  to_cut: [Lot],
+  cut: Map<Piece, Recut>,
+  outcome: Outcome,
+) {
+  require could_be_in_use(job, before)
+    and promises.list_pieces_once(job, before)
+    and are_recuts_of(before, cut)
+  require outcome.recuts.adds_to(job, cut) and ticket_all(job, after, outcome)
+  require every piece, _ in cut { times_listed(to_cut, piece) == 0 }
+  claim promises.keep_recuts(before, after, to_cut)
+
+  // No other lot lists a replacement's piece, so it's that lot's roll that was recorded.
+  prove every lot in before {
+    if lot.kind.is_replacement { cut[lot.first_piece()].roll == lot.roll }
+  }
+
+  prove every piece, recut in cut {
+    any lot in after {
+      lot.has(piece) and lot.kind.is_replacement and lot.roll == recut.roll
+    }
+  }
+}
