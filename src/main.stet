@@ -164,6 +164,9 @@ fn audit_tickets(file: cli.FileOrDash, job: Job) {
 // Refuses tickets that differ from the job by more than further flaws and cloth explain.
 fn load_in_use(file: cli.FileOrDash, job: Job) -> List<Lot> {
   claim if succeeds { amendment.could_be_in_use(job, result) }
+  claim if succeeds {
+    any Audit.finish(_) returned problems { problems.is_empty() }
+  }
 
   var in_use = List<Lot>(), audited = Audit.new(job, allows_changes: true)
   read_tickets(file, ticket => {
@@ -183,6 +186,29 @@ fn load_in_use(file: cli.FileOrDash, job: Job) -> List<Lot> {
 }
 
 fn amend_tickets(job: Job, file: cli.FileOrDash, only_new: Bool) {
+  // The output is the amendment of the tickets that were loaded, and the cutter is told of it.
+  claim if succeeds {
+    any amendment.amend(amended_job, in_use) returned done {
+      amended_job == job
+        and load_in_use(file, job) returned in_use
+        and io.printed() == text_of(job, if only_new { done.issued } else { done.lots })
+        and any notices.for_amendment(told_job, told) returned lines {
+          told_job == job and identical(told, done) and tell_cutter(lines) returned _
+        }
+    }
+  }
+
+  // No ticket is printed for a set that's refused, or until the old parser has read them all back.
+  claim before io.with_stdout(_) {
+    amendment.amend returned _ and printout.check_read_back returned _
+  }
+
+  claim before printout.write(written_job, written) {
+    any printout.check_read_back(checked_job, checked) returned _ {
+      checked_job == written_job and checked == written
+    }
+  }
+
   amended = amendment.amend(job, load_in_use(file, job)) catch OutOfNumbers {} {
     fail Failure { trouble: :bad_input, message: "a new bundle's number would pass {max_bundles}" }
   }
