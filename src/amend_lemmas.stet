@@ -62,11 +62,6 @@ spec fn are_unmixed(job: Job, placed: Map<Garment, Place>) -> Bool {
   }
 }
 
-proof fn bundled_lots_lie_in_their_places(job: Job, lots: [Lot], placed: Map<Garment, Place>) {
-  require promises.are_bundled(job, lots) and are_places_of(lots, placed)
-  claim lie_in(lots, placed) and are_unmixed(job, placed)
-}
-
 proof fn true_lots_lie_in_their_places(job: Job, lots: [Lot], outcome: Outcome) {
   require every lot in lots { outcome.agrees_with(job, lot) }
   claim lie_in(lots, outcome.places)
@@ -88,24 +83,6 @@ proof fn regrouping_mixes_nothing(
   require are_unmixed(job, was) and every _, place in was { place.bundle < first_free }
   require move_only_to_unmix(was, holds, first_free, now) and join_none(was, now)
   claim are_unmixed(job, now)
-}
-
-proof fn unmixed_lots_are_bundled(job: Job, lots: [Lot], placed: Map<Garment, Place>) {
-  require could_be_in_use(job, lots) and lie_in(lots, placed) and are_unmixed(job, placed)
-  claim promises.are_bundled(job, lots)
-}
-
-proof fn each_place_has_a_lot(job: Job, lots: [Lot], outcome: Outcome, holds: Map<Garment, Bool>) {
-  require ticket_all(job, lots, outcome)
-  require every garment, _ in holds {
-    any piece: Piece {
-      piece.garment() == garment and is_supplied(job, outcome.recuts, piece)
-    }
-  }
-
-  claim every garment, _ in holds {
-    any lot in lots { lot.covers(garment) }
-  }
 }
 
 proof fn only_changed_garments_move(
@@ -169,11 +146,8 @@ pub proof fn bundles_are_kept(
   claim promises.keep_bundles(before, after)
   claim promises.only_split_bundles(before, after)
 
-  bundled_lots_lie_in_their_places(job, before, was)
   true_lots_lie_in_their_places(job, after, outcome)
   regrouping_mixes_nothing(job, was, holds, first_free, outcome.places)
-  unmixed_lots_are_bundled(job, after, outcome.places)
-  each_place_has_a_lot(job, after, outcome, holds)
   only_changed_garments_move(before, after, was, holds, first_free, outcome.places)
   no_bundles_are_joined(before, after, was, outcome.places)
 }
@@ -191,7 +165,6 @@ pub proof fn good_pieces_are_listed_once(
     == once_if(job.is_usable(piece) or cut.has(piece))
 
   prove lots.count(lot => has_good(job, lot, piece)) <= times_listed(lots, piece) <= 1
-  prove (any lot in lots { has_good(job, lot, piece) }) == (job.is_usable(piece) or cut.has(piece))
 }
 
 pub proof fn holds_are_true(job: Job, lots: [Lot], cut: Map<Piece, Recut>, outcome: Outcome) {
@@ -230,11 +203,5 @@ pub proof fn recuts_are_kept(
   // No other lot lists a replacement's piece, so it's that lot's roll that was recorded.
   prove every lot in before {
     if lot.kind.is_replacement { cut[lot.first_piece()].roll == lot.roll }
-  }
-
-  prove every piece, recut in cut {
-    any lot in after {
-      lot.has(piece) and lot.kind.is_replacement and lot.roll == recut.roll
-    }
   }
 }

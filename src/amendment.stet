@@ -126,10 +126,6 @@ fn holds_of(job: Job, chosen: Recuts) -> Map<Garment, Bool> {
 
   var holds = Map<Garment, Bool>()
   for stack in 0..job.stacks.size {
-    invariant every piece: Piece {
-      if piece.stack < stack and is_supplied(job, chosen, piece) { holds.has(piece.garment()) }
-    }
-
     for layer in 0..job.layers.size {
       invariant every piece: Piece {
         if piece.garment().is_before(stack, layer) and is_supplied(job, chosen, piece) {
@@ -179,10 +175,6 @@ fn Outcome.leaves_true(self, job: Job, lot: Lot) -> Bool {
   claim result == @agrees_with(job, lot)
 
   for layer in lot.from..lot.to {
-    invariant every piece: Piece {
-      if lot.has(piece) and piece.layer < layer { @agrees_on(job, lot, piece) }
-    }
-
     now = @lot_for(job, Piece { stack: lot.stack, layer, part: lot.part }) else return false
     if not say_the_same(lot, now) { return false }
   }

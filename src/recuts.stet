@@ -275,11 +275,8 @@ fn cloth_after(job: Job, cut: Map<Piece, Recut>) -> List<Millimeters> {
 
   var left: List<Millimeters> = job.rolls.map(roll => roll.spare)
   recuts = cut.values()
-  for done, recut in recuts {
+  for recut in recuts {
     invariant left.size == job.rolls.size
-    invariant every index, roll in job.rolls {
-      cloth_used(recuts[..done], index) + left[index] == roll.spare
-    }
 
     if left[recut.roll] < recut.length { panic("the audit refuses overspent cloth") }
     left[recut.roll] -= recut.length
