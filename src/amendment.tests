@@ -104,6 +104,8 @@ fn check_no_harm(before: [Ticket], after: [Ticket]) {
 // Amends the tickets, checks the result in every way, and returns it.
 fn checked_amendment(job: Job, tickets: [Ticket]) -> List<Ticket> {
   expect problems_in(job, tickets, allows_changes: true) == []
+  expect problems_in(job, tickets, allows_changes: false).is_empty()
+    == judge.keep_the_rules(job, tickets)
   amended = amend(job, tickets.map(each => lot_on(each, job) else panic("it passed the audit")))
   after = amended.lots.map(lot => lot.ticket(job))
   expect after == amended_tickets(job, tickets)

@@ -148,6 +148,22 @@ test "a held garment needs cloth only for the pieces that it still lacks" {
     == ["stack 1, layer 1 is held, though there is cloth to complete it"]
 }
 
+test "one roll is found for what a garment still lacks, although print would use another" {
+  expect problems_with_held_front([700, 700, 0], ticket => ticket.roll = "R2")
+    == ["stack 1, layer 1 is held, though there is cloth to complete it"]
+}
+
+test "print's two rolls are found for what a garment still lacks" {
+  var job = job_of([0], 2, [front(1), back(1)], [1200, 100, 0])
+  job.stacks[0].parts.push(Part { name: "CUFF", along: (0, 100), across: (600, 700) })
+  problems = problems_in(job, tickets => {
+    tickets.remove_range(1, 3)
+    tickets[0].note = "HOLD REPL 01-001-01 OF R1"
+  })
+
+  expect problems == ["stack 1, layer 1 is held, though there is cloth to complete it"]
+}
+
 test "a held replacement is checked as a replacement" {
   expect problems_with_held_front([699, 0, 0], _ => {})[0]
     == "bundle 1, M FRONT, layer 1: R1 has too little spare cloth"
