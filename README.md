@@ -10,11 +10,18 @@ Build it with `stet release -o out/tickets`, which needs Python 3.11 or later an
 Ship the whole of out/.
 
     out/tickets print examples/shirts.json > out/shirts.tickets
+    out/tickets amend examples/shirts.json out/shirts.tickets > out/amended.tickets
     out/tickets trace out/shirts.tickets --job examples/shirts.json
     out/tickets compare examples/simple.json
 
 - **`print JOB`** prints the tickets. On standard error, it tells the cutter what to recut, which
   bundles to hold, and which flaws touch no piece.
+- **`amend JOB TICKETS`** is for flaws and cloth that turn up after the bundles are tied. Add them
+  to the job, where `spare` is still the length before any recut, and give it the whole set in use,
+  as a file or `-`. It prints the whole amended set, which is the one to amend next time, or with
+  `--new` just the tickets that are new. Bundles keep their numbers, and recuts their cloth. On
+  standard error, it also says which tickets to pull and which garments to move. It refuses tickets
+  that differ from the job in any other way, and lists the problems there.
 - **`trace TICKETS`** reads tickets with the old parser, from a file or from `-`, and says which
   bundles each roll went into. With `--job JOB`, it also reports pieces that are missing, doubled
   or on the wrong ticket, and garments that are held although it finds cloth to complete them.
@@ -36,6 +43,8 @@ This ticket is for a front that was recut from roll R-101. It replaces the piece
     | NOTE   REPLACES 01-005-01 OF R-101         |
     +--------------------------------- CHECK 31 -+
 
+If that garment is later held for another part, the note becomes `HOLD REPL 01-005-01 OF R-101`.
+
 ## A job
 A job is JSON, as in examples/shirts.json. Lengths are whole millimeters, and `along` and `across`
 are each `[from, to]`, measured from the same corner of the marker.
@@ -50,11 +59,11 @@ are each `[from, to]`, measured from the same corner of the marker.
 | `flaws` | Each flaw's `layer`, counted from 1 at the table, and its `along` and `across`. It may be left out |
 
 The layout has room for 999 layers, 99 stacks, 99 parts in a stack, and names of 12 printable ASCII
-characters. NOTES.md has the rules for bundles and recuts.
+characters. NOTES.md has the rules for bundles, recuts and amending.
 
 ## How sure it is
-**Proved** for every job, about its tickets (src/promises.stet, src/plan.stet, src/recuts.stet and
-src/bundles.stet):
+**Proved** for every job, about the tickets from `print` (src/promises.stet, src/plan.stet,
+src/recuts.stet and src/bundles.stet):
 - Planning always ends, without a panic, and every number and note fits its field on the ticket.
 - All the tickets for one garment are in one bundle, and all the tickets in a bundle have one shade.
 - A ticket has the cut, style, size and part name of its pieces.
@@ -69,11 +78,26 @@ src/bundles.stet):
 - A garment is held only if no single roll in its shade has enough left over to complete it. Several
   rolls together still might (see NOTES.md).
 
+**Proved** about the set from `amend` (src/amend_promises.stet and src/amendment.stet), if the set
+in use has each usable piece once and no piece twice, each garment in one bundle, and no bundle that
+mixes stacks, rolls or holds. That `amend` refuses any other set is only tested.
+- The amended set is such a set too, so all of this holds however often it's amended.
+- Every ticket is in its garment's shade. A flawed piece is listed only by its replacement, which
+  names its own roll and the piece, and any other ticket names the roll that it was cut from.
+- A ticket is marked as held just when its garments lack a piece.
+- A garment changes bundle only if its hold has changed and another garment stays behind, and then
+  to a number above all that were in use. Two garments share a bundle only if they did before.
+- Every replacement in use is still on a ticket, from the same roll, and isn't among the new recuts.
+- Old and new recuts together never pass a roll's spare length.
+- A ticket whose pieces, bundle, hold and roll are still right stays as it is.
+
 **Proved** about what's read and printed, with where each proof stops:
 - A job that's accepted has just the rolls, sizes, layers and flaws in the named file's JSON, and no
   two of its rolls share an id (src/job_file.stet). That a valid job is accepted is only tested.
 - If `print` succeeds, its standard output is each of those tickets once, and nothing else, and it
   has written every notice (src/main.stet and src/printout.stet).
+- If `amend` succeeds, it has printed the amended set, or with `--new` the tickets that it counts as
+  new, and nothing else, and has written every notice.
 - A command that fails never exits with 0. Which code it has instead is only tested.
 - Every ticket is in the old layout, and a flawless single-roll job has the old printer's bytes
   (src/ticket.stet and src/old_bytes.stet). Both are proved against src/old_printer.stet, a copy of
@@ -84,15 +108,21 @@ src/bundles.stet):
   a crash in Python, or running out of memory.
 
 **Checked on every run:** the old parser has to read each ticket back with the fields that were
-meant. It's proved that `print` writes no ticket until all that it will write have passed.
+meant. It's proved that neither `print` nor `amend` writes a ticket until all that it will write
+have passed. `amend` also checks that it could print each ticket in use just as it was read, and
+that their recuts fit the spare cloth. It would panic if `trace --job`'s checks had let through one
+that failed.
 
 **Only tested:**
 - Which roll of a shade is preferred, which garments get the spare cloth first, and the order and
   splitting of a flawed job's tickets. These are compared with a plain planner (src/model.tests).
+- That `amend` finds cloth where it should, that `trace --job` accepts its set, which garments share
+  a new bundle and what its number is, the order and splitting of the tickets, and which are pulled
+  or new. These are compared with a plain amender (src/amend_model.tests), over several amendments.
 - What `trace` reports. The verdict of `trace --job` is compared with a plain judge's
   (src/judge.tests), on tickets and jobs that were tampered with. It uses the same code as the
   planner to find flaws, lengths, notes and a way to combine rolls.
 - What the notices for the cutter say, the verdict of `compare`, and the Python module.
 
-About 100,000 tickets print in 2 seconds. The largest job that the layout allows has 9.8
-million, and takes under 4 minutes and about 530 MB.
+About 100,000 tickets print in 2 seconds. The largest job that the layout allows has 9.8 million,
+and takes under 4 minutes and about 610 MB. Amending those takes about 8 minutes and 1.8 GB.
