@@ -22,7 +22,8 @@ pub spec fn could_be_in_use(job: Job, lots: [Lot]) -> Bool {
   every lot in lots { lot.could_be_in_use(job) }
 }
 
-// Just the garments with anything to ticket have a place, and it's held if they're incomplete.
+// Each garment with anything to ticket has a place, which is held just if the garment is
+// incomplete.
 pub spec fn Outcome.is_sound(self, job: Job) -> Bool {
   are_replacements(job, @recuts.by_piece)
     and (every piece: Piece {
