@@ -1,7 +1,7 @@
 # Notes
 
 ## Open questions about the spec
-- **Should `amend` be told what has been cut, other than by the tickets?** Two losses leave a set that looks just like a true one: a held garment's replacement ticket, and all the tickets of a garment whose every piece is flawed. `amend` then takes that cloth to be unspent, and may order the recut again. It refuses a set that has lost a usable piece, or only part of a whole garment.
+- **Should a flawless job from a single roll be evened out too?** The ticket "Even out the bundles" makes no exception, but SPEC.md and rule 7 say that such a job has the old printer's bytes, and the ticket doesn't withdraw that. So it isn't evened out: with a bundle size of 12, its 13 layers still give 12 and 1. Evening it out means giving up rule 7 and `compare`, or changing the old printer too.
 
 ## Rules that must always hold
 1. All parts of one garment come from the same dye shade, and no bundle mixes shades.
@@ -13,14 +13,19 @@
 7. A flawless job from a single roll prints the same bytes as the old printer.
 8. Amending never renumbers a bundle, moves a garment whose hold hasn't changed, or undoes or repeats a recut.
 9. However often a set is amended, it keeps rules 1 to 6, and `trace --job` accepts it.
+10. Evening out never adds a bundle, or makes one that's empty or over `bundle_size`.
+11. Evening out changes only where bundles break. The same pieces are recut, from the same rolls, and the same garments are held.
 
 ## Other rules
 - legacy/ticket_writer.py defines the old layout. Its field widths are the only limits on a job.
 - Each layer comes from one roll, and a job has no way to record a splice.
 - Two rolls never share a bundle, even in one shade. Only a replacement brings a second roll into a bundle, on its own ticket.
 - If no cloth of the right shade is left for a recut, the garment's usable pieces go in a bundle that's marked HOLD, and the rest of the job is printed as usual.
-- A flaw that touches no piece only gets a notice, and doesn't change the exit code.
-- In `print`, a bundle holds neighboring layers of one stack. It ends when it's full, where the roll changes, and on either side of a run of held garments. Bundles are numbered stack by stack, from the table up.
+- A flaw that touches no piece gets a notice, and doesn't change the exit code.
+- A run is all the neighboring layers of one stack that come from one roll, and whose garments are all whole or all held. Neighboring entries in `layers` that name the same roll don't end a run, and neither does a recut.
+- `print` divides each run, held or whole, into the fewest bundles that `bundle_size` allows, as near in size as they can be, with the larger ones nearer the table. Bundles are numbered stack by stack, from the table up.
+- A flawless job from a single roll isn't evened out, because of rule 7: each stack is tied off in full bundles from the table up. That's a job whose layers all come from one roll, whatever other rolls it lists, and that records no flaw, not even one that touches no piece.
+- A bundle's size is its number of layers, which counts a held garment even if all its pieces are flawed.
 - A bundle has a ticket for each part. A flawed piece splits that ticket, and its replacement's ticket comes in its place.
 - A flaw spoils every piece in its layer whose box it touches, even at the edge.
 - A replacement comes from the piece's own roll if that has enough spare, or else from the first roll listed in the same shade that has. A roll needs no layers to be used for this.
@@ -37,6 +42,7 @@
 - `trace --job` reports a held garment if what the tickets' replacements leave could complete it, either from one roll in its shade or from the rolls that `print` would use. It counts only the flawed pieces that have no replacement, and tries no other way to combine rolls.
 
 ### Amending
+- `amend` learns what has been cut from the tickets alone. README.md names the two losses that it therefore can't see.
 - `amend` takes tickets that disagree with the job only by listing a piece that's now flawed, or by leaving a garment incomplete that there's now cloth for. It lists anything else that `trace --job` would report, prints no tickets, and exits with 1. An empty file is a set of no tickets.
 - Replacements on the tickets keep their rolls and cloth. When a garment's turn comes for what's left, its rolls are chosen as `print` chooses. If that fails, it gets the rolls that `print` would use for those pieces in the whole job, if they still have the cloth.
 - Less cloth can lead to a luckier choice of rolls. So amending can, rarely, release a garment although the job hasn't changed.
