@@ -45,6 +45,10 @@ This ticket is for a front that was recut from roll R-101. It replaces the piece
 
 If that garment is later held for another part, the note becomes `HOLD REPL 01-005-01 OF R-101`.
 
+`amend` learns what has been cut from the tickets alone, so there are two losses that it can't see:
+a held garment's replacement ticket, and all the tickets of a garment whose every piece is flawed.
+It then takes that cloth to be unspent, and may order the recut again.
+
 ## A job
 A job is JSON, as in examples/shirts.json. Lengths are whole millimeters, and `along` and `across`
 are each `[from, to]`, measured from the same corner of the marker.
