@@ -143,8 +143,10 @@ fn move_on(edit job: Job, edit tickets: List<Ticket>, edit rng: random.Rng) {
   }
 }
 
-fn check_history(take job: Job, seed: Int) {
-  var tickets = model.expected_tickets(job), rng = random.new(seed)
+// The first set may have been printed before bundles were evened out.
+fn check_history(take job: Job, seed: Int, is_older_set: Bool) {
+  var tickets = if is_older_set { model.uneven_tickets(job) } else { model.expected_tickets(job) }
+  var rng = random.new(seed)
   for _ in 0..5 {
     move_on(edit job, edit tickets, edit rng)
     tickets = checked_amendment(job, tickets)
@@ -152,7 +154,7 @@ fn check_history(take job: Job, seed: Int) {
 }
 
 test "any job is amended again and again as the plain amender does it" (sketch: Sketch, seed: Int) {
-  check_history(sketch.job(), seed)
+  for is_older_set in [false, true] { check_history(sketch.job(), seed, is_older_set) }
 }
 
 // A generated job seldom has long bundles, or parts that a flaw can hit one at a time.
@@ -163,7 +165,7 @@ test "long bundles are amended again and again as the plain amender does it" {
     stack.parts[1] = Part { name: "BACK", along: (2, 4), across: (3, 5) }
   }
 
-  check_history(job, each(0..200))
+  check_history(job, each(0..200), is_older_set: each(false, true))
 }
 
 test "the audit finds no cloth for a garment that amending holds, however awkward the rolls" {

@@ -1,5 +1,6 @@
-// Decides where each stack breaks into bundles.
-import ./job { Garment, Job }
+// Decides where each stack breaks into bundles. A run is all the neighboring layers of one stack
+// that come from one roll, and whose garments are all whole or all held.
+import ./job { BundleSize, Garment, Job }
 
 // The garments of one stack, from the layer `from` up to but not including `to`. A held bundle
 // is kept from sewing, because each of its garments lacks a piece.
@@ -29,12 +30,33 @@ spec fn Bundle.ends_by(self, stack: Int, layer: Int) -> Bool {
   @stack < stack or (@stack == stack and @to <= layer)
 }
 
-// The bundle couldn't have taken the next garment in its stack.
-pub spec fn Bundle.is_full(self, job: Job, incomplete: Set<Garment>) -> Bool {
-  @to >= job.layers.size
-    or @to - @from == job.bundle_size
-    or (@from < job.layers.size and job.layers[@to].roll != job.layers[@from].roll)
-    or incomplete.has(Garment { stack: @stack, layer: @to }) != @is_held
+// The run that has the layer `from` goes on up to but not including `to`, and no further.
+pub spec fn run_ends_at(
+  job: Job,
+  incomplete: Set<Garment>,
+  stack: Size,
+  from: Size,
+  to: Size,
+) -> Bool {
+  from < to <= job.layers.size
+    and (every layer in from..to { are_alike(job, incomplete, stack, from, layer) })
+    and not are_alike(job, incomplete, stack, from, to)
+}
+
+// These two layers of the stack come from one roll, and are both whole or both held.
+pub spec fn are_alike(job: Job, incomplete: Set<Garment>, stack: Size, a: Size, b: Size) -> Bool {
+  a < job.layers.size
+    and b < job.layers.size
+    and job.layers[a].roll == job.layers[b].roll
+    and incomplete.has(Garment { stack, layer: a }) == incomplete.has(Garment { stack, layer: b })
+}
+
+// The bundle has its share of what was left of its run.
+pub spec fn Bundle.has_its_share(self, job: Job, incomplete: Set<Garment>) -> Bool {
+  any end: Size {
+    run_ends_at(job, incomplete, @stack, @from, end)
+      and @to - @from == next_size(end - @from, job.bundle_size, job.is_simple())
+  }
 }
 
 // Says whether the garment at this stack and layer is the next one after these bundles.
@@ -51,21 +73,30 @@ pub spec fn leave_no_gap(job: Job, bundles: [Bundle]) -> Bool {
   every at, bundle in bundles { comes_next(job, bundles[..at], bundle.stack, bundle.from) }
 }
 
-// Returns the largest bundle that can start at this garment.
-fn bundle_from(job: Job, incomplete: Set<Garment>, stack: Size, from: Size) -> Bundle {
-  require stack < job.stacks.size and from < job.layers.size
-  claim result.stack == stack and result.from == from and result.is_sound(job, incomplete)
-  claim result.is_full(job, incomplete)
+fn end_of_run(job: Job, incomplete: Set<Garment>, stack: Size, from: Size) -> Size {
+  require from < job.layers.size
+  claim run_ends_at(job, incomplete, stack, from, result)
 
   is_held = incomplete.has(Garment { stack, layer: from })
   var to = from + 1
-  while to < job.layers.size and to - from < job.bundle_size {
+  while to < job.layers.size {
     if job.layers[to].roll != job.layers[from].roll { break }
     if incomplete.has(Garment { stack, layer: to }) != is_held { break }
     to += 1
   }
 
-  Bundle { stack, from, to, is_held }
+  to
+}
+
+// Returns how many layers the next bundle takes, of those that are left in its run. Rounding an
+// even share up puts the larger bundles nearer the table.
+pub fn next_size(left: Size, limit: BundleSize, fills_bundles: Bool) -> Size {
+  require left >= 1
+  claim 1 <= result <= min(left, limit)
+
+  if fills_bundles { return min(left, limit) }
+  fewest_bundles = left.ceil_div(limit)
+  left.ceil_div(fewest_bundles)
 }
 
 // Returns the bundles in the order that they're numbered: stack by stack, from the bottom up.
@@ -79,12 +110,15 @@ pub fn divide(job: Job, incomplete: Set<Garment>) -> List<Bundle> {
 
   claim are_in_order(result)
   claim leave_no_gap(job, result) and comes_next(job, result, job.stacks.size, 0)
-  claim every bundle in result { bundle.is_full(job, incomplete) }
+  claim every bundle in result { bundle.has_its_share(job, incomplete) }
   claim result.size <= job.stacks.size * job.layers.size
 
+  // A flawless job from a single roll has to match the old printer, which doesn't even out.
+  fills_bundles =
+    job.layers.all(layer => layer.flaws.is_empty() and layer.roll == job.layers[0].roll)
   var bundles = List<Bundle>()
   for stack in 0..job.stacks.size {
-    var from: Size = 0
+    var from: Size = 0, run_end: Size = 0
     while from < job.layers.size {
       invariant from <= job.layers.size and bundles.size <= stack * job.layers.size + from
 
@@ -103,9 +137,11 @@ pub fn divide(job: Job, incomplete: Set<Garment>) -> List<Bundle> {
           == if job.has_garment(garment) and is_done { 1 } else { 0 }
       }
 
-      bundle = bundle_from(job, incomplete, stack, from)
-      bundles.push(bundle)
-      from = bundle.to
+      if from == run_end { run_end = end_of_run(job, incomplete, stack, from) }
+      to = from + next_size(run_end - from, job.bundle_size, fills_bundles)
+      is_held = incomplete.has(Garment { stack, layer: from })
+      bundles.push(Bundle { stack, from, to, is_held })
+      from = to
     }
   }
 

@@ -81,6 +81,11 @@ pub spec fn Job.is_flawless(self) -> Bool {
   every layer in @layers { layer.flaws.is_empty() }
 }
 
+// The old printer could have printed this job.
+pub spec fn Job.is_simple(self) -> Bool {
+  @is_flawless() and every layer in @layers { layer.roll == @layers[0].roll }
+}
+
 // The length of a roll that it takes to cut this piece again.
 pub spec fn Job.cloth_for(self, piece: Piece) -> Int {
   stack = @stacks.get(piece.stack) else return 0

@@ -34,7 +34,7 @@ test "the cutter is told of recuts, holds and flaws that touch nothing" with sce
     expect printed.exit_code == 0 and printed.stdout.count("| CUT ") == 23
     expect printed.stderr.lines() == [
       "bundle 1: recut 01-005-01 FRONT from 720 mm of R-101",
-      "bundle 7: recut 02-009-02 BACK from 770 mm of R-102",
+      "bundle 8: recut 02-009-02 BACK from 770 mm of R-102",
       "bundle 5: HOLD, too little of shade B to recut 01-023-02 BACK",
       "layer 16: the flaw at 100 mm along and 1200 mm across touches no piece",
     ]
@@ -110,8 +110,8 @@ test "printed tickets are traced back to their rolls" with scenarios {
       stdout: """
         cut C1042, roll R-101, shade A: 55 pieces, in bundles 1-2, 7-8
           bundle 1, M FRONT, layer 5: REPLACES 01-005-01 OF R-101
-        cut C1042, roll R-102, shade A: 25 pieces, in bundles 3, 7, 9
-          bundle 7, L BACK, layer 9: REPLACES 02-009-02 OF R-101
+        cut C1042, roll R-102, shade A: 25 pieces, in bundles 3, 8-9
+          bundle 8, L BACK, layer 9: REPLACES 02-009-02 OF R-101
         cut C1042, roll R-205, shade B: 31 pieces, in bundles 4-6, 10
           bundle 5, M FRONT, layer 23: HOLD: GARMENT INCOMPLETE
 
@@ -262,9 +262,10 @@ fn tees(spare: Millimeters, fronts: [Int] = [], backs: [Int] = [], second: Roll?
   })
 }
 
+// These tickets were printed before bundles were evened out, and amending has to keep their
+// bundles.
 fn printed_for(record: Str) -> Text {
-  write_file("job", record)
-  run_command("print job").stdout
+  model.uneven_tickets(job_file.read_job(record)).map(each => each.printed()).join("")
 }
 
 // Leaves the record in the file "job".

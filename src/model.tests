@@ -101,22 +101,38 @@ pub fn sources(job: Job, layer: Layer, parts: [Part], edit left: List<Int>) -> L
   found
 }
 
+// Returns the sizes of a run's bundles. To even them out, it deals the layers round like cards.
+pub fn bundle_sizes(layers: Size, limit: Int, evens_out: Bool) -> List<Int> {
+  var sizes = List<Int>()
+  while sizes.size * limit < layers { sizes.push(0) }
+  for layer in 0..layers {
+    sizes[if evens_out { layer % sizes.size } else { layer / limit }] += 1
+  }
+
+  sizes
+}
+
 // Returns a ticket for each piece that's supplied, with bundles numbered as it goes.
-fn single_tickets(job: Job) -> List<Ticket> {
+fn single_tickets(job: Job, evens_out: Bool) -> List<Ticket> {
   var tickets = List<Ticket>(), bundle = 0
   var left: List<Int> = job.rolls.map(roll => Int(roll.spare))
   for stack_index, stack in job.stacks {
-    var room = 0, last_kind = (0, false)
+    garments = job.layers.map(layer => sources(job, layer, stack.parts, edit left))
+    kinds = List.filled_by(garments.size, at => (job.layers[at].roll, garments[at].has(:missing)))
+    var sizes = List<Int>(), room = 0
+    for run in kinds.chunks_by(kind => kind) {
+      sizes.append(bundle_sizes(run.size, job.bundle_size, evens_out))
+    }
+
     for layer_index, layer in job.layers {
-      found = sources(job, layer, stack.parts, edit left)
+      found = garments[layer_index]
       is_held = found.has(:missing)
-      if room == 0 or last_kind != (layer.roll, is_held) {
+      if room == 0 {
         bundle += 1
-        room = job.bundle_size
+        room = sizes.remove(0)
       }
 
       room -= 1
-      last_kind = (layer.roll, is_held)
       for part_index, source in found {
         (roll, note) = match source {
           :missing => continue
@@ -149,9 +165,10 @@ fn single_tickets(job: Job) -> List<Ticket> {
 }
 
 // Neighboring pieces share a ticket if it says the same of both.
-pub fn expected_tickets(job: Job) -> List<Ticket> {
+fn merged_tickets(job: Job, evens_out: Bool) -> List<Ticket> {
   var merged = List<Ticket>()
-  for single in single_tickets(job).sorted_by(each => (each.bundle, each.part, each.first_layer)) {
+  for single in single_tickets(job, evens_out)
+      .sorted_by(each => (each.bundle, each.part, each.first_layer)) {
     if edit merged.last() is some(below)
         and below.last_layer + 1 == single.first_layer
         and below
@@ -164,3 +181,12 @@ pub fn expected_tickets(job: Job) -> List<Ticket> {
 
   merged
 }
+
+pub fn expected_tickets(job: Job) -> List<Ticket> {
+  rolls = Set.of(job.layers.map(layer => layer.roll))
+  flaws = job.layers.sum(layer => layer.flaws.size)
+  merged_tickets(job, evens_out: rolls.size > 1 or flaws > 0)
+}
+
+// What `print` gave before it evened bundles out. Such tickets are still in use.
+pub fn uneven_tickets(job: Job) -> List<Ticket> { merged_tickets(job, evens_out: false) }

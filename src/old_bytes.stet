@@ -4,12 +4,8 @@ import ./job { Job }
 import ./old_printer { print_from, print_job, print_part, print_parts }
 import ./plan { make_plan, text_of, whole_lot, whole_lots, whole_lots_of_bundle }
 
-spec fn is_simple(job: Job) -> Bool {
-  job.is_flawless() and every layer in job.layers { layer.roll == job.layers[0].roll }
-}
-
 pub proof fn simple_jobs_have_the_old_bytes(job: Job) {
-  require is_simple(job)
+  require job.is_simple()
   claim text_of(job, make_plan(job).lots) == print_job(job)
 
   plan = make_plan(job)
@@ -27,7 +23,7 @@ spec fn is_tied_as_of_old(job: Job, bundle: Bundle) -> Bool {
 
 // These bundles' tickets are what the old printer has printed when it gets to the next garment.
 proof fn bundles_match(job: Job, bundles: [Bundle], stack: Int, layer: Int) {
-  require is_simple(job) and bundles.size <= 99_999
+  require job.is_simple() and bundles.size <= 99_999
   require every bundle in bundles { is_tied_as_of_old(job, bundle) }
   require leave_no_gap(job, bundles) and comes_next(job, bundles, stack, layer)
   claim text_of(job, whole_lots(job, bundles))
@@ -50,7 +46,7 @@ proof fn bundles_match(job: Job, bundles: [Bundle], stack: Int, layer: Int) {
 
 // A bundle's first `parts` tickets are the old printer's.
 proof fn parts_match(job: Job, bundle: Bundle, index: Int, parts: Int) {
-  require is_simple(job) and is_tied_as_of_old(job, bundle) and 0 <= index < 99_999
+  require job.is_simple() and is_tied_as_of_old(job, bundle) and 0 <= index < 99_999
   require 0 <= parts <= job.stacks[bundle.stack].parts.size
   claim text_of(job, whole_lots_of_bundle(job, bundle, index)[..parts])
     == print_parts(job, index + 1, bundle.stack + 1, parts, bundle.from + 1, bundle.to)

@@ -28,7 +28,7 @@ expect_text out 'same bytes as the old printer: 4 tickets'
 "$PROGRAM" print "$examples/shirts.json" > tickets 2> notices
 expect_text notices 'bundle 5: HOLD'
 expect_exit 0 "$PROGRAM" trace - --job "$examples/shirts.json" < tickets
-expect_text out 'cut C1042, roll R-102, shade A: 25 pieces, in bundles 3, 7, 9'
+expect_text out 'cut C1042, roll R-102, shade A: 25 pieces, in bundles 3, 8-9'
 
 expect_exit 2 "$PROGRAM" print missing
 expect_text err 'no such file or folder'
