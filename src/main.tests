@@ -438,3 +438,156 @@ test "amending fails for damaged tickets, a misread ticket or lost notices" with
     expect amend_for(record, tickets).exit_code == 3
   })
 }
+
+const front_part = `{"name": "FRONT", "along": [0, 720], "across": [0, 540]}`
+const back_part = `{"name": "BACK", "along": [0, 740], "across": [560, 1100]}`
+const large_front = `{"name": "FRONT", "along": [800, 1550], "across": [0, 540]}`
+
+// A job from the rolls R1 and R2. `spare` is R1's, and `fronts` are the flawed layers.
+data Lay {
+  bundle_size: Int,
+  layers: List<(Text, Int)>,
+  sizes: List<(Text, List<Text>)> = [("M", [front_part])],
+  fronts: List<Int> = [],
+  spare: Millimeters = 0,
+  second_shade: Text = "B",
+}
+
+fn Lay.record(self) -> Text {
+  rolls: List<Roll> = [
+    Roll { id: "R1", shade: "A", spare: @spare },
+    Roll { id: "R2", shade: @second_shade },
+  ]
+  layers = @layers.map(((roll, count)) => "\{\"roll\": \"{roll}\", \"count\": {count}}")
+  sizes = @sizes.map(((size, parts)) => "\{\"size\": \"{size}\", \"parts\": [{parts.join(", ")}]}")
+  flaws = @fronts.map(at => "\{\"layer\": {at}, \"along\": [100, 110], \"across\": [100, 110]}")
+  """
+    \{
+      "cut": "C8", "style": "TEE", "bundle_size": {@bundle_size}, "rolls": {json.encode(rolls)},
+      "layers": [{layers.join(", ")}], "sizes": [{sizes.join(", ")}], "flaws": [{flaws.join(", ")}]
+    }
+    """
+}
+
+fn Lay.print(self) -> CommandResult {
+  write_file("job", @record())
+  run_command("print job")
+}
+
+test "each roll's layers are evened out, and full bundles stay full" with scenarios {
+  with_tool(() => {
+    lay = Lay { bundle_size: 12, layers: [("R1", 13), ("R2", 24)] }
+    expect summary(lay.print())
+      == ["1 FRONT 1-7 R1", "2 FRONT 8-13 R1", "3 FRONT 14-25 R2", "4 FRONT 26-37 R2"]
+  })
+}
+
+test "evened bundles are numbered stack by stack, from the table up" with scenarios {
+  with_tool(() => {
+    lay = Lay {
+      bundle_size: 12,
+      layers: [("R1", 26), ("R2", 1)],
+      sizes: [("M", [front_part]), ("L", [large_front])],
+    }
+
+    expect summary(lay.print()) == [
+      "1 FRONT 1-9 R1", "2 FRONT 10-18 R1", "3 FRONT 19-26 R1", "4 FRONT 27-27 R2",
+      "5 FRONT 1-9 R1", "6 FRONT 10-18 R1", "7 FRONT 19-26 R1", "8 FRONT 27-27 R2",
+    ]
+  })
+}
+
+test "a recut doesn't end a run, and its notice names the evened bundle" with scenarios {
+  with_tool(() => {
+    lay = Lay {
+      bundle_size: 4,
+      layers: [("R1", 10)],
+      sizes: [("M", [front_part, back_part])],
+      fronts: [8],
+      spare: 720,
+    }
+
+    printed = lay.print()
+    expect printed.stderr == "bundle 3: recut 01-008-01 FRONT from 720 mm of R1\n"
+    expect summary(printed) == [
+      "1 FRONT 1-4 R1",
+      "1 BACK 1-4 R1",
+      "2 FRONT 5-7 R1",
+      "2 BACK 5-7 R1",
+      "3 FRONT 8-8 R1 REPLACES 01-008-01 OF R1",
+      "3 FRONT 9-10 R1",
+      "3 BACK 8-10 R1",
+    ]
+  })
+}
+
+test "a held run is evened out, and so are the runs on either side" with scenarios {
+  with_tool(() => {
+    lay = Lay {
+      bundle_size: 4,
+      layers: [("R1", 12)],
+      sizes: [("M", [front_part, back_part])],
+      fronts: [6, 7, 8, 9, 10],
+    }
+
+    printed = lay.print()
+    expect printed.stderr.lines() == [
+      "bundle 3: HOLD, too little of shade A to recut 01-006-01 FRONT",
+      "bundle 3: HOLD, too little of shade A to recut 01-007-01 FRONT",
+      "bundle 3: HOLD, too little of shade A to recut 01-008-01 FRONT",
+      "bundle 4: HOLD, too little of shade A to recut 01-009-01 FRONT",
+      "bundle 4: HOLD, too little of shade A to recut 01-010-01 FRONT",
+    ]
+
+    expect summary(printed) == [
+      "1 FRONT 1-3 R1",
+      "1 BACK 1-3 R1",
+      "2 FRONT 4-5 R1",
+      "2 BACK 4-5 R1",
+      "3 BACK 6-8 R1 HOLD: GARMENT INCOMPLETE",
+      "4 BACK 9-10 R1 HOLD: GARMENT INCOMPLETE",
+      "5 FRONT 11-12 R1",
+      "5 BACK 11-12 R1",
+    ]
+  })
+}
+
+test "entries for one roll make one run, unless another roll comes between" with scenarios {
+  with_tool(() => {
+    lay = Lay {
+      bundle_size: 4,
+      layers: [("R1", 1), ("R1", 4), ("R2", 1), ("R1", 6)],
+      second_shade: "A",
+    }
+
+    expect summary(lay.print()) == [
+      "1 FRONT 1-3 R1", "2 FRONT 4-5 R1", "3 FRONT 6-6 R2", "4 FRONT 7-9 R1", "5 FRONT 10-12 R1",
+    ]
+  })
+}
+
+test "uneven tickets still pass, and keep their bundles when they're amended" with scenarios {
+  with_tool(() => {
+    lay = Lay { bundle_size: 4, layers: [("R1", 5), ("R2", 2)], spare: 720 }
+    tickets = printed_for(lay.record())
+    write_file("job", lay.record())
+    expect run_command("trace - --job job", input: tickets) == CommandResult {
+      stdout: """
+        cut C8, roll R1, shade A: 5 pieces, in bundles 1-2
+        cut C8, roll R2, shade B: 2 pieces, in bundle 3
+        the tickets agree with the job
+
+        """,
+    }
+
+    amended = amend_for(Lay { ..lay, fronts: [4] }.record(), tickets)
+    expect amended.stderr.lines()
+      == ["pull bundle 1, M FRONT, layers 1-4", "bundle 1: recut 01-004-01 FRONT from 720 mm of R1"]
+    expect summary(amended) == [
+      "1 FRONT 1-3 R1",
+      "1 FRONT 4-4 R1 REPLACES 01-004-01 OF R1",
+      "2 FRONT 5-5 R1",
+      "3 FRONT 6-7 R2",
+    ]
+  })
+}

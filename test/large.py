@@ -3,16 +3,30 @@
 
 import random
 import sys
+from collections import Counter
+from itertools import groupby
 
 sys.dont_write_bytecode = True
 
-from lay import LAYERS, PARTS, ROLLS, STACKS, judge, parse_tickets, run, write_job
+from lay import BUNDLE_SIZE, LAYERS, PARTS, ROLL_OF_LAYER, ROLLS, STACKS
+from lay import judge, parse_tickets, places_on, run, write_job
+
+
+def check_even(tickets):
+    places = places_on(tickets)
+    for _, garments in groupby(sorted(places), lambda g: (g[0], ROLL_OF_LAYER[g[1]], places[g][1])):
+        sizes = list(Counter(places[garment] for garment in garments).values())
+        assert (len(sizes) - 1) * BUNDLE_SIZE < sum(sizes) and sizes[0] <= BUNDLE_SIZE, sizes
+        assert sizes == sorted(sizes, reverse=True) and sizes[0] - sizes[-1] <= 1, sizes
+
 
 rng = random.Random(1)
 flawed = {(rng.randint(1, STACKS), rng.randint(1, LAYERS), rng.randint(1, PARTS)) for _ in range(3000)}
 write_job("flawed.json", [{"roll": roll, "count": 111} for roll in ROLLS], flawed)
 printed = run("print", "flawed.json")
-judge(parse_tickets(printed), flawed)
+tickets = parse_tickets(printed)
+judge(tickets, flawed)
+check_even(tickets)
 assert run("trace", "-", "--job", "flawed.json", text=printed).endswith("agree with the job\n")
 
 write_job("simple.json", [{"roll": "ROLL-NO-0000", "count": LAYERS}], [])

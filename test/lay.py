@@ -14,7 +14,7 @@ sys.path.insert(0, str(pathlib.Path(__file__).resolve().parent.parent / "legacy"
 
 from ticket_writer import parse_tickets
 
-LAYERS, STACKS, PARTS, LENGTH = 999, 99, 99, 500
+LAYERS, STACKS, PARTS, LENGTH, BUNDLE_SIZE = 999, 99, 99, 500, 100
 ROLLS = {"ROLL-NO-%04d" % n: "SHADE-%d" % (n % 3) for n in range(9)}
 ROLL_OF_LAYER = {layer: list(ROLLS)[(layer - 1) // 111] for layer in range(1, LAYERS + 1)}
 SPARE = {roll: n * n * 5000 for n, roll in enumerate(ROLLS)}
@@ -27,7 +27,7 @@ def box(stack, part, margin=0):
     }
 
 
-def write_job(name, layers, flawed, bundle_size=100, parts=PARTS):
+def write_job(name, layers, flawed, bundle_size=BUNDLE_SIZE, parts=PARTS):
     job = {
         "cut": "BIG", "style": "BIG", "bundle_size": bundle_size, "layers": layers,
         "rolls": [{"id": roll, "shade": ROLLS[roll], "spare": SPARE[roll]} for roll in ROLLS],
