@@ -121,6 +121,7 @@ pub fn divide(job: Job, incomplete: Set<Garment>) -> List<Bundle> {
     var from: Size = 0, run_end: Size = 0
     while from < job.layers.size {
       invariant from <= job.layers.size and bundles.size <= stack * job.layers.size + from
+      invariant from == run_end or run_ends_at(job, incomplete, stack, from, run_end)
 
       // Every bundle so far lies before the garment that the next one starts at.
       invariant are_in_order(bundles) and every bundle in bundles { bundle.ends_by(stack, from) }
