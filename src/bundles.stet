@@ -73,7 +73,7 @@ pub spec fn leave_no_gap(job: Job, bundles: [Bundle]) -> Bool {
   every at, bundle in bundles { comes_next(job, bundles[..at], bundle.stack, bundle.from) }
 }
 
-fn end_of_run(job: Job, incomplete: Set<Garment>, stack: Size, from: Size) -> Size {
+pub fn end_of_run(job: Job, incomplete: Set<Garment>, stack: Size, from: Size) -> Size {
   require from < job.layers.size
   claim run_ends_at(job, incomplete, stack, from, result)
 
