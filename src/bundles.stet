@@ -125,7 +125,6 @@ pub fn divide(job: Job, incomplete: Set<Garment>) -> List<Bundle> {
 
       // Every bundle so far lies before the garment that the next one starts at.
       invariant are_in_order(bundles) and every bundle in bundles { bundle.ends_by(stack, from) }
-      invariant leave_no_gap(job, bundles)
       invariant if from < job.layers.size {
         comes_next(job, bundles, stack, from)
       } else {

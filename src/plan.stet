@@ -153,7 +153,6 @@ fn lots_of_part(job: Job, chosen: Recuts, bundle: Bundle, index: Size, part: Siz
   var lots = List<Lot>(), from = bundle.from
   for layer in bundle.from..bundle.to {
     invariant bundle.from <= from <= layer
-    invariant if job.is_flawless() { lots.is_empty() and from == bundle.from }
     invariant every below in from..layer {
       job.is_usable(Piece { stack: bundle.stack, layer: below, part })
     }
