@@ -15,7 +15,9 @@ Ship the whole of out/.
     out/tickets compare examples/simple.json
 
 - **`print JOB`** prints the tickets. On standard error, it tells the cutter what to recut, which
-  bundles to hold, and which flaws touch no piece.
+  bundles to hold, and which flaws touch no piece. It evens out the bundles, so with a bundle size
+  of 12, a roll's 13 layers give 7 and 6. But a flawless single-roll job has to match the old
+  printer, so there they give 12 and 1.
 - **`amend JOB TICKETS`** is for flaws and cloth that turn up after the bundles are tied. Add them
   to the job, where `spare` is still the length before any recut, and give it the whole set in use,
   as a file or `-`. It prints the whole amended set, which is the one to amend next time, or with
@@ -67,7 +69,7 @@ characters. NOTES.md has the rules for bundles, recuts and amending.
 
 ## How sure it is
 **Proved** for every job, about the tickets from `print` (src/promises.stet, src/plan.stet,
-src/recuts.stet and src/bundles.stet):
+src/recuts.stet, src/bundles.stet and src/even_bundles.stet):
 - Planning always ends, without a panic, and every number and note fits its field on the ticket.
 - All the tickets for one garment are in one bundle, and all the tickets in a bundle have one shade.
 - A ticket has the cut, style, size and part name of its pieces.
@@ -76,8 +78,12 @@ src/recuts.stet and src/bundles.stet):
 - A flawed piece is listed only by its replacement, at most once. The replacement names its own
   roll, which is in the same shade, and its note reads as that piece's stack, layer, part and roll.
 - A ticket is marked HOLD just when its garments lack a piece.
-- No bundle is over the bundle size. One ends sooner only at the top of its stack, where the roll
-  changes, or between held and whole garments.
+- Every bundle has at least one layer, and no more than the bundle size. It lies in one run, which
+  is the neighboring layers of a stack that come from one roll, and are all whole or all held.
+- Each run has the fewest bundles that could hold it. Unless the job is flawless and from a single
+  roll, they differ by at most one layer, and the larger ones are nearer the table.
+- The recuts, their rolls and the held garments are chosen before the bundles, and dividing the
+  stacks changes none of them.
 - The recuts from a roll, each as long as its part, never add up to more than its spare length.
 - A garment is held only if no single roll in its shade has enough left over to complete it. Several
   rolls together still might (see NOTES.md).
@@ -122,7 +128,8 @@ that failed.
   splitting of a flawed job's tickets. These are compared with a plain planner (src/model.tests).
 - That `amend` finds cloth where it should, that `trace --job` accepts its set, which garments share
   a new bundle and what its number is, the order and splitting of the tickets, and which are pulled
-  or new. These are compared with a plain amender (src/amend_model.tests), over several amendments.
+  or new. These are compared with a plain amender (src/amend_model.tests), over several amendments,
+  starting both from evened bundles and from those that `print` used to make.
 - What `trace` reports. The verdict of `trace --job` is compared with a plain judge's
   (src/judge.tests), on tickets and jobs that were tampered with. It uses the same code as the
   planner to find flaws, lengths, notes and a way to combine rolls.
