@@ -1,0 +1,46 @@
+# Reviews
+
+## 2027-01-07, at c1b8786, after "Even out the bundles"
+**No bug found.** The built program was tried with:
+- 1,500 random jobs with scarce cloth, wide flaws and names such as `HOLD` and `R OF R`. Each was
+  printed, compared, traced, and amended three times from shuffled tickets, with and without
+  `--new`. A separate Python model agreed on the pieces, evened bundles, recuts, holds and notices.
+- Jobs and tickets that were doubled, cut short, mixed with another cut's, or read through a link or
+  a pipe. Also repeated JSON keys, CR LF, a byte order mark, closed streams, and a stray
+  ticket_writer.py in the working folder.
+- Numbers of 2^63 - 1, bundle 99999, the most bundles (98,901), 5,000 rolls, and the largest lay
+  with 50,000 flaws, whose 3.5 million tickets printed in 83 s and amended in 143 s. The job of 9.8
+  million tickets wasn't run.
+
+### For the owner to decide
+Each of these follows README.md or NOTES.md, but could hurt a user. The worst are first. Unless it
+says otherwise, the job has one roll with no spare, and one stack with a FRONT of 720 mm and a BACK
+of 740 mm. Every run exited with 0.
+
+1. **A flaw in a replacement can't be recorded, and trying gets no warning.** With 2,000 mm spare,
+   layer 2's FRONT is recut. Add a second flaw on that FRONT, and `amend` prints no new ticket and
+   no notice. Spare cloth is taken to be flawless, so if the flaw was in the replacement, it goes to
+   sewing. Should there be a way to recut a replacement?
+2. **`amend` can spend the same cloth twice.** With 3 layers and 720 mm spare, layer 2's FRONT is
+   recut, and a flaw in its BACK then holds it. Lose its `HOLD REPL` ticket, which is the last in
+   the file. `trace --job` says that the tickets agree, and a flaw in layer 3's FRONT is given the
+   same 720 mm. Likewise, a garment whose pieces were all recut is recut again if its tickets are
+   lost. README.md names both losses. Amending an earlier set by mistake also spends the cloth
+   again, with no ticket lost. Should the job record what has been cut?
+3. **A remark is dropped without a word, even one that says HOLD.** Give both tickets of a bundle
+   the note `HOLD: SHADE CHECK` with the old module, and amend for a FRONT that can be recut. The
+   BACK keeps the note, but the good FRONTs' new tickets have none, and no notice mentions it.
+   Should remarks be carried over?
+4. **A flawless single-roll job isn't evened out.** With a bundle size of 12, 13 layers give 12 and
+   1. Add a flaw that touches no piece, and they give 7 and 6. This is NOTES.md's open question.
+5. **Evening out can make a held bundle with nothing in it, or one more to tie.** Take 4 layers, a
+   bundle size of 3, and a flaw in every FRONT. If the BACKs of layers 1 and 2 are flawed too,
+   bundle 1 has notices but no piece or ticket. Before evening out, each bundle had a piece. If
+   just layer 4's BACK is flawed, three BACKs that made one bundle now make two. The ticket says
+   that neither happens, which is true only if a layer with no usable piece counts. Should it?
+6. **A bundle number can be given out twice.** With 3 layers, and both of layer 3's pieces flawed,
+   `print` says `bundle 2: HOLD` of layer 3. Add a flaw to layer 1's FRONT, and `amend` moves layer
+   1 to bundle 2. Should `print` say `no bundle` for such a garment, as `amend` does?
+7. **Two that the owner has already settled** behave as NOTES.md says. A mistyped flaw that touches
+   no piece gets only a notice. A garment that needs 500 mm and then 700 mm is held, though its own
+   roll has 700 and another in its shade has 500.
