@@ -79,19 +79,21 @@ src/recuts.stet, src/bundles.stet and src/even_bundles.stet):
   roll, which is in the same shade, and its note reads as that piece's stack, layer, part and roll.
 - A ticket is marked HOLD just when its garments lack a piece.
 - Every bundle has at least one layer, and no more than the bundle size. It lies in one run, which
-  is the neighboring layers of a stack that come from one roll, and are all whole or all held.
+  is the neighboring layers of a stack that come from one roll, and are all whole or all held. A
+  layer counts even if all its pieces are flawed, so a held bundle may have no pieces or tickets.
 - Each run has the fewest bundles that could hold it. Unless the job is flawless and from a single
   roll, they differ by at most one layer, and the larger ones are nearer the table.
 - The recuts, their rolls and the held garments are chosen before the bundles, and dividing the
   stacks changes none of them.
 - The recuts from a roll, each as long as its part, never add up to more than its spare length.
-- A garment is held only if no single roll in its shade has enough left over to complete it. Several
-  rolls together still might (see NOTES.md).
+- A garment is held only if, after all the recuts, no single roll in its shade has enough left to
+  complete it. Several rolls together still might (see NOTES.md).
 
-**Proved** about the set from `amend` (src/amend_promises.stet and src/amendment.stet), if the set
-in use has each usable piece once and no piece twice, each garment in one bundle, and no bundle that
-mixes stacks, rolls or holds. That `amend` refuses any other set is only tested.
-- The amended set is such a set too, so all of this holds however often it's amended.
+**Proved** about the whole set from `amend`, if the set in use is sound (src/amend_promises.stet and
+src/amendment.stet). A sound set has each usable piece once and no piece twice, each garment in one
+bundle, and no bundle that mixes stacks, rolls or holds. Which sets `amend` accepts or refuses is
+only tested.
+- The amended set is sound too, so all of this holds however often it's amended.
 - Every ticket is in its garment's shade. A flawed piece is listed only by its replacement, which
   names its own roll and the piece, and any other ticket names the roll that it was cut from.
 - A ticket is marked as held just when its garments lack a piece.
@@ -104,18 +106,21 @@ mixes stacks, rolls or holds. That `amend` refuses any other set is only tested.
 **Proved** about what's read and printed, with where each proof stops:
 - A job that's accepted has just the rolls, sizes, layers and flaws in the named file's JSON, and no
   two of its rolls share an id (src/job_file.stet). That a valid job is accepted is only tested.
-- If `print` succeeds, its standard output is each of those tickets once, and nothing else, and it
-  has written every notice (src/main.stet and src/printout.stet).
-- If `amend` succeeds, it has printed the amended set, or with `--new` the tickets that it counts as
-  new, and nothing else, and has written every notice.
+- If `print` succeeds, its standard output is each of the job's tickets once, and nothing else
+  (src/main.stet and src/printout.stet).
+- If `amend` succeeds without `--new`, it has printed the whole amended set for the job and tickets
+  that it loaded. That it follows its arguments, and loads every ticket in the file, is only tested.
+  So is which tickets `--new` prints.
+- Neither command succeeds if a notice for the cutter couldn't be written. That each recut, hold,
+  move and pulled ticket has a notice is only tested.
 - A command that fails never exits with 0. Which code it has instead is only tested.
 - Every ticket is in the old layout, and a flawless single-roll job has the old printer's bytes
   (src/ticket.stet and src/old_bytes.stet). Both are proved against src/old_printer.stet, a copy of
   the Python printer's logic that was made by hand. That the Python itself gives those bytes is only
   tested, on generated jobs and on two with the most layers and stacks.
-- No index, sum or field in src/'s Stet code is ever out of range, apart from counts that would have
-  to pass 2^63 and the line number that the old parser reports. That doesn't cover Stet's libraries,
-  a crash in Python, or running out of memory.
+- The Stet code in src/ never crashes on an index, sum or field that's out of range, unless a count,
+  or a line number from the old parser, passes 2^63. That doesn't cover Stet's libraries, a crash in
+  Python, or running out of memory.
 
 **Checked on every run:** the old parser has to read each ticket back with the fields that were
 meant. It's proved that neither `print` nor `amend` writes a ticket until all that it will write
