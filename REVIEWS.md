@@ -44,3 +44,47 @@ of 740 mm. Every run exited with 0.
 7. **Two that the owner has already settled** behave as NOTES.md says. A mistyped flaw that touches
    no piece gets only a notice. A garment that needs 500 mm and then 700 mm is held, though its own
    roll has 700 and another in its shade has 500.
+
+## 2027-01-08, at e8f4a3b, looking where the review above didn't
+**No bug found.** The program was released as README.md says, and tried with:
+- 400 random jobs, each amended six times after adding flaws and rolls, reordering the rolls,
+  renumbering the bundles and splitting tickets. About 2,400 of those sets were also tampered with,
+  keeping valid check numbers. A separate Python judge agreed on which sets `amend` should refuse,
+  and found every amended set sound.
+- Pipes that stalled for 130 s, non-blocking output, and tickets replaced or cut short while they
+  were read. Also signals, a killed Python process, and damage around the 1,000th and 2,000th ticket.
+- Odd JSON values and escapes, odd file names, notes that resemble the program's own, an empty or
+  misleading environment, and a release that was copied elsewhere or run through a link.
+- The job of 9.8 million tickets, which printed in 230 s and about 610 MB, as README.md says.
+  `amend --new` took 211 s and 1.8 GB. Also the largest lay with every piece flawed, running out of
+  bundle numbers, and a garment that's released though its job hasn't changed, as NOTES.md allows.
+
+### For the owner to decide
+None of these breaks a written rule, but each could hurt a user. The worst are first, and the list
+above still stands. Unless it says otherwise, the job has 4 layers of one roll with no spare, a
+bundle size of 12, and one stack with a FRONT of 720 mm and a BACK of 740 mm. Every `print` and
+`amend` exited with 0.
+
+1. **Two more ways for `amend` to spend cloth twice,** neither of which README.md names.
+   - With 1,000 mm spare, layer 2's FRONT is recut from 720 mm. Change the FRONT's box to 500 mm,
+     and add a flaw to layer 3's. `amend` orders 500 mm, though 280 are left, as tickets have no
+     lengths.
+   - With 720 mm spare, layer 2's FRONT is recut. Give all the bundle's tickets the note `RUSH`
+     with the old module, which overwrites `REPLACES`. `trace --job` objects, but `amend` takes it
+     for a new flaw, and orders the same recut again. Should the job record what has been cut?
+2. **A `pull` notice can fit two tickets.** Name both parts `SLEEVE`, print, and then amend with a
+   flaw in layer 2 and cloth to recut it. Whichever sleeve is flawed, the notice is `pull bundle 1,
+   M SLEEVE, layers 1-4`, so the cutter has to work out which from the recut's notice. Should it
+   give the part's number, or should a job with such names be refused?
+3. **No notice says to take a ruined garment out of its bundle.** Print, and then amend with flaws
+   in both of layer 2's pieces. Bundle 1's tickets are reissued without that layer, and its notice
+   says `no bundle: HOLD`. But its flawed pieces are still tied in bundle 1, which goes to sewing.
+   Should the notice name that bundle?
+4. **`trace` without `--job` passes a set that breaks the main rules,** with exit 0. Given the job's
+   tickets twice, it reports 16 pieces, where there are 8. With the BACK's ticket changed to a roll
+   in shade B, it lists bundle 1 under both shades, with no warning. The tickets alone show both
+   faults. Should it report them?
+5. **Garments that had no tickets are released in bundles of one.** With 24 layers, and both pieces
+   flawed in layers 1 to 12, `print` holds those 12 as bundle 1. Add cloth, and `amend` makes 12
+   bundles, numbered 3 to 14. The ticket for `amend` asked for that, but evening out was meant to
+   avoid such bundles. Should they be tied together?
