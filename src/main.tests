@@ -591,3 +591,47 @@ test "uneven tickets still pass, and keep their bundles when they're amended" wi
     ]
   })
 }
+
+// Four layers of one size from R1, which make one bundle. `flaws` has each one's layer and part.
+fn four_tees(spare: Millimeters, flaws: [(Int, Int)] = []) -> Job {
+  parts: List<Part> = [
+    Part { name: "FRONT", along: (0, 720), across: (0, 500) },
+    Part { name: "BACK", along: (0, 740), across: (600, 1100) },
+  ]
+
+  var layers = List.filled(4, Layer { roll: 0 })
+  for (layer, part) in flaws {
+    across: Millimeters = if part == 1 { 100 } else { 700 }
+    layers[layer - 1].flaws.push(Flaw { along: (100, 110), across: (across, across + 10) })
+  }
+
+  Job {
+    cut: "C1",
+    style: "TEE",
+    bundle_size: 12,
+    rolls: [Roll { id: "R1", shade: "A", spare }],
+    layers,
+    stacks: [Stack { size: "M", parts }],
+  }
+}
+
+fn as_file(tickets: [Ticket]) -> Text { tickets.map(each => each.printed()).join("") }
+
+test "a ruined garment is taken out of its bundle" with scenarios {
+  with_tool(() => {
+    tickets = as_file(model.expected_tickets(four_tees(0)))
+    amended = amend_for(record_of(four_tees(0, [(2, 1), (2, 2)])), tickets)
+    expect summary(amended)
+      == ["1 FRONT 1-1 R1", "1 FRONT 3-4 R1", "1 BACK 1-1 R1", "1 BACK 3-4 R1"]
+    expect amended.stderr.lines() == [
+      "pull bundle 1, M FRONT, layers 1-4",
+      "pull bundle 1, M BACK, layers 1-4",
+      "bundle 1: take out layer 2",
+      "no bundle: HOLD, no single roll of shade A has enough left to recut 01-002-01 FRONT, 01-002-02 BACK",
+    ]
+
+    // It's on no ticket now, so the cutter isn't told again.
+    expect not amend_for(record_of(four_tees(0, [(2, 1), (2, 2)])), amended.stdout).stderr
+      .contains("take out")
+  })
+}
