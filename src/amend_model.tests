@@ -155,3 +155,21 @@ pub fn amended_tickets(job: Job, tickets: [Ticket]) -> List<Ticket> {
 
   merged
 }
+
+// Returns a notice for each garment that isn't in the bundle that it was in.
+pub fn departures(job: Job, before: [Ticket], after: [Ticket]) -> List<Text> {
+  var notices = List<Text>()
+  for stack in 1..=job.stacks.size {
+    for layer in 1..=job.layers.size {
+      was = before.first_where(each => covers(each, stack, layer)) else continue
+      match after.first_where(each => covers(each, stack, layer)) {
+        none => notices.push("bundle {was.bundle}: take out layer {layer}")
+        some(now) => if now.bundle != was.bundle {
+          notices.push("bundle {was.bundle}: move layer {layer} to bundle {now.bundle}")
+        }
+      }
+    }
+  }
+
+  notices
+}

@@ -1,9 +1,10 @@
 import random
-import ./amend_model { amended_tickets, covers, is_replacement }
+import ./amend_model { amended_tickets, covers, departures, is_replacement }
 import ./audit { Audit }
 import ./job { Flaw, Millimeters, Part }
 import ./judge
 import ./model { Sketch }
+import ./notices
 import ./plan { lot_on, make_plan }
 import ./samples { awkward_job, back, front, job_of }
 import ./ticket { Ticket }
@@ -121,6 +122,12 @@ fn checked_amendment(job: Job, tickets: [Ticket]) -> List<Ticket> {
         was => is_replacement(was) and was.part == now.part and share_a_garment(was, now)
       )
   )
+
+  // The notices of garments that leave come after the pulls, and before the recuts and holds.
+  told = notices.for_amendment(job, amended)
+  expect told[amended.pulled.size..].starts_with(departures(job, tickets, after))
+  expect told.count(each => each.contains(": move ") or each.contains(": take out "))
+    == departures(job, tickets, after).size
   after
 }
 

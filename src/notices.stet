@@ -76,8 +76,22 @@ pub fn for_cutter(job: Job, plan: Plan) -> List<Text> {
   recut_notices(job, plan.lots) + hold_notices(job, plan) + stray_flaw_notices(job)
 }
 
+// One of the notices tells the cutter to get this garment out of this bundle.
+pub spec fn call_out(notices: [Text], garment: Garment, bundle: Size) -> Bool {
+  any notice in notices {
+    notice == "bundle {bundle + 1}: take out layer {garment.layer + 1}"
+      or notice.starts_with("bundle {bundle + 1}: move layer {garment.layer + 1} to bundle ")
+  }
+}
+
 pub fn for_amendment(job: Job, amended: Amendment) -> List<Text> {
   proved require amended.is_printable(job)
+
+  // Every garment that leaves its bundle has a notice that names that bundle.
+  claim every garment, was in amended.was {
+    amended.outcome.places.get(garment)?.bundle == was.bundle
+      or call_out(result, garment, was.bundle)
+  }
 
   var notices = amended.pulled.map(lot => "pull {lot.ticket(job).title()}")
   for garment, now in amended.outcome.places {
