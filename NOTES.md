@@ -15,6 +15,7 @@
 9. However often a set is amended, it keeps rules 1 to 6, and `trace --job` accepts it.
 10. Evening out never adds a bundle, or makes one that's empty or over `bundle_size`.
 11. Evening out changes only where bundles break. The same pieces are recut, from the same rolls, and the same garments are held.
+12. Every garment that leaves its bundle has a notice that names that bundle.
 
 ## Other rules
 - legacy/ticket_writer.py defines the old layout. Its field widths are the only limits on a job.
@@ -47,7 +48,7 @@
 - Replacements on the tickets keep their rolls and cloth. When a garment's turn comes for what's left, its rolls are chosen as `print` chooses. If that fails, it gets the rolls that `print` would use for those pieces in the whole job, if they still have the cloth.
 - Less cloth can lead to a luckier choice of rolls. So amending can, rarely, release a garment although the job hasn't changed.
 - If a bundle would mix held and whole garments, those whose hold changed move together to one new bundle. Otherwise nothing moves. A bundle's layers may have gaps.
-- A garment with no usable piece or replacement is in no bundle, so it makes none mixed, and gets no notice of a move. One that had no tickets and is now complete gets a new bundle of its own.
+- A garment with no usable piece or replacement is in no bundle, so it makes none mixed. If it was on the tickets, it gets a notice such as `bundle 1: take out layer 2`. One that had no tickets and is now complete gets a new bundle of its own.
 - New bundles are numbered on from the highest on the tickets, by stack and then lowest layer. So a higher number that has no tickets can be given out again. Passing 99999 is refused with exit 2.
 - A ticket that's still true stays as it is, with any remark. Any other is pulled, and its good pieces get a ticket for each run of neighboring layers in a bundle. Those have no remark, and never join another ticket's pieces.
-- The notices are the same with or without `--new`: the pulled tickets, in the order that they were read; the moves, by stack and layer; the new recuts, in ticket order; every held garment, by stack and layer, with the pieces that it still lacks; and the flaws that touch no piece.
+- The notices are the same with or without `--new`: the pulled tickets, in the order that they were read; the garments to move or take out, together by stack and layer; the new recuts, in ticket order; every held garment, by stack and layer, with the pieces that it still lacks; and the flaws that touch no piece.

@@ -22,8 +22,9 @@ Ship the whole of out/.
   to the job, where `spare` is still the length before any recut, and give it the whole set in use,
   as a file or `-`. It prints the whole amended set, which is the one to amend next time, or with
   `--new` just the tickets that are new. Bundles keep their numbers, and recuts their cloth. On
-  standard error, it also says which tickets to pull and which garments to move. It refuses tickets
-  that differ from the job in any other way, and lists the problems there.
+  standard error, it also says which tickets to pull, which garments to move, and which ruined
+  ones to take out of their bundles. It refuses tickets that differ from the job in any other way,
+  and lists the problems there.
 - **`trace TICKETS`** reads tickets with the old parser, from a file or from `-`, and says which
   bundles each roll went into. With `--job JOB`, it also reports pieces that are missing, doubled
   or on the wrong ticket, and garments that are held although it finds cloth to complete them.

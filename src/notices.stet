@@ -1,5 +1,5 @@
-// What the cutter has to know beside the tickets: what to pull, move, recut and hold, and which
-// flaws may have been recorded wrongly.
+// What the cutter has to know beside the tickets: what to pull, move, take out, recut and hold,
+// and which flaws may have been recorded wrongly.
 import ./amendment { Amendment }
 import ./job { Garment, Job, Piece }
 import ./plan { Lot, Plan }
@@ -84,6 +84,32 @@ pub spec fn call_out(notices: [Text], garment: Garment, bundle: Size) -> Bool {
   }
 }
 
+fn departure_notices(amended: Amendment) -> List<Text> {
+  claim every garment, was in amended.was {
+    amended.outcome.places.get(garment)?.bundle == was.bundle
+      or call_out(result, garment, was.bundle)
+  }
+
+  var notices = List<Text>()
+  garments = amended.was.keys().sorted_by(each => (each.stack, each.layer))
+  for done, garment in garments {
+    invariant every each in garments[..done] {
+      amended.outcome.places.get(each)?.bundle == amended.was[each].bundle
+        or call_out(notices, each, amended.was[each].bundle)
+    }
+
+    (from, layer) = (amended.was[garment].bundle + 1, garment.layer + 1)
+    match amended.outcome.places.get(garment) {
+      none => notices.push("bundle {from}: take out layer {layer}")
+      some(now) => if now.bundle + 1 != from {
+        notices.push("bundle {from}: move layer {layer} to bundle {now.bundle + 1}")
+      }
+    }
+  }
+
+  notices
+}
+
 pub fn for_amendment(job: Job, amended: Amendment) -> List<Text> {
   proved require amended.is_printable(job)
 
@@ -94,14 +120,7 @@ pub fn for_amendment(job: Job, amended: Amendment) -> List<Text> {
   }
 
   var notices = amended.pulled.map(lot => "pull {lot.ticket(job).title()}")
-  for garment, now in amended.outcome.places {
-    if amended.was.get(garment) is some(was) and was.bundle != now.bundle {
-      notices.push(
-        "bundle {was.bundle + 1}: move layer {garment.layer + 1} to bundle {now.bundle + 1}"
-      )
-    }
-  }
-
+  notices.append(departure_notices(amended))
   notices.append(recut_notices(job, amended.to_cut))
   for garment in amended.outcome.recuts.incomplete {
     lacking = recuts.lacking(job, amended.outcome.recuts.by_piece, garment)

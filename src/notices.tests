@@ -120,6 +120,7 @@ test "an amendment's notices are pulls, moves, recuts, holds and stray flaws, in
     "pull bundle 1, M FRONT, layers 3-5",
     "pull bundle 1, M FRONT, layer 2",
     "bundle 1: move layer 2 to bundle 3",
+    "bundle 1: take out layer 5",
     "bundle 1: recut 01-001-02 BACK from 500 mm of R2",
     "bundle 3: HOLD, too little of shade A to recut 01-002-02 BACK",
     "no bundle: HOLD, no single roll of shade A has enough left to recut 01-005-01 FRONT, 01-005-02 BACK",
