@@ -635,3 +635,52 @@ test "a ruined garment is taken out of its bundle" with scenarios {
       .contains("take out")
   })
 }
+
+fn with_remark(job: Job, remark: Str, parts: [Int] = [1, 2]) -> Text {
+  as_file(model.expected_tickets(job)
+    .map(each => if parts.has(each.part) { Ticket { ..each, note: remark } } else { each }))
+}
+
+test "a pulled ticket's remark is in its notice, and passes to its good pieces" with scenarios {
+  with_tool(() => {
+    tickets = with_remark(four_tees(720), "HOLD: SHADE CHECK")
+    amended = amend_for(record_of(four_tees(720, [(2, 1)])), tickets)
+    expect summary(amended) == [
+      "1 FRONT 1-1 R1 HOLD: SHADE CHECK",
+      "1 FRONT 2-2 R1 REPLACES 01-002-01 OF R1",
+      "1 FRONT 3-4 R1 HOLD: SHADE CHECK",
+      "1 BACK 1-4 R1 HOLD: SHADE CHECK",
+    ]
+
+    expect amended.stderr.lines() == [
+      "pull bundle 1, M FRONT, layers 1-4, remark: HOLD: SHADE CHECK",
+      "bundle 1: recut 01-002-01 FRONT from 720 mm of R1",
+    ]
+  })
+}
+
+test "a held garment loses its remark, and a release doesn't bring it back" with scenarios {
+  with_tool(() => {
+    flaws: List<(Int, Int)> = [(2, 1), (4, 1), (4, 2)]
+    held = amend_for(record_of(four_tees(0, flaws)), with_remark(four_tees(0), "RUSH", parts: [2]))
+    expect summary(held) == [
+      "1 FRONT 1-1 R1",
+      "1 FRONT 3-3 R1",
+      "1 BACK 1-1 R1 RUSH",
+      "1 BACK 3-3 R1 RUSH",
+      "2 BACK 2-2 R1 HOLD: GARMENT INCOMPLETE",
+    ]
+
+    expect run_command("amend job tickets --new") == held
+    expect held.stderr.lines()[..4] == [
+      "pull bundle 1, M FRONT, layers 1-4",
+      "pull bundle 1, M BACK, layers 1-4, remark: RUSH",
+      "bundle 1: move layer 2 to bundle 2",
+      "bundle 1: take out layer 4",
+    ]
+
+    released = amend_for(record_of(four_tees(720, flaws)), held.stdout, "--new")
+    expect summary(released) == ["2 FRONT 2-2 R1 REPLACES 01-002-01 OF R1", "2 BACK 2-2 R1"]
+    expect released.stderr.starts_with("pull bundle 2, M BACK, layer 2\n")
+  })
+}
