@@ -9,15 +9,22 @@ data Entry {
   layer: Int,
   was: Ticket?,            // This is any one of its tickets.
   recuts: Map<Int, Text>,  // Each replaced part's roll.
+  remarks: Map<Int, Text>,  // Each part's remark, if it has one.
   lacks: List<Int>,
   bundle: Int? = none,
 }
 
 fn Entry.is_held(self) -> Bool { not @lacks.is_empty() }
 
-fn Entry.has_changed(self) -> Bool { @was?.note.starts_with("HOLD") != @is_held() }
+fn Entry.has_changed(self) -> Bool { @was.map(says_held) != @is_held() }
+
+fn says_held(ticket: Ticket) -> Bool { ticket.note == hold or ticket.note.starts_with("HOLD REPL ") }
 
 pub fn is_replacement(ticket: Ticket) -> Bool { ticket.note.contains("REPL") }
+
+pub fn has_remark(ticket: Ticket) -> Bool {
+  ticket.note != "" and not says_held(ticket) and not is_replacement(ticket)
+}
 
 pub fn covers(ticket: Ticket, stack: Int, layer: Int) -> Bool {
   ticket.stack == stack and ticket.first_layer <= layer <= ticket.last_layer
@@ -29,12 +36,13 @@ fn entries_of(job: Job, tickets: [Ticket]) -> List<Entry> {
     for layer in 1..=job.layers.size {
       own = tickets.filter(each => covers(each, stack, layer))
       recuts = Map.of(own.filter(is_replacement), each => (Int(each.part), Text(each.roll)))
+      remarks = Map.of(own.filter(has_remark), each => (Int(each.part), Text(each.note)))
       var lacks = List<Int>()
       for at, part in job.stacks[stack - 1].parts {
         if is_bad(job.layers[layer - 1], part) and not recuts.has(at + 1) { lacks.push(at + 1) }
       }
 
-      entries.push(Entry { stack, layer, was: own.first(), recuts, lacks })
+      entries.push(Entry { stack, layer, was: own.first(), recuts, remarks, lacks })
     }
   }
 
@@ -116,7 +124,7 @@ fn singles_of(job: Job, entry: Entry) -> List<Ticket> {
       first_layer: entry.layer,
       last_layer: entry.layer,
       note: match (entry.recuts.has(part), entry.is_held()) {
-        (false, false) => ""
+        (false, false) => entry.remarks.get(part) else ""
         (false, true) => hold
         (true, false) => replacing(entry.stack, entry.layer, part, own.id)
         (true, true) => held_replacing(entry.stack, entry.layer, part, own.id)
@@ -154,6 +162,21 @@ pub fn amended_tickets(job: Job, tickets: [Ticket]) -> List<Ticket> {
   }
 
   merged
+}
+
+// Returns a notice for each ticket that's no longer in the set.
+pub fn pulls(before: [Ticket], after: [Ticket]) -> List<Text> {
+  before.filter(each => not after.has(each)).map(each => {
+    var notice = "pull bundle {each.bundle}, {each.size} {each.part_name}"
+    if each.first_layer == each.last_layer {
+      notice.add(", layer {each.first_layer}")
+    } else {
+      notice.add(", layers {each.first_layer}-{each.last_layer}")
+    }
+
+    if has_remark(each) { notice.add(", remark: {each.note}") }
+    notice
+  })
 }
 
 // Returns a notice for each garment that isn't in the bundle that it was in.

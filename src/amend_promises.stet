@@ -85,6 +85,15 @@ pub spec fn keep_recuts(before: [Lot], after: [Lot], to_cut: [Lot]) -> Bool {
   }
 }
 
+// A ticket that has no note of its own has the remark, or the blank, that its pieces had before.
+pub spec fn pass_on_remarks(before: [Lot], after: [Lot]) -> Bool {
+  every now in after {
+    if now.kind is :to_sew {
+      any was in before { was.includes(now) and now.remark == was.remark }
+    }
+  }
+}
+
 // A garment changes bundle only if its hold has changed, and only to a number that wasn't in use.
 // The bundle that it left is still there, so it wasn't just renumbered.
 pub spec fn keep_bundles(before: [Lot], after: [Lot]) -> Bool {

@@ -345,6 +345,13 @@ pub fn amend(job: Job, in_use: [Lot]) -> Amendment {
     }
   }
 
+  // Any other is pulled, and its remark passes to its good pieces.
+  claim if succeeds {
+    every lot in in_use { result.lots.has(lot) or result.pulled.has(lot) }
+  }
+
+  claim if succeeds { promises.pass_on_remarks(in_use, result.lots) }
+
   // The audit checks this of the lots in use, and it's true again of the result.
   spec is_in_order = promises.list_pieces_once(job, in_use) and promises.are_bundled(job, in_use)
   claim if succeeds and is_in_order { promises.list_pieces_once(job, result.lots) }

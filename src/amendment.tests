@@ -1,5 +1,5 @@
 import random
-import ./amend_model { amended_tickets, covers, departures, is_replacement }
+import ./amend_model { amended_tickets, covers, departures, has_remark, is_replacement, pulls }
 import ./audit { Audit }
 import ./job { Flaw, Millimeters, Part }
 import ./judge
@@ -123,15 +123,17 @@ fn checked_amendment(job: Job, tickets: [Ticket]) -> List<Ticket> {
       )
   )
 
-  // The notices of garments that leave come after the pulls, and before the recuts and holds.
+  // The pulls and the garments that leave come first, and the recuts and holds after them.
   told = notices.for_amendment(job, amended)
-  expect told[amended.pulled.size..].starts_with(departures(job, tickets, after))
-  expect told.count(each => each.contains(": move ") or each.contains(": take out "))
-    == departures(job, tickets, after).size
+  first = pulls(tickets, after) + departures(job, tickets, after)
+  expect told.starts_with(first)
+  expect told[first.size..].all(each => each.contains("recut ") or each.ends_with(" no piece"))
   after
 }
 
-// Adds a few flaws and some cloth, and sometimes splits a ticket as a person might have.
+const remarks: List<Text> = ["RUSH", "HOLD: SHADE CHECK", "HOLD"]
+
+// Adds a few flaws and some cloth. It also splits a ticket and writes remarks, as a person might.
 fn move_on(edit job: Job, edit tickets: List<Ticket>, edit rng: random.Rng) {
   for _ in 0..rng.below(4) {
     (along, across) = (rng.below(6), rng.below(6))
@@ -147,6 +149,12 @@ fn move_on(edit job: Job, edit tickets: List<Ticket>, edit rng: random.Rng) {
     top = Ticket { ..last, first_layer: last.last_layer }
     last.last_layer -= 1
     tickets.push(top)
+  }
+
+  for edit ticket in tickets {
+    if (ticket.note == "" or has_remark(ticket)) and rng.below(4) == 0 {
+      ticket.note = remarks[rng.below(remarks.size)]
+    }
   }
 }
 

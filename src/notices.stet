@@ -84,6 +84,13 @@ pub spec fn call_out(notices: [Text], garment: Garment, bundle: Size) -> Bool {
   }
 }
 
+// One of the notices pulls a ticket from this bundle, and gives this remark.
+pub spec fn give_remark(notices: [Text], bundle: Size, remark: Str) -> Bool {
+  any notice in notices {
+    notice.starts_with("pull bundle {bundle + 1}, ") and notice.ends_with(", remark: {remark}")
+  }
+}
+
 fn departure_notices(amended: Amendment) -> List<Text> {
   claim every garment, was in amended.was {
     amended.outcome.places.get(garment)?.bundle == was.bundle
@@ -117,6 +124,11 @@ pub fn for_amendment(job: Job, amended: Amendment) -> List<Text> {
   claim every garment, was in amended.was {
     amended.outcome.places.get(garment)?.bundle == was.bundle
       or call_out(result, garment, was.bundle)
+  }
+
+  // No remark is pulled without a notice that gives it.
+  claim every lot in amended.pulled {
+    if lot.remark is some(remark) { give_remark(result, lot.bundle, remark) }
   }
 
   var notices = amended.pulled.map(lot => "pull {lot.ticket(job).title()}")

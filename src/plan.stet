@@ -46,6 +46,10 @@ pub spec fn Lot.covers(self, garment: Garment) -> Bool {
   garment.stack == @stack and @from <= garment.layer < @to
 }
 
+pub spec fn Lot.includes(self, other: Lot) -> Bool {
+  other.stack == @stack and other.part == @part and @from <= other.from and other.to <= @to
+}
+
 // A replacement is a single piece, from the roll that was chosen for it. Any other lot has only
 // usable pieces, all from the roll that it names, and is held just when its bundle is.
 pub spec fn Lot.is_sound(self, job: Job, chosen: Recuts, bundle: Bundle) -> Bool {
