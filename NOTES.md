@@ -16,6 +16,7 @@
 10. Evening out never adds a bundle, or makes one that's empty or over `bundle_size`.
 11. Evening out changes only where bundles break. The same pieces are recut, from the same rolls, and the same garments are held.
 12. Every garment that leaves its bundle has a notice that names that bundle.
+13. Amending never loses a remark without a notice that gives it.
 
 ## Other rules
 - legacy/ticket_writer.py defines the old layout. Its field widths are the only limits on a job.
@@ -50,5 +51,6 @@
 - If a bundle would mix held and whole garments, those whose hold changed move together to one new bundle. Otherwise nothing moves. A bundle's layers may have gaps.
 - A garment with no usable piece or replacement is in no bundle, so it makes none mixed. If it was on the tickets, it gets a notice such as `bundle 1: take out layer 2`. One that had no tickets and is now complete gets a new bundle of its own.
 - New bundles are numbered on from the highest on the tickets, by stack and then lowest layer. So a higher number that has no tickets can be given out again. Passing 99999 is refused with exit 2.
-- A ticket that's still true stays as it is, with any remark. Any other is pulled, and its good pieces get a ticket for each run of neighboring layers in a bundle. Those have no remark, and never join another ticket's pieces.
+- A ticket that's still true stays as it is, with any remark. Any other is pulled, and its good pieces get a ticket for each run of neighboring layers in a bundle. Those never join another ticket's pieces.
+- A pulled ticket's remark passes to the new tickets for its good pieces, and its notice ends with it, as in `, remark: RUSH`. A held garment's tickets and a replacement's have their own notes instead, and a release doesn't bring the remark back.
 - The notices are the same with or without `--new`: the pulled tickets, in the order that they were read; the garments to move or take out, together by stack and layer; the new recuts, in ticket order; every held garment, by stack and layer, with the pieces that it still lacks; and the flaws that touch no piece.

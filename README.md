@@ -24,7 +24,8 @@ Ship the whole of out/.
   `--new` just the tickets that are new. Bundles keep their numbers, and recuts their cloth. On
   standard error, it also says which tickets to pull, which garments to move, and which ruined
   ones to take out of their bundles. It refuses tickets that differ from the job in any other way,
-  and lists the problems there.
+  and lists the problems there. A remark that someone wrote in a pulled ticket's note is given in
+  its notice, and passes to the new tickets for its good pieces, unless they're now held.
 - **`trace TICKETS`** reads tickets with the old parser, from a file or from `-`, and says which
   bundles each roll went into. With `--job JOB`, it also reports pieces that are missing, doubled
   or on the wrong ticket, and garments that are held although it finds cloth to complete them.

@@ -7,8 +7,8 @@ import ./ticket { Ticket }
 data Entry {
   stack: Int,
   layer: Int,
-  was: Ticket?,            // This is any one of its tickets.
-  recuts: Map<Int, Text>,  // Each replaced part's roll.
+  was: Ticket?,             // This is any one of its tickets.
+  recuts: Map<Int, Text>,   // Each replaced part's roll.
   remarks: Map<Int, Text>,  // Each part's remark, if it has one.
   lacks: List<Int>,
   bundle: Int? = none,
@@ -18,7 +18,9 @@ fn Entry.is_held(self) -> Bool { not @lacks.is_empty() }
 
 fn Entry.has_changed(self) -> Bool { @was.map(says_held) != @is_held() }
 
-fn says_held(ticket: Ticket) -> Bool { ticket.note == hold or ticket.note.starts_with("HOLD REPL ") }
+fn says_held(ticket: Ticket) -> Bool {
+  ticket.note == hold or ticket.note.starts_with("HOLD REPL ")
+}
 
 pub fn is_replacement(ticket: Ticket) -> Bool { ticket.note.contains("REPL") }
 

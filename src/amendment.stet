@@ -184,9 +184,14 @@ fn Outcome.leaves_true(self, job: Job, lot: Lot) -> Bool {
 }
 
 // Returns the lots for a pulled ticket's good pieces. A new replacement isn't one of those.
+// They get its remark, unless they have a note of their own.
 fn Outcome.reissue(self, job: Job, pulled: Lot) -> List<Lot> {
   proved require @is_sound(job) and pulled.could_be_in_use(job)
   claim every lot in result { @agrees_with(job, lot) }
+  claim every lot in result {
+    pulled.includes(lot) and if lot.kind is :to_sew { lot.remark == pulled.remark }
+  }
+
   claim every piece: Piece {
     times_listed(result, piece)
       == once_if(has_good(job, pulled, piece) and is_supplied(job, @recuts, piece))
@@ -196,10 +201,9 @@ fn Outcome.reissue(self, job: Job, pulled: Lot) -> List<Lot> {
   for layer in pulled.from..pulled.to {
     invariant every lot in lots {
       @agrees_with(job, lot)
-        and lot.stack == pulled.stack
-        and lot.part == pulled.part
-        and pulled.from <= lot.from
+        and pulled.includes(lot)
         and lot.to <= layer
+        and if lot.kind is :to_sew { lot.remark == pulled.remark }
     }
 
     invariant every piece: Piece {
@@ -213,7 +217,7 @@ fn Outcome.reissue(self, job: Job, pulled: Lot) -> List<Lot> {
     if edit lots.last() is some(below) and below.to == layer and say_the_same(below, now) {
       below.to += 1
     } else {
-      lots.push(now)
+      lots.push(if now.kind is :to_sew { Lot { ..now, remark: pulled.remark } } else { now })
     }
   }
 
@@ -222,7 +226,7 @@ fn Outcome.reissue(self, job: Job, pulled: Lot) -> List<Lot> {
 
 fn Outcome.new_replacements(self, job: Job, cut: Map<Piece, Recut>) -> List<Lot> {
   proved require @is_sound(job)
-  claim every lot in result { @agrees_with(job, lot) }
+  claim every lot in result { @agrees_with(job, lot) and lot.kind.is_replacement }
   claim every piece: Piece {
     times_listed(result, piece) == once_if(@recuts.by_piece.has(piece) and not cut.has(piece))
   }
@@ -270,9 +274,10 @@ fn carry_out(
     and could_be_in_use(job, result.issued)
   claim every lot in result.lots { result.outcome.agrees_with(job, lot) }
   claim every lot in in_use {
-    if result.outcome.agrees_with(job, lot) { result.lots.has(lot) }
+    if result.outcome.agrees_with(job, lot) { result.lots.has(lot) } else { result.pulled.has(lot) }
   }
 
+  claim promises.pass_on_remarks(in_use, result.lots)
   claim every piece: Piece {
     times_listed(result.to_cut, piece)
       == once_if(result.outcome.recuts.by_piece.has(piece) and not cut.has(piece))
@@ -295,9 +300,10 @@ fn carry_out(
     invariant every each in kept { outcome.agrees_with(job, each) }
     invariant every each in issued { outcome.agrees_with(job, each) }
     invariant every each in in_use[..done] {
-      if outcome.agrees_with(job, each) { kept.has(each) }
+      if outcome.agrees_with(job, each) { kept.has(each) } else { pulled.has(each) }
     }
 
+    invariant promises.pass_on_remarks(in_use, kept) and promises.pass_on_remarks(in_use, issued)
     invariant every piece: Piece {
       times_listed(kept, piece) + times_listed(issued, piece)
         == times_listed(to_cut, piece)

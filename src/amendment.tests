@@ -70,11 +70,11 @@ test "a garment that loses every piece leaves its bundle, and comes back in a ne
     == ["3 FRONT 1-1 R1 REPLACES 01-001-01 OF R1", "3 BACK 1-1 R1 REPLACES 01-001-02 OF R1"]
 }
 
-test "a remark stays on a ticket that's still true, and goes with one that's pulled" {
+test "a remark stays on a ticket that's still true, and passes from one that's pulled" {
   job = lay([front(1)], [700, 0, 0])
   in_use = make_plan(lay([])).lots.map(lot => Lot { ..lot, remark: Frozen.of("RUSH") })
   expect lines_of(job, amend(job, in_use).lots)
-    == ["1 FRONT 1-1 R1 REPLACES 01-001-01 OF R1", "1 FRONT 2-4 R1", "1 BACK 1-4 R1 RUSH"]
+    == ["1 FRONT 1-1 R1 REPLACES 01-001-01 OF R1", "1 FRONT 2-4 R1 RUSH", "1 BACK 1-4 R1 RUSH"]
 }
 
 fn problems_in(job: Job, tickets: [Ticket], allows_changes: Bool) -> List<Text> {

@@ -91,6 +91,14 @@ pub spec fn give_remark(notices: [Text], bundle: Size, remark: Str) -> Bool {
   }
 }
 
+fn pull_notice(job: Job, lot: Lot) -> Text {
+  proved require lot.is_printable(job)
+
+  var notice = "pull {lot.ticket(job).title()}"
+  if lot.remark is some(remark) { notice.add(", remark: {remark}") }
+  notice
+}
+
 fn departure_notices(amended: Amendment) -> List<Text> {
   claim every garment, was in amended.was {
     amended.outcome.places.get(garment)?.bundle == was.bundle
@@ -131,7 +139,7 @@ pub fn for_amendment(job: Job, amended: Amendment) -> List<Text> {
     if lot.remark is some(remark) { give_remark(result, lot.bundle, remark) }
   }
 
-  var notices = amended.pulled.map(lot => "pull {lot.ticket(job).title()}")
+  var notices = amended.pulled.map(lot => pull_notice(job, lot))
   notices.append(departure_notices(amended))
   notices.append(recut_notices(job, amended.to_cut))
   for garment in amended.outcome.recuts.incomplete {

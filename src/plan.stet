@@ -83,6 +83,7 @@ pub spec fn Lot.is_printable(self, job: Job) -> Bool {
 // The lot could be on a ticket that was made before the job had all its flaws.
 pub spec fn Lot.could_be_in_use(self, job: Job) -> Bool {
   @is_printable(job)
+    and (@remark is none or @kind is :to_sew)
     and if @kind.is_replacement {
       @to == @from + 1 and job.is_spoiled(@first_piece()) and job.matches_shade(@roll, @from)
     }
