@@ -684,3 +684,77 @@ test "a held garment loses its remark, and a release doesn't bring it back" with
     expect released.stderr.starts_with("pull bundle 2, M BACK, layer 2\n")
   })
 }
+
+// Returns the tickets for the fronts and the backs of `four_tees`.
+fn front_and_back() -> (Ticket, Ticket) {
+  tickets = model.expected_tickets(four_tees(0))
+  (tickets[0], tickets[1])
+}
+
+fn Ticket.in_shade_b(self) -> Ticket { Ticket { ..self, roll: "R2", shade: "B" } }
+
+fn Ticket.moved(self, bundle: Int, layer: Int) -> Ticket {
+  Ticket { ..self, bundle, first_layer: layer, last_layer: layer }
+}
+
+fn traced(tickets: [Ticket]) -> CommandResult { run_command("trace -", input: as_file(tickets)) }
+
+fn clashing(lines: [Str]) -> CommandResult {
+  CommandResult {
+    ..refused(1, "some tickets clash with earlier ones"),
+    stdout: lines.join("\n") + "\n",
+  }
+}
+
+test "tracing finds a piece that's on two tickets, even as a replacement" with scenarios {
+  (fronts, backs) = front_and_back()
+  with_tool(() => {
+    expect traced([fronts, backs, fronts, backs]) == clashing([
+      "cut C1, roll R1, shade A: 16 pieces, in bundle 1",
+      "problem: cut C1, bundle 1, part 01, layers 1-4: repeats a piece",
+      "problem: cut C1, bundle 1, part 02, layers 1-4: repeats a piece",
+    ])
+
+    recut = Ticket { ..fronts.moved(1, 2), note: "REPLACES 01-002-01 OF R1" }
+    expect traced([fronts, backs, recut]) == clashing([
+      "cut C1, roll R1, shade A: 9 pieces, in bundle 1",
+      "  bundle 1, M FRONT, layer 2: REPLACES 01-002-01 OF R1",
+      "problem: cut C1, bundle 1, part 01, layer 2: repeats a piece",
+    ])
+  })
+}
+
+test "tracing finds a bundle or a garment in two shades" with scenarios {
+  (fronts, backs) = front_and_back()
+  with_tool(() => {
+    tickets = [
+      fronts,
+      backs.in_shade_b(),
+      fronts.moved(2, 5),
+      backs.moved(3, 5).in_shade_b(),
+      fronts.moved(4, 6),
+      fronts.moved(4, 7).in_shade_b(),
+    ]
+
+    expect traced(tickets) == clashing([
+      "cut C1, roll R1, shade A: 6 pieces, in bundles 1-2, 4",
+      "cut C1, roll R2, shade B: 6 pieces, in bundles 1, 3-4",
+      "problem: cut C1, bundle 1, part 02, layers 1-4: mixes shades",
+      "problem: cut C1, bundle 3, part 02, layer 5: mixes shades",
+      "problem: cut C1, bundle 4, part 01, layer 7: mixes shades",
+    ])
+  })
+}
+
+test "tracing passes another cut's tickets, and part of a set" with scenarios {
+  (fronts, backs) = front_and_back()
+  with_tool(() => {
+    expect traced([fronts, backs, Ticket { ..fronts.in_shade_b(), cut: "C2" }]) == CommandResult {
+      stdout: """
+        cut C1, roll R1, shade A: 8 pieces, in bundle 1
+        cut C2, roll R2, shade B: 4 pieces, in bundle 1
+
+        """,
+    }
+  })
+}
