@@ -1,6 +1,8 @@
 // A slow, plain amender, written from the ticket's words. It must not call the code that it checks.
 import ./job { Job }
-import ./model { expected_tickets, held_replacing, hold, is_bad, length, replacing, sources }
+import ./model {
+  expected_tickets, held_replacing, hold, is_bad, layers_on, length, replacing, sources,
+}
 import ./ticket { Ticket }
 
 // A garment as the tickets in use leave it. Stacks, layers and parts count from 1.
@@ -169,13 +171,7 @@ pub fn amended_tickets(job: Job, tickets: [Ticket]) -> List<Ticket> {
 // Returns a notice for each ticket that's no longer in the set.
 pub fn pulls(before: [Ticket], after: [Ticket]) -> List<Text> {
   before.filter(each => not after.has(each)).map(each => {
-    var notice = "pull bundle {each.bundle}, {each.size} {each.part_name}"
-    if each.first_layer == each.last_layer {
-      notice.add(", layer {each.first_layer}")
-    } else {
-      notice.add(", layers {each.first_layer}-{each.last_layer}")
-    }
-
+    var notice = "pull bundle {each.bundle}, {each.size} {each.part_name}, {layers_on(each)}"
     if has_remark(each) { notice.add(", remark: {each.note}") }
     notice
   })

@@ -1,6 +1,6 @@
 // A slow, plain judge of tickets, written from NOTES.md. It must not call the code that it checks.
 import ./job { Job }
-import ./model { expected_tickets, held_replacing, hold, is_bad, length, replacing }
+import ./model { expected_tickets, held_replacing, hold, is_bad, layers_on, length, replacing }
 import ./ticket { Ticket }
 
 // One piece on one ticket, with its layer counted from 1.
@@ -96,4 +96,31 @@ pub fn keep_the_rules(job: Job, tickets: [Ticket]) -> Bool {
   }
 
   true
+}
+
+fn share_a_garment(a: Ticket, b: Ticket) -> Bool {
+  a.stack == b.stack and a.first_layer <= b.last_layer and b.first_layer <= a.last_layer
+}
+
+// Returns what `trace` should say of these tickets without their job. It compares every pair.
+pub fn clashes_among(tickets: [Ticket]) -> List<Text> {
+  var lines = List<Text>()
+  for at, ticket in tickets {
+    earlier = tickets[..at].filter(each => each.cut == ticket.cut)
+    in_other_shades = earlier.filter(each => each.shade != ticket.shade)
+    problem = if earlier.any(each => each.part == ticket.part and share_a_garment(each, ticket)) {
+      "repeats a piece"
+    } else if in_other_shades.any(
+      each => each.bundle == ticket.bundle or share_a_garment(each, ticket)
+    ) {
+      "mixes shades"
+    } else {
+      continue
+    }
+
+    place = "cut {ticket.cut}, bundle {ticket.bundle}, part {ticket.part.zero_pad(2)}"
+    lines.push("problem: {place}, {layers_on(ticket)}: {problem}")
+  }
+
+  lines
 }

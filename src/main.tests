@@ -1,7 +1,9 @@
 // These tests run the real main on a simulated machine.
 import json
+import random
 import server/scenarios { CommandResult, run_command, start_command, write_file }
 import ./job { Flaw, Layer, Millimeters, Part, Roll, Stack }
+import ./judge
 import ./model { Sketch }
 import ./old_writer { Damaged, OldPrinter, OldWriter }
 
@@ -203,6 +205,7 @@ test "any job's record is printed, and traced back to it" (sketch: Sketch) with 
 
     checked = run_command("trace - --job job", input: printed.stdout)
     expect checked.exit_code == 0 and checked.stdout.ends_with("the tickets agree with the job\n")
+    expect printed.stdout == "" or run_command("trace -", input: printed.stdout).exit_code == 0
   })
 }
 
@@ -756,5 +759,36 @@ test "tracing passes another cut's tickets, and part of a set" with scenarios {
 
         """,
     }
+  })
+}
+
+// Each field has a few values, so that tickets often meet. Most are in one cut and one shade.
+fn any_ticket(edit rng: random.Rng) -> Ticket {
+  layers = [1, 2, 3, 63, 64, 65, 998, 999]
+  first = rng.below(layers.size)
+  last = min(first + rng.below(3), layers.size - 1)
+  Ticket {
+    ..front_and_back().0,
+    cut: ["C1", "C1", "C1", "c1"][rng.below(4)],
+    bundle: [1, 2, 3, 4, 5, 99_999][rng.below(6)],
+    stack: [1, 99][rng.below(2)],
+    part: [1, 2, 3, 99][rng.below(4)],
+    roll: ["R1", "R2"][rng.below(2)],
+    shade: ["A", "A", "A", "a", "B"][rng.below(5)],
+    first_layer: layers[first],
+    last_layer: layers[last],
+    note: ["", "", "RUSH", "REPLACES 01-002-01 OF R1", model.hold][rng.below(5)],
+  }
+}
+
+test "any tickets' clashes are reported as the plain judge finds them" (seed: Int) with scenarios {
+  var rng = random.new(seed), tickets = List<Ticket>()
+  for _ in 0..=rng.below(20) { tickets.push(any_ticket(edit rng)) }
+  expected = judge.clashes_among(tickets)
+  with_tool(() => {
+    done = traced(tickets)
+    report = done.stdout.lines().filter(line => not line.starts_with("problem: "))
+    expect done.stdout.lines()[report.size..].map(line => Text(line)) == expected
+    expect done.exit_code == if expected.is_empty() { 0 } else { 1 }
   })
 }

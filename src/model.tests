@@ -76,6 +76,11 @@ pub fn held_replacing(stack: Int, layer: Int, part: Int, roll: Str) -> Text {
   "HOLD REPL 0{stack}-00{layer}-0{part} OF {roll}"
 }
 
+pub fn layers_on(ticket: Ticket) -> Text {
+  (first, last) = (ticket.first_layer, ticket.last_layer)
+  if first == last { "layer {first}" } else { "layers {first}-{last}" }
+}
+
 pub const hold = "HOLD: GARMENT INCOMPLETE"
 
 pub type Source = own | recut(Size) | missing
