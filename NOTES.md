@@ -17,6 +17,7 @@
 11. Evening out changes only where bundles break. The same pieces are recut, from the same rolls, and the same garments are held.
 12. Every garment that leaves its bundle has a notice that names that bundle.
 13. Amending never loses a remark without a notice that gives it.
+14. `trace` never passes a set that has a piece twice, or a bundle or garment in two shades, and never fails a set from `print` or `amend` for those reasons.
 
 ## Other rules
 - legacy/ticket_writer.py defines the old layout. Its field widths are the only limits on a job.
@@ -39,6 +40,7 @@
 - A job is refused if it has a field that isn't known, or lists a roll twice.
 - `compare` refuses a job with any recorded flaw, even one that touches no piece.
 - `trace` stops at the first damaged ticket, and refuses an empty file, unless `--job` names a job that has no tickets. It takes LF or CR LF line endings.
+- Without `--job`, `trace` has one line for each ticket that clashes with any earlier one of the same cut, even one that clashed itself. They come after the report, in the order read. It says `repeats a piece` if the two share a stack, layer and part, even as a piece and its replacement. Otherwise it says `mixes shades`, if they're in different shades and share a bundle number or a garment.
 - `trace --job` accepts any order and any bundling that keeps the rules. A note that isn't the HOLD note, and doesn't begin with `REPLACES` or `HOLD REPL `, is just a remark.
 - A held garment's replacement has a note such as `HOLD REPL 01-005-01 OF R-101`, which reads `REPLACES` again on release. `trace --job` checks it both as held and as a replacement.
 - `trace --job` reports a held garment if what the tickets' replacements leave could complete it, either from one roll in its shade or from the rolls that `print` would use. It counts only the flawed pieces that have no replacement, and tries no other way to combine rolls.

@@ -27,8 +27,10 @@ Ship the whole of out/.
   and lists the problems there. A remark that someone wrote in a pulled ticket's note is given in
   its notice, and passes to the new tickets for its good pieces, unless they're now held.
 - **`trace TICKETS`** reads tickets with the old parser, from a file or from `-`, and says which
-  bundles each roll went into. With `--job JOB`, it also reports pieces that are missing, doubled
-  or on the wrong ticket, and garments that are held although it finds cloth to complete them.
+  bundles each roll went into. It then lists each ticket that repeats a piece of an earlier one in
+  the same cut, or puts a bundle or a garment in a second shade. Part of a good set passes. With
+  `--job JOB`, it checks them against the job instead, and also reports pieces that are missing or
+  on the wrong ticket, and garments that are held although it finds cloth to complete them.
 - **`compare JOB`** compares a flawless single-roll job's tickets with the old printer's bytes.
 
 It exits with 1 if a check finds a problem, 2 for input that it can't use, and 3 if output was lost,

@@ -1,6 +1,7 @@
 import random
 import ./amend_model { amended_tickets, covers, departures, has_remark, is_replacement, pulls }
 import ./audit { Audit }
+import ./clashes { Clashes }
 import ./job { Flaw, Millimeters, Part }
 import ./judge
 import ./model { Sketch }
@@ -112,6 +113,8 @@ fn checked_amendment(job: Job, tickets: [Ticket]) -> List<Ticket> {
   expect after == amended_tickets(job, tickets)
   expect problems_in(job, after, allows_changes: false) == [] and judge.keep_the_rules(job, after)
   check_no_harm(tickets, after)
+  var seen = Clashes.new()
+  for ticket in after { expect seen.add(ticket) is none }
 
   issued = after.filter(each => not tickets.has(each))
   expect amended.issued.map(lot => lot.ticket(job)) == issued

@@ -7,6 +7,7 @@ import system
 import unix { Stderr }
 import ./amendment
 import ./audit { Audit }
+import ./clashes { Clashes }
 import ./job { Job }
 import ./job_file
 import ./notices
@@ -133,10 +134,21 @@ fn no_tickets(file: cli.FileOrDash) -> Failure {
 }
 
 fn trace_tickets(file: cli.FileOrDash) {
-  var traced = Trace.new()
-  read_tickets(file, ticket => traced.add(ticket))
+  var traced = Trace.new(), seen = Clashes.new(), problems = ""
+  read_tickets(file, ticket => {
+    traced.add(ticket)
+    if seen.add(ticket) is some(clash) { problems.add("problem: {clash.describe(ticket)}\n") }
+  })
+
   if traced.is_empty() { fail no_tickets(file) }
-  output(add => add(traced.report()))
+  output(add => {
+    add(traced.report())
+    add(problems)
+  })
+
+  if not problems.is_empty() {
+    fail Failure { trouble: :failed_check, message: "some tickets clash with earlier ones" }
+  }
 }
 
 fn audit_tickets(file: cli.FileOrDash, job: Job) {

@@ -212,8 +212,16 @@ test "any job's record is printed, and traced back to it" (sketch: Sketch) with 
 test "tickets are read with either line ending, and across batches" with scenarios {
   with_tool(() => {
     write_file("tickets", simple_tickets.replace("\n", each("\n", "\r\n")).repeat(250))
+    repeats = """
+      problem: cut C1041, bundle 1, part 01, layers 1-12: repeats a piece
+      problem: cut C1041, bundle 1, part 02, layers 1-12: repeats a piece
+      problem: cut C1041, bundle 2, part 01, layers 13-14: repeats a piece
+      problem: cut C1041, bundle 2, part 02, layers 13-14: repeats a piece
+
+      """
+
     expect run_command("trace tickets").stdout
-      == "cut C1041, roll R-100, shade A: 7,000 pieces, in bundles 1-2\n"
+      == "cut C1041, roll R-100, shade A: 7,000 pieces, in bundles 1-2\n" + repeats.repeat(249)
   })
 }
 

@@ -117,16 +117,12 @@ pub fn Ticket.is_replacement(self) -> Bool {
 
 pub fn Ticket.quantity(self) -> Int { @last_layer - @first_layer + 1 }
 
-// Says which ticket this is, in a report.
-pub fn Ticket.title(self) -> Text {
-  layers = if @quantity() == 1 {
-    "layer {@first_layer}"
-  } else {
-    "layers {@first_layer}-{@last_layer}"
-  }
-
-  "bundle {@bundle}, {@size} {@part_name}, {layers}"
+pub fn Ticket.layers(self) -> Text {
+  if @quantity() == 1 { "layer {@first_layer}" } else { "layers {@first_layer}-{@last_layer}" }
 }
+
+// Says which ticket this is, in a report.
+pub fn Ticket.title(self) -> Text { "bundle {@bundle}, {@size} {@part_name}, {@layers()}" }
 
 // Reads the bytes as one number in base 256, and returns its remainder by 97.
 fn check_number(body: [u8]) -> Int {

@@ -29,6 +29,11 @@ judge(tickets, flawed)
 check_even(tickets)
 assert run("trace", "-", "--job", "flawed.json", text=printed).endswith("agree with the job\n")
 
+# Without the job, the set passes, and every ticket of a second copy is reported.
+report = run("trace", "-", text=printed)
+doubled = run("trace", "-", text=printed * 2, exit_code=1)
+assert "problem: " not in report and doubled.count(": repeats a piece\n") == len(tickets)
+
 write_job("simple.json", [{"roll": "ROLL-NO-0000", "count": LAYERS}], [])
 assert run("compare", "simple.json") == "same bytes as the old printer: 98,010 tickets\n"
 

@@ -24,6 +24,7 @@ amended = run("amend", "later.json", "-", text=printed)
 after = parse_tickets(amended)
 judge(after, flawed)
 assert run("trace", "-", "--job", "later.json", text=amended).endswith("agree with the job\n")
+assert "problem: " not in run("trace", "-", text=amended)
 assert recuts_on(before).items() < recuts_on(after).items() and "HOLD REPL" in amended
 was, now = places_on(before), places_on(after)
 moved = [garment for garment in was if was[garment][0] != now[garment][0]]

@@ -41,9 +41,9 @@ def write_job(name, layers, flawed, bundle_size=BUNDLE_SIZE, parts=PARTS):
     pathlib.Path(name).write_text(json.dumps(job))
 
 
-def run(*arguments, text=None):
+def run(*arguments, text=None, exit_code=0):
     done = subprocess.run([os.environ["PROGRAM"], *arguments], input=text, capture_output=True, text=True)
-    assert done.returncode == 0, (arguments, done.returncode, done.stderr[-500:])
+    assert done.returncode == exit_code, (arguments, done.returncode, done.stderr[-500:])
     return done.stdout
 
 
