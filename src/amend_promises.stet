@@ -1,4 +1,5 @@
 // What the sewing floor relies on when tickets are amended. `amend` claims each of these.
+import ./clashes { mix_shades, share_a_piece }
 import ./job { Garment, Job, Piece }
 import ./plan { Lot, times_listed }
 import ./recuts { Recuts }
@@ -146,4 +147,32 @@ pub proof fn tickets_say_what_lots_are(job: Job, lot: Lot) {
 
   claim lot.kind.is_held == (lot.kind is :held | :held_replacement)
   claim lot.kind.is_replacement == (lot.kind is :replacement | :held_replacement)
+}
+
+// `trace` finds no clash between any two tickets of a set that keeps these promises.
+pub proof fn tickets_never_clash(job: Job, lots: [Lot], first: Size, second: Size) {
+  require first < second < lots.size and every lot in lots { lot.is_printable(job) }
+  require list_pieces_once(job, lots) and are_bundled(job, lots) and name_their_rolls(job, lots)
+
+  spec a = lots[second].ticket(job)
+  spec b = lots[first].ticket(job)
+  claim not share_a_piece(a, b) and not mix_shades(a, b)
+
+  spec piece = Piece {
+    ..lots[first].first_piece(),
+    layer: max(lots[first].from, lots[second].from),
+  }
+
+  prove times_listed(lots, piece) <= 1
+  prove not (lots[first].has(piece) and lots[second].has(piece))
+  prove every lot in lots {
+    lot.has(lot.first_piece())
+      and lot.covers(lot.first_piece().garment())
+      and job.matches_shade(lot.roll, lot.from)
+  }
+
+  prove if a.bundle == b.bundle { a.shade == b.shade }
+  prove if lots[first].covers(piece.garment()) and lots[second].covers(piece.garment()) {
+    a.bundle == b.bundle
+  }
 }

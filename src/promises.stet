@@ -1,4 +1,5 @@
 // What the sewing floor relies on, stated about the fields of the tickets for any job.
+import ./clashes { mix_shades, share_a_piece }
 import ./job { Job, Piece }
 import ./plan { Lot, make_plan, times_listed }
 import ./ticket { Ticket, says_replaces }
@@ -61,6 +62,25 @@ pub proof fn no_piece_is_lost_or_doubled(job: Job, piece: Piece) {
   claim every lot in make_plan(job).lots { lists(lot.ticket(job), piece) == lot.has(piece) }
   claim times_listed(make_plan(job).lots, piece) <= 1
   claim if job.is_usable(piece) { times_listed(make_plan(job).lots, piece) == 1 }
+}
+
+// So `trace` finds no clash between any two of them.
+pub proof fn tickets_never_clash(job: Job, first: Size, second: Size) {
+  require first < second < make_plan(job).lots.size
+
+  spec lots = make_plan(job).lots
+  spec a = lots[second].ticket(job)
+  spec b = lots[first].ticket(job)
+  claim not share_a_piece(a, b) and not mix_shades(a, b)
+
+  shades_never_mix(job, lots[second], lots[first])
+  spec piece = Piece {
+    ..lots[first].first_piece(),
+    layer: max(lots[first].from, lots[second].from),
+  }
+
+  prove times_listed(lots, piece) <= 1
+  prove not (lots[first].has(piece) and lots[second].has(piece))
 }
 
 pub proof fn tickets_name_their_rolls(job: Job, lot: Lot, piece: Piece) {
