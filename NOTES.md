@@ -8,7 +8,7 @@
 2. Every usable piece is on exactly one ticket, which names the roll that it was cut from. A flawed piece is never sent to sewing.
 3. A replacement names both its own roll and the piece it replaces. Only flawed pieces are replaced, and none twice.
 4. A garment with a piece missing is held back, and a complete one never is.
-5. No roll is asked for more spare cloth than it has.
+5. No roll is asked for more spare cloth than it has. For `amend`, here and in rule 8, what's already cut is the replacements on the tickets given, at the job's present lengths. README.md says what a user must do to keep that true.
 6. The old parser reads every ticket as it was meant.
 7. A flawless job from a single roll prints the same bytes as the old printer.
 8. Amending never renumbers a bundle, moves a garment whose hold hasn't changed, or undoes or repeats a recut.
@@ -46,7 +46,6 @@
 - `trace --job` reports a held garment if what the tickets' replacements leave could complete it, either from one roll in its shade or from the rolls that `print` would use. It counts only the flawed pieces that have no replacement, and tries no other way to combine rolls.
 
 ### Amending
-- `amend` learns what has been cut from the tickets alone. README.md names the two losses that it therefore can't see.
 - `amend` takes tickets that disagree with the job only by listing a piece that's now flawed, or by leaving a garment incomplete that there's now cloth for. It lists anything else that `trace --job` would report, prints no tickets, and exits with 1. An empty file is a set of no tickets.
 - Replacements on the tickets keep their rolls and cloth. When a garment's turn comes for what's left, its rolls are chosen as `print` chooses. If that fails, it gets the rolls that `print` would use for those pieces in the whole job, if they still have the cloth.
 - Less cloth can lead to a luckier choice of rolls. So amending can, rarely, release a garment although the job hasn't changed.

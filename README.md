@@ -51,9 +51,26 @@ This ticket is for a front that was recut from roll R-101. It replaces the piece
 
 If that garment is later held for another part, the note becomes `HOLD REPL 01-005-01 OF R-101`.
 
-`amend` learns what has been cut from the tickets alone, so there are two losses that it can't see:
-a held garment's replacement ticket, and all the tickets of a garment whose every piece is flawed.
-It then takes that cloth to be unspent, and may order the recut again.
+## What `amend` knows of the cloth
+`amend` keeps no record of its own, and a ticket has no lengths. So **what's cut is the replacements
+on the tickets that it's given, each at its part's present length in the job.** It takes the rest of
+each roll's `spare` to be there still. Wherever that isn't what was really cut, it may order a recut
+again, or order cloth that's gone, with no warning, and `trace --job` will accept the result. To
+stay within this limit:
+- **Amend the latest whole set.** An earlier one lacks the recuts since, and so does a fresh `print`,
+  which may choose others. If you use `--new`, run it without as well, and keep that set.
+- **Keep every replacement's ticket in the set.** `amend` refuses most sets that have lost one, but
+  it can't see the loss of a held garment's replacement, or of all the tickets of a garment whose
+  every piece is flawed.
+- **Never write a remark over a `REPLACES` or `HOLD REPL` note.** Only that note makes the ticket a
+  replacement. Without it, the piece can look newly flawed.
+- **Don't change a part's length once it has been recut.** If you must, correct the `spare` of each
+  replacement's roll by the difference. Say that a roll had 1,000 mm, a 720 mm front was recut from
+  it, and the front is then shortened to 500 mm. `amend` would count 500 mm as left, and not 280, so
+  make `spare` 780. A part that's lengthened counts for more than was cut, which can hold a garment
+  or get the set refused, so add the difference.
+- **Take any other cloth that leaves a roll off its `spare`,** such as a recut that was spoiled and
+  cut again. Don't take off the replacements on the tickets, or they'll be counted twice.
 
 ## A job
 A job is JSON, as in examples/shirts.json. Lengths are whole millimeters, and `along` and `across`
@@ -104,7 +121,8 @@ only tested.
 - A garment changes bundle only if its hold has changed and another garment stays behind, and then
   to a number above all that were in use. Two garments share a bundle only if they did before.
 - Every replacement in use is still on a ticket, from the same roll, and isn't among the new recuts.
-- Old and new recuts together never pass a roll's spare length.
+- The replacements on the tickets and the new recuts, at the job's present lengths, together never
+  pass a roll's spare length. That's only the real cloth within the limit that's given above.
 - A ticket whose pieces, bundle, hold and roll are still right stays as it is.
 
 **Proved** about what's read and printed, with where each proof stops:

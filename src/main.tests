@@ -800,3 +800,37 @@ test "any tickets' clashes are reported as the plain judge finds them" (seed: In
     expect done.exit_code == if expected.is_empty() { 0 } else { 1 }
   })
 }
+
+// These two are the limit that README.md gives, on what `amend` can know of the cloth.
+test "what's cut is counted at the job's present lengths" with scenarios {
+  with_tool(() => {
+    tickets = as_file(model.expected_tickets(four_tees(1000, [(2, 1)])))
+    var job = four_tees(1000, [(2, 1), (3, 1)])
+    job.stacks[0].parts[0].along = (0, 500)
+    expect amend_for(record_of(job), tickets).stderr
+      .ends_with("01-003-01 FRONT from 500 mm of R1\n")
+
+    // Taking the difference off the roll's spare length makes the count right again.
+    job.rolls[0].spare -= 720 - 500
+    expect amend_for(record_of(job), tickets).stderr
+      .ends_with("HOLD, too little of shade A to recut 01-003-01 FRONT\n")
+
+    job.stacks[0].parts[0].along = (0, 800)
+    longer = amend_for(record_of(job), tickets)
+    expect longer.exit_code == 1 and longer.stderr.contains("R1 has too little spare cloth")
+  })
+}
+
+test "a recut is ordered again unless the tickets given have its replacement" with scenarios {
+  with_tool(() => {
+    job = four_tees(720, [(2, 1)])
+    recut = "bundle 1: recut 01-002-01 FRONT from 720 mm of R1"
+    expect amend_for(record_of(job), as_file(model.expected_tickets(job))).stderr == ""
+    expect amend_for(record_of(job), with_remark(job, "RUSH")).stderr.lines()
+      == ["pull bundle 1, M FRONT, layer 2, remark: RUSH", recut]
+
+    earlier_set = as_file(model.expected_tickets(four_tees(720)))
+    expect amend_for(record_of(job), earlier_set).stderr.lines()
+      == ["pull bundle 1, M FRONT, layers 1-4", recut]
+  })
+}
