@@ -834,3 +834,23 @@ test "a recut is ordered again unless the tickets given have its replacement" wi
       == ["pull bundle 1, M FRONT, layers 1-4", recut]
   })
 }
+
+test "a pull gives the part's number if another in its stack has the same name" with scenarios {
+  part = each(1, 2)
+  var job = four_tees(740)
+  for edit sleeve in job.stacks[0].parts { sleeve.name = "SLEEVE" }
+  later = Job { ..job, layers: four_tees(740, [(2, part)]).layers }
+  with_tool(() => {
+    pull = "pull bundle 1, M SLEEVE (part 0{part}), layers 1-4"
+    plain = amend_for(record_of(later), as_file(model.expected_tickets(job)))
+    expect plain.stderr.lines()[0] == pull
+
+    amended = amend_for(record_of(later), with_remark(job, "RUSH"), "--new")
+    expect amended.stderr.lines()[0] == "{pull}, remark: RUSH"
+    expect summary(amended) == [
+      "1 SLEEVE 1-1 R1 RUSH",
+      "1 SLEEVE 2-2 R1 REPLACES 01-002-0{part} OF R1",
+      "1 SLEEVE 3-4 R1 RUSH",
+    ]
+  })
+}
