@@ -169,9 +169,17 @@ pub fn amended_tickets(job: Job, tickets: [Ticket]) -> List<Ticket> {
 }
 
 // Returns a notice for each ticket that's no longer in the set.
-pub fn pulls(before: [Ticket], after: [Ticket]) -> List<Text> {
+pub fn pulls(job: Job, before: [Ticket], after: [Ticket]) -> List<Text> {
   before.filter(each => not after.has(each)).map(each => {
-    var notice = "pull bundle {each.bundle}, {each.size} {each.part_name}, {layers_on(each)}"
+    var notice = "pull bundle {each.bundle}, {each.size} {each.part_name}"
+    for at, part in job.stacks[each.stack - 1].parts {
+      if at + 1 != each.part and part.name == each.part_name {
+        notice.add(" (part 0{each.part})")
+        break
+      }
+    }
+
+    notice.add(", {layers_on(each)}")
     if has_remark(each) { notice.add(", remark: {each.note}") }
     notice
   })

@@ -128,7 +128,7 @@ fn checked_amendment(job: Job, tickets: [Ticket]) -> List<Ticket> {
 
   // The pulls and the garments that leave come first, and the recuts and holds after them.
   told = notices.for_amendment(job, amended)
-  first = pulls(tickets, after) + departures(job, tickets, after)
+  first = pulls(job, tickets, after) + departures(job, tickets, after)
   expect told.starts_with(first)
   expect told[first.size..].all(each => each.contains("recut ") or each.ends_with(" no piece"))
   after
@@ -163,8 +163,9 @@ fn move_on(edit job: Job, edit tickets: List<Ticket>, edit rng: random.Rng) {
 
 // The first set may have been printed before bundles were evened out.
 fn check_history(take job: Job, seed: Int, is_older_set: Bool) {
-  var tickets = if is_older_set { model.uneven_tickets(job) } else { model.expected_tickets(job) }
   var rng = random.new(seed)
+  model.name_parts_alike(edit job, edit rng)
+  var tickets = if is_older_set { model.uneven_tickets(job) } else { model.expected_tickets(job) }
   for _ in 0..5 {
     move_on(edit job, edit tickets, edit rng)
     tickets = checked_amendment(job, tickets)

@@ -1,5 +1,6 @@
 // A slow, plain planner, written from NOTES.md, and small jobs to try it on. It must not call the
 // code that it checks.
+import random
 import ./job { Flaw, Job, Layer, Part, Roll, Stack }
 import ./ticket { Ticket }
 
@@ -42,6 +43,13 @@ pub fn Sketch.job(self) -> Job {
         part => @stacks[stack][part].part("P{stack}{part}"),
       ),
     }),
+  }
+}
+
+// Parts then often share a name, both within a stack and across stacks.
+pub fn name_parts_alike(edit job: Job, edit rng: random.Rng) {
+  for edit stack in job.stacks {
+    for edit part in stack.parts { part.name = ["CUFF", "cuff", "CUFF 2"][rng.below(3)] }
   }
 }
 

@@ -1,3 +1,4 @@
+import random
 import ./amendment { amend }
 import ./job { Flaw, Layer }
 import ./model { Sketch }
@@ -126,4 +127,11 @@ test "an amendment's notices are pulls, moves, recuts, holds and stray flaws, in
     "no bundle: HOLD, no single roll of shade A has enough left to recut 01-005-01 FRONT, 01-005-02 BACK",
     "layer 1: the flaw at 9000 mm along and 1 mm across touches no piece",
   ]
+}
+
+test "no notice to pull a ticket fits another as well" (sketch: Sketch, seed: Int) {
+  var job = sketch.job(), rng = random.new(seed)
+  model.name_parts_alike(edit job, edit rng)
+  pulls = make_plan(job).lots.map(lot => pull_notice(job, lot))
+  expect pulls.filter(notice => pulls.count(each => each == notice) > 1) == []
 }
