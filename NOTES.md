@@ -54,4 +54,5 @@
 - New bundles are numbered on from the highest on the tickets, by stack and then lowest layer. So a higher number that has no tickets can be given out again. Passing 99999 is refused with exit 2.
 - A ticket that's still true stays as it is, with any remark. Any other is pulled, and its good pieces get a ticket for each run of neighboring layers in a bundle. Those never join another ticket's pieces.
 - A pulled ticket's remark passes to the new tickets for its good pieces, and its notice ends with it, as in `, remark: RUSH`. A held garment's tickets and a replacement's have their own notes instead, and a release doesn't bring the remark back.
+- If another part in its stack has exactly the same name, a pulled ticket's notice gives the part's number, as in `M SLEEVE (part 02)`.
 - The notices are the same with or without `--new`: the pulled tickets, in the order that they were read; the garments to move or take out, together by stack and layer; the new recuts, in ticket order; every held garment, by stack and layer, with the pieces that it still lacks; and the flaws that touch no piece.

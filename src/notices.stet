@@ -94,7 +94,9 @@ pub spec fn give_remark(notices: [Text], bundle: Size, remark: Str) -> Bool {
 fn pull_notice(job: Job, lot: Lot) -> Text {
   proved require lot.is_printable(job)
 
-  var notice = "pull {lot.ticket(job).title()}"
+  parts = job.stacks[lot.stack].parts
+  shares_name = parts.count(part => part.name == parts[lot.part].name) > 1
+  var notice = "pull {lot.ticket(job).title(with_part_number: shares_name)}"
   if lot.remark is some(remark) { notice.add(", remark: {remark}") }
   notice
 }

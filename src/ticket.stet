@@ -122,7 +122,10 @@ pub fn Ticket.layers(self) -> Text {
 }
 
 // Says which ticket this is, in a report.
-pub fn Ticket.title(self) -> Text { "bundle {@bundle}, {@size} {@part_name}, {@layers()}" }
+pub fn Ticket.title(self, with_part_number: Bool = false) -> Text {
+  number = if with_part_number { " (part {@part.zero_pad(2)})" } else { "" }
+  "bundle {@bundle}, {@size} {@part_name}{number}, {@layers()}"
+}
 
 // Reads the bytes as one number in base 256, and returns its remainder by 97.
 fn check_number(body: [u8]) -> Int {
