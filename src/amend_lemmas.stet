@@ -1,6 +1,6 @@
 // Why the promises follow from what each step of `amend` claims.
 import ./amend_promises as promises
-import ./amendment { Outcome, could_be_in_use, has_good }
+import ./amendment { Amendment, Outcome, could_be_in_use, has_good }
 import ./job { Garment, Job, Piece }
 import ./places { Place, is_anchored, join_none, move_only_to_unmix, share_a_bundle }
 import ./plan { Lot, is_supplied, once_if, times_listed }
@@ -203,5 +203,22 @@ pub proof fn recuts_are_kept(
   // No other lot lists a replacement's piece, so it's that lot's roll that was recorded.
   prove every lot in before {
     if lot.kind.is_replacement { cut[lot.first_piece()].roll == lot.roll }
+  }
+}
+
+pub proof fn places_have_tickets(job: Job, before: [Lot], amended: Amendment) {
+  require promises.are_bundled(job, before) and are_places_of(before, amended.was)
+  require ticket_all(job, amended.lots, amended.outcome)
+  require every garment, _ in amended.outcome.places {
+    any piece: Piece {
+      piece.garment() == garment and is_supplied(job, amended.outcome.recuts, piece)
+    }
+  }
+
+  claim promises.places_are_ticketed(before, amended)
+
+  true_lots_lie_in_their_places(job, amended.lots, amended.outcome)
+  prove every garment, _ in amended.outcome.places {
+    any lot in amended.lots { lot.covers(garment) }
   }
 }

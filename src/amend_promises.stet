@@ -1,6 +1,8 @@
 // What the sewing floor relies on when tickets are amended. `amend` claims each of these.
+import ./amendment { Amendment, amend, could_be_in_use }
 import ./clashes { mix_shades, share_a_piece }
 import ./job { Garment, Job, Piece }
+import ./notices { call_out, for_amendment, give_remark }
 import ./plan { Lot, times_listed }
 import ./recuts { Recuts }
 import ./ticket { says_held_replacement, says_replaces }
@@ -126,6 +128,39 @@ pub spec fn only_split_bundles(before: [Lot], after: [Lot]) -> Bool {
   }
 }
 
+spec fn is_tied_in(lots: [Lot], garment: Garment, bundle: Size) -> Bool {
+  any lot in lots { lot.covers(garment) and lot.bundle == bundle }
+}
+
+// The places that the notices go by are those on the tickets, before and after.
+pub spec fn places_are_ticketed(before: [Lot], amended: Amendment) -> Bool {
+  (every lot in before {
+    every garment: Garment {
+      if lot.covers(garment) { amended.was.get(garment)?.bundle == lot.bundle }
+    }
+  })
+    and every garment, place in amended.outcome.places {
+      is_tied_in(amended.lots, garment, place.bundle)
+    }
+}
+
+// A garment is still in its bundle, and a ticket with a remark is still in the set, or else the
+// cutter is told.
+pub proof fn nothing_leaves_unnoticed(job: Job, before: [Lot], lot: Lot, garment: Garment) {
+  require could_be_in_use(job, before)
+    and list_pieces_once(job, before)
+    and are_bundled(job, before)
+  require before.has(lot) and lot.covers(garment)
+  claim if amend(job, before) returns amended {
+    is_tied_in(amended.lots, garment, lot.bundle)
+      or call_out(for_amendment(job, amended), garment, lot.bundle)
+  }
+
+  claim if amend(job, before) returns amended and lot.remark is some(remark) {
+    amended.lots.has(lot) or give_remark(for_amendment(job, amended), lot.bundle, remark)
+  }
+}
+
 // The rules above are about lots. This is what a lot's ticket says.
 pub proof fn tickets_say_what_lots_are(job: Job, lot: Lot) {
   require lot.is_printable(job)
@@ -138,7 +173,7 @@ pub proof fn tickets_say_what_lots_are(job: Job, lot: Lot) {
   claim ticket.first_layer == lot.from + 1 and ticket.last_layer == lot.to
   claim ticket.roll == job.rolls[lot.roll].id and ticket.shade == job.rolls[lot.roll].shade
   claim match lot.kind {
-    :to_sew => lot.remark is not none or ticket.note == ""
+    :to_sew => if lot.remark is some(remark) { ticket.note == remark } else { ticket.note == "" }
     :held => ticket.note == "HOLD: GARMENT INCOMPLETE"
     :replacement => says_replaces(ticket.note, ticket.stack, ticket.first_layer, ticket.part, own)
     :held_replacement =>

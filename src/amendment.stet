@@ -366,6 +366,7 @@ pub fn amend(job: Job, in_use: [Lot]) -> Amendment {
   claim if succeeds and is_in_order { promises.keep_recuts(in_use, result.lots, result.to_cut) }
   claim if succeeds and is_in_order { promises.keep_bundles(in_use, result.lots) }
   claim if succeeds and is_in_order { promises.only_split_bundles(in_use, result.lots) }
+  claim if succeeds and is_in_order { promises.places_are_ticketed(in_use, result) }
 
   cut = already_cut(job, in_use)
   chosen = recuts.choose_after(job, cut)
@@ -398,6 +399,10 @@ pub fn amend(job: Job, in_use: [Lot]) -> Amendment {
     lemmas.bundles_are_kept(
       job, in_use, amended.lots, amended.was, holds, first_free, amended.outcome,
     )
+  }
+
+  prove if is_in_order { promises.places_are_ticketed(in_use, amended) } by {
+    lemmas.places_have_tickets(job, in_use, amended)
   }
 
   amended
