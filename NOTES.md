@@ -1,7 +1,7 @@
 # Notes
 
 ## Open questions about the spec
-- **Should a flawless job from a single roll be evened out too?** The ticket "Even out the bundles" makes no exception, but SPEC.md and rule 7 say that such a job has the old printer's bytes, and the ticket doesn't withdraw that. So it isn't evened out: with a bundle size of 12, its 13 layers still give 12 and 1. Evening it out means giving up rule 7 and `compare`, or changing the old printer too.
+- **Does rule 12 cover a garment that was never on a ticket?** If all a garment's pieces are flawed when it's printed, `print` names a held bundle for it, but it gets no ticket. `amend` sees only tickets, so it takes that garment to be in no bundle, and never says to take it out. If the cutter tied its flawed pieces in with other held garments, they stay there when those are released.
 
 ## Rules that must always hold
 1. All parts of one garment come from the same dye shade, and no bundle mixes shades.
@@ -27,8 +27,8 @@
 - A flaw that touches no piece gets a notice, and doesn't change the exit code.
 - A run is all the neighboring layers of one stack that come from one roll, and whose garments are all whole or all held. Neighboring entries in `layers` that name the same roll don't end a run, and neither does a recut.
 - `print` divides each run, held or whole, into the fewest bundles that `bundle_size` allows, as near in size as they can be, with the larger ones nearer the table. Bundles are numbered stack by stack, from the table up.
-- A flawless job from a single roll isn't evened out, because of rule 7: each stack is tied off in full bundles from the table up. That's a job whose layers all come from one roll, whatever other rolls it lists, and that records no flaw, not even one that touches no piece.
-- A bundle's size is its number of layers, which counts a held garment even if all its pieces are flawed.
+- The owner has settled that a flawless job from a single roll keeps the old bytes, and isn't evened out: each stack is tied off in full bundles from the table up. That's a job whose layers all come from one roll, whatever other rolls it lists, and that records no flaw, not even one that touches no piece.
+- A bundle's size is its number of layers, which counts a held garment even if all its pieces are flawed. The owner has settled that an empty bundle, in rule 10, is one with no layers.
 - A bundle has a ticket for each part. A flawed piece splits that ticket, and its replacement's ticket comes in its place.
 - A flaw spoils every piece in its layer whose box it touches, even at the edge.
 - A replacement comes from the piece's own roll if that has enough spare, or else from the first roll listed in the same shade that has. A roll needs no layers to be used for this.

@@ -88,3 +88,9 @@ bundle size of 12, and one stack with a FRONT of 720 mm and a BACK of 740 mm. Ev
    flawed in layers 1 to 12, `print` holds those 12 as bundle 1. Add cloth, and `amend` makes 12
    bundles, numbered 3 to 14. The ticket for `amend` asked for that, but evening out was meant to
    avoid such bundles. Should they be tied together?
+
+## What the owner decided, in "Five faults that mislead the cutter"
+- **Changed:** the first review's point 3, and the second's points 2, 3 and 4.
+- **Kept, with the whole limit in README.md:** the first review's point 2, and the second's point 1.
+- **Settled as the program behaves, in NOTES.md:** the first review's points 4 and 5.
+- All the other points stay as the program behaves.
