@@ -124,6 +124,18 @@ only tested.
 - The replacements on the tickets and the new recuts, at the job's present lengths, together never
   pass a roll's spare length. That's only the real cloth within the limit that's given above.
 - A ticket whose pieces, bundle, hold and roll are still right stays as it is.
+- Every garment that was on the tickets and leaves its bundle has a notice to move it or take it
+  out, which names that bundle and its layer (src/notices.stet).
+- A ticket with a remark either stays, or has a notice to pull it that gives the remark. A piece's
+  new ticket has the remark of its old one, unless it's held or a replacement.
+
+**Proved** about `trace` without `--job` (src/clashes.stet). That the command checks every ticket
+that it reads, prints a line for each clash and then exits with 1 is only tested.
+- A ticket is found to repeat a piece just when it shares one with an earlier ticket of its cut. Any
+  other is found to mix shades just when its bundle, or one of its garments, is on such a ticket in
+  another shade.
+- No two tickets from `print` clash in either way, and nor do two that `amend` makes from a sound
+  set.
 
 **Proved** about what's read and printed, with where each proof stops:
 - A job that's accepted has just the rolls, sizes, layers and flaws in the named file's JSON, and no
@@ -133,8 +145,8 @@ only tested.
 - If `amend` succeeds without `--new`, it has printed the whole amended set for the job and tickets
   that it loaded. That it follows its arguments, and loads every ticket in the file, is only tested.
   So is which tickets `--new` prints.
-- Neither command succeeds if a notice for the cutter couldn't be written. That each recut, hold,
-  move and pulled ticket has a notice is only tested.
+- Neither command succeeds if a notice for the cutter couldn't be written. That each recut, hold
+  and pulled ticket without a remark has a notice is only tested.
 - A command that fails never exits with 0. Which code it has instead is only tested.
 - Every ticket is in the old layout, and a flawless single-roll job has the old printer's bytes
   (src/ticket.stet and src/old_bytes.stet). Both are proved against src/old_printer.stet, a copy of
@@ -157,10 +169,13 @@ that failed.
   a new bundle and what its number is, the order and splitting of the tickets, and which are pulled
   or new. These are compared with a plain amender (src/amend_model.tests), over several amendments,
   starting both from evened bundles and from those that `print` used to make.
-- What `trace` reports. The verdict of `trace --job` is compared with a plain judge's
-  (src/judge.tests), on tickets and jobs that were tampered with. It uses the same code as the
-  planner to find flaws, lengths, notes and a way to combine rolls.
-- What the notices for the cutter say, the verdict of `compare`, and the Python module.
+- What `trace` reports. Its clashes, and the verdict of `trace --job`, are compared with a plain
+  judge's (src/judge.tests), on drawn tickets and on tickets and jobs that were tampered with.
+  `trace --job` uses the same code as the planner to find flaws, lengths, notes and a way to combine
+  rolls.
+- The rest of what the notices for the cutter say, including their order and which part a pull
+  names.
+- The verdict of `compare`, and the Python module.
 
 About 100,000 tickets print in 2 seconds. The largest job that the layout allows has 9.8 million,
 and takes under 4 minutes and about 610 MB. Amending those takes about 8 minutes and 1.8 GB.
