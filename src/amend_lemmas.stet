@@ -218,7 +218,4 @@ pub proof fn places_have_tickets(job: Job, before: [Lot], amended: Amendment) {
   claim promises.places_are_ticketed(before, amended)
 
   true_lots_lie_in_their_places(job, amended.lots, amended.outcome)
-  prove every garment, _ in amended.outcome.places {
-    any lot in amended.lots { lot.covers(garment) }
-  }
 }
