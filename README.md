@@ -57,8 +57,8 @@ on the tickets that it's given, each at its part's present length in the job.** 
 each roll's `spare` to be there still. Wherever that isn't what was really cut, it may order a recut
 again, or order cloth that's gone, with no warning, and `trace --job` will accept the result. To
 stay within this limit:
-- **Amend the latest whole set.** An earlier one lacks the recuts since, and so does a fresh `print`,
-  which may choose others. If you use `--new`, run it without as well, and keep that set.
+- **Amend the latest whole set.** An earlier one lacks the recuts since, and a fresh `print` may
+  choose others. If you use `--new`, run `amend` without it as well, and keep that set.
 - **Keep every replacement's ticket in the set.** `amend` refuses most sets that have lost one, but
   it can't see the loss of a held garment's replacement, or of all the tickets of a garment whose
   every piece is flawed.
@@ -132,8 +132,8 @@ only tested.
 **Proved** about `trace` without `--job` (src/clashes.stet). That the command checks every ticket
 that it reads, prints a line for each clash and then exits with 1 is only tested.
 - A ticket is found to repeat a piece just when it shares one with an earlier ticket of its cut. Any
-  other is found to mix shades just when its bundle, or one of its garments, is on such a ticket in
-  another shade.
+  other is found to mix shades just when its bundle, or one of its garments, is on an earlier ticket
+  of its cut in another shade.
 - No two tickets from `print` clash in either way, and nor do two that `amend` makes from a sound
   set.
 
