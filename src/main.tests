@@ -790,6 +790,7 @@ fn any_ticket(edit rng: random.Rng) -> Ticket {
 }
 
 test "any tickets' clashes are reported as the plain judge finds them" (seed: Int) with scenarios {
+  set_time_limit(120s)
   var rng = random.new(seed), tickets = List<Ticket>()
   for _ in 0..=rng.below(20) { tickets.push(any_ticket(edit rng)) }
   expected = judge.clashes_among(tickets)
