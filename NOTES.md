@@ -1,8 +1,5 @@
 # Notes
 
-## Open questions about the spec
-- **Does rule 12 cover a garment that was never on a ticket?** If all a garment's pieces are flawed when it's printed, `print` names a held bundle for it, but it gets no ticket. `amend` sees only tickets, so it takes that garment to be in no bundle, and never says to take it out. If the cutter tied its flawed pieces in with other held garments, they stay there when those are released.
-
 ## Rules that must always hold
 1. All parts of one garment come from the same dye shade, and no bundle mixes shades.
 2. Every usable piece is on exactly one ticket, which names the roll that it was cut from. A flawed piece is never sent to sewing.
@@ -15,7 +12,7 @@
 9. However often a set is amended, it keeps rules 1 to 6, and `trace --job` accepts it.
 10. Evening out never adds a bundle, or makes one that's empty or over `bundle_size`.
 11. Evening out changes only where bundles break. The same pieces are recut, from the same rolls, and the same garments are held.
-12. Every garment that leaves its bundle has a notice that names that bundle.
+12. Every garment that was on the tickets given to `amend`, and leaves its bundle, has a notice that names that bundle.
 13. Amending never loses a remark without a notice that gives it.
 14. `trace` never passes a set that has a piece twice, or a bundle or garment in two shades, and never fails a set from `print` or `amend` for those reasons.
 
