@@ -2,9 +2,9 @@
 import ./amend_promises as promises
 import ./amendment { Amendment, Outcome, could_be_in_use, has_good }
 import ./job { Garment, Job, Piece }
+import ./lot { Lot, once_if, times_listed }
 import ./places { Place, is_anchored, join_none, move_only_to_unmix, share_a_bundle }
-import ./plan { Lot, is_supplied, once_if, times_listed }
-import ./recuts { Recut }
+import ./recuts { Recut, is_supplied }
 
 // Each of these lots' garments has a place, and each place is that of one of its garment's lots.
 pub spec fn are_places_of(lots: [Lot], placed: Map<Garment, Place>) -> Bool {

@@ -2,8 +2,8 @@
 import ./amendment { Amendment, amend, could_be_in_use }
 import ./clashes { mix_shades, share_a_piece }
 import ./job { Garment, Job, Piece }
+import ./lot { Lot, times_listed }
 import ./notices { call_out, for_amendment, give_remark }
-import ./plan { Lot, times_listed }
 import ./recuts { Recuts }
 import ./ticket { says_held_replacement, says_replaces }
 

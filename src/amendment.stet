@@ -2,9 +2,10 @@
 import ./amend_lemmas as lemmas
 import ./amend_promises as promises
 import ./job { Garment, Job, Piece }
+import ./lot { Lot, kind_of, once_if, times_listed }
 import ./places { Place }
-import ./plan { Lot, is_supplied, kind_of, once_if, times_listed }
-import ./recuts { Recut, Recuts, are_replacements }
+import ./recuts { Recut, Recuts, are_replacements, is_supplied }
+import ./ticket { Ticket }
 
 // What becomes of each flawed piece, and of each garment that has anything to ticket.
 pub data Outcome { recuts: Recuts, places: Map<Garment, Place> }
@@ -66,6 +67,39 @@ pub spec fn Amendment.is_printable(self, job: Job) -> Bool {
     and (every lot in @issued { lot.is_printable(job) })
     and (every lot in @lots { lot.is_printable(job) })
     and (every garment in @outcome.recuts.incomplete { job.has_garment(garment) })
+}
+
+// Returns the lot that prints as this ticket, or none if this job couldn't have had it.
+pub fn lot_on(ticket: Ticket, job: Job) -> Lot? {
+  claim if result is some(lot) { lot.could_be_in_use(job) and lot.ticket(job) == ticket }
+
+  stack = try job.stacks.get(ticket.stack - 1)
+  if ticket.part > stack.parts.size or ticket.last_layer > job.layers.size { return none }
+  kind = kind_of(ticket.is_held(), ticket.is_replacement())
+  lot = Lot {
+    kind,
+    bundle: ticket.bundle - 1,
+    stack: ticket.stack - 1,
+    part: ticket.part - 1,
+    from: ticket.first_layer - 1,
+    to: ticket.last_layer,
+    roll: try job.rolls.find_where(roll => roll.id == ticket.roll),
+    remark: if kind is :to_sew and not ticket.note.is_empty() {
+      Frozen.of(ticket.note)
+    } else {
+      none
+    },
+  }
+
+  if kind.is_replacement {
+    own = job.rolls[job.layers[lot.from].roll]
+    is_in_shade = job.rolls[lot.roll].shade == own.shade
+    if ticket.quantity() > 1 or not is_in_shade or not job.is_flawed(lot.first_piece()) {
+      return none
+    }
+  }
+
+  if lot.ticket(job) == ticket { lot } else { none }
 }
 
 fn already_cut(job: Job, in_use: [Lot]) -> Map<Piece, Recut> {

@@ -6,9 +6,37 @@ import ./job { Flaw, Millimeters, Part }
 import ./judge
 import ./model { Sketch }
 import ./notices
-import ./plan { lot_on, make_plan }
+import ./plan { make_plan }
 import ./samples { awkward_job, back, front, job_of }
-import ./ticket { Ticket }
+
+test "any job's tickets are read back as its lots" (sketch: Sketch) {
+  job = sketch.job()
+  for lot in make_plan(job).lots { expect lot_on(lot.ticket(job), job) == lot }
+}
+
+fn first_ticket(job: Job) -> Ticket { make_plan(job).lots[0].ticket(job) }
+
+test "a ticket's lot keeps a remark, and a held replacement's note" {
+  job = job_of([0], 5, [front(1)], [700, 0, 0])
+  ticket = Ticket { ..first_ticket(job), note: each("RUSH", "HOLD REPL 01-001-01 OF R1") }
+  expect lot_on(ticket, job)?.ticket(job) == ticket
+}
+
+test "a ticket that this job couldn't have has no lot" {
+  job = job_of([0], 5)
+  var ticket = first_ticket(job)
+  match each(0..7) {
+    0 => ticket.stack = 3
+    1 => ticket.part = 3
+    2 => ticket.last_layer = 2
+    3 => ticket.roll = "R9"
+    4 => ticket.shade = "B"
+    5 => ticket.note = "REPLACES 01-001-01 OF R1"
+    else => ticket.note = "REPLACES 01-002-01 OF R1"
+  }
+
+  expect lot_on(ticket, job) is none
+}
 
 // Returns a line for each lot of the first stack.
 fn lines_of(job: Job, lots: [Lot]) -> List<Text> {

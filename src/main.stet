@@ -10,10 +10,11 @@ import ./audit { Audit }
 import ./clashes { Clashes }
 import ./job { Job }
 import ./job_file
+import ./lot { Lot, text_of }
 import ./notices
 import ./old_writer { Damaged }
 import ./places { OutOfNumbers }
-import ./plan { Lot, text_of }
+import ./plan
 import ./printout
 import ./ticket { Ticket, max_bundles }
 import ./ticket_file
@@ -184,7 +185,8 @@ fn load_in_use(file: cli.FileOrDash, job: Job) -> List<Lot> {
   read_tickets(file, ticket => {
     audited.add(ticket)
     if not audited.has_problems() {
-      in_use.push(plan.lot_on(ticket, job) else panic("the audit refuses a ticket that has no lot"))
+      lot = amendment.lot_on(ticket, job) else panic("the audit refuses a ticket that has no lot")
+      in_use.push(lot)
     }
   })
 

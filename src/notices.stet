@@ -2,7 +2,8 @@
 // and which flaws may have been recorded wrongly.
 import ./amendment { Amendment }
 import ./job { Garment, Job, Piece }
-import ./plan { Lot, Plan }
+import ./lot { Lot }
+import ./plan { Plan }
 import ./recuts
 
 fn describe(job: Job, piece: Piece) -> Text {

@@ -1,8 +1,9 @@
 // Proves that a flawless job from a single roll has the old printer's bytes.
 import ./bundles { Bundle, comes_next, leave_no_gap }
 import ./job { Job }
+import ./lot { Lot, text_of }
 import ./old_printer { print_from, print_job, print_part, print_parts }
-import ./plan { make_plan, text_of, whole_lot, whole_lots, whole_lots_of_bundle }
+import ./plan { make_plan }
 
 pub proof fn simple_jobs_have_the_old_bytes(job: Job) {
   require job.is_simple()
@@ -12,6 +13,30 @@ pub proof fn simple_jobs_have_the_old_bytes(job: Job) {
   prove every bundle in plan.bundles { not bundle.is_held }
   prove every bundle in plan.bundles { is_tied_as_of_old(job, bundle) }
   bundles_match(job, plan.bundles, job.stacks.size, 0)
+}
+
+// The lot for a part that has no flaw anywhere in the bundle.
+pub spec fn whole_lot(job: Job, bundle: Bundle, index: Int, part: Int) -> Lot {
+  Lot {
+    kind: :to_sew,
+    bundle: Size.of(index) else 0,
+    stack: bundle.stack,
+    part: Size.of(part) else 0,
+    from: bundle.from,
+    to: bundle.to,
+    roll: job.layers.get(bundle.from)?.roll else 0,
+  }
+}
+
+pub spec fn whole_lots_of_bundle(job: Job, bundle: Bundle, index: Int) -> [Lot] {
+  stack = job.stacks.get(bundle.stack) else return []
+  range_list(0, stack.parts.size).map(part => whole_lot(job, bundle, index, part))
+}
+
+// A lot for each part of each bundle, which is all that a flawless job has.
+pub spec fn whole_lots(job: Job, bundles: [Bundle]) -> [Lot] {
+  last = bundles.last() else return []
+  whole_lots(job, bundles[..bundles.size - 1]) + whole_lots_of_bundle(job, last, bundles.size - 1)
 }
 
 // The bundle takes a full count of layers, or else the rest of its stack.

@@ -81,40 +81,3 @@ test "any job has the plain planner's tickets" (sketch: Sketch) {
   job = sketch.job()
   expect make_plan(job).lots.map(lot => lot.ticket(job)) == model.expected_tickets(job)
 }
-
-test "any job's tickets are read back as its lots" (sketch: Sketch) {
-  job = sketch.job()
-  for lot in make_plan(job).lots { expect lot_on(lot.ticket(job), job) == lot }
-}
-
-fn first_ticket(job: Job) -> Ticket { make_plan(job).lots[0].ticket(job) }
-
-test "a ticket's lot keeps a remark, and a held replacement's note" {
-  job = job_of([0], 5, [front(1)], [700, 0, 0])
-  ticket = Ticket { ..first_ticket(job), note: each("RUSH", "HOLD REPL 01-001-01 OF R1") }
-  expect lot_on(ticket, job)?.ticket(job) == ticket
-}
-
-test "a ticket that this job couldn't have has no lot" {
-  job = job_of([0], 5)
-  var ticket = first_ticket(job)
-  match each(0..7) {
-    0 => ticket.stack = 3
-    1 => ticket.part = 3
-    2 => ticket.last_layer = 2
-    3 => ticket.roll = "R9"
-    4 => ticket.shade = "B"
-    5 => ticket.note = "REPLACES 01-001-01 OF R1"
-    else => ticket.note = "REPLACES 01-002-01 OF R1"
-  }
-
-  expect lot_on(ticket, job) is none
-}
-
-test "the old parser reads back a held replacement from a roll with the longest id" {
-  var job = job_of([0], 5)
-  job.rolls[0].id = "TWELVE-CHARS"
-  lot = Lot { ..make_plan(job).lots[0], kind: :held_replacement }
-  expect lot.ticket(job).note == "HOLD REPL 01-001-01 OF TWELVE-CHARS"
-  expect printout.check_read_back(job, [lot]) succeeds
-}

@@ -2,8 +2,8 @@
 // a time, so that a large job's text is never in memory all at once.
 import io
 import ./job { Job }
+import ./lot { Lot, text_of }
 import ./old_writer { OldPrinter, OldWriter, SimpleJob }
-import ./plan { Lot, text_of }
 import ./ticket { Ticket }
 
 const batch_size = 1000

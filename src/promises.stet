@@ -1,7 +1,8 @@
 // What the sewing floor relies on, stated about the fields of the tickets for any job.
 import ./clashes { mix_shades, share_a_piece }
 import ./job { Job, Piece }
-import ./plan { Lot, make_plan, times_listed }
+import ./lot { Lot, times_listed }
+import ./plan { make_plan }
 import ./ticket { Ticket, says_replaces }
 
 spec fn lists(ticket: Ticket, piece: Piece) -> Bool {

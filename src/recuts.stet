@@ -29,6 +29,11 @@ pub spec fn Recuts.is_sound_below(self, job: Job, stack: Int, layer: Int) -> Boo
 
 pub spec fn Recuts.is_sound(self, job: Job) -> Bool { @is_sound_below(job, job.stacks.size, 0) }
 
+// Says whether there's cloth in this piece's place: the piece itself, or its replacement.
+pub spec fn is_supplied(job: Job, chosen: Recuts, piece: Piece) -> Bool {
+  job.is_usable(piece) or chosen.by_piece.has(piece)
+}
+
 pub spec fn cloth_used(recuts: [Recut], roll: Int) -> Int {
   recuts.sum(recut => if recut.roll == roll { recut.length } else { 0 })
 }
