@@ -89,7 +89,7 @@ The layout has room for 999 layers, 99 stacks, 99 parts in a stack, and names of
 characters. NOTES.md has the rules for bundles, recuts and amending.
 
 ## How sure it is
-**Proved** for every job, about the tickets from `print` (src/promises.stet, src/plan.stet,
+**Proved** for every job, about the tickets from `print` (src/print_promises.stet, src/plan.stet,
 src/recuts.stet, src/bundles.stet and src/even_bundles.stet):
 - Planning always ends, without a panic, and every number and note fits its field on the ticket.
 - All the tickets for one garment are in one bundle, and all the tickets in a bundle have one shade.
@@ -164,7 +164,7 @@ that failed.
 
 **Only tested:**
 - Which roll of a shade is preferred, which garments get the spare cloth first, and the order and
-  splitting of a flawed job's tickets. These are compared with a plain planner (src/model.tests).
+  splitting of a flawed job's tickets. These are compared with a plain planner (src/print_model.tests).
 - That `amend` finds cloth where it should, that `trace --job` accepts its set, which garments share
   a new bundle and what its number is, the order and splitting of the tickets, and which are pulled
   or new. These are compared with a plain amender (src/amend_model.tests), over several amendments,

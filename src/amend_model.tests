@@ -1,7 +1,7 @@
 // A slow, plain amender, written from the ticket's words. It must not call the code that it checks.
 import ./job { Job }
-import ./model {
-  expected_tickets, held_replacing, hold, is_bad, layers_on, length, replacing, sources,
+import ./print_model {
+  tickets_from_print, held_replacing, hold, is_bad, layers_on, length, replacing, sources,
 }
 import ./ticket { Ticket }
 
@@ -74,7 +74,7 @@ fn rolls_for(job: Job, entry: Entry, take left: List<Int>) -> List<Text> {
     return found.filter_map(each => if each is :recut(at) { Text(job.rolls[at].id) } else { none })
   }
 
-  expected_tickets(job)
+  tickets_from_print(job)
     .filter(each => covers(each, entry.stack, entry.layer) and entry.lacks.has(each.part))
     .map(each => Text(each.roll))
 }
@@ -141,7 +141,7 @@ fn singles_of(job: Job, entry: Entry) -> List<Ticket> {
 
 // Neighboring pieces share a ticket if they did before, and it says the same of both. So a ticket
 // that's still true comes out as it was.
-pub fn amended_tickets(job: Job, tickets: [Ticket]) -> List<Ticket> {
+pub fn tickets_from_amend(job: Job, tickets: [Ticket]) -> List<Ticket> {
   var entries = entries_of(job, tickets)
   give_cloth(job, edit entries)
   give_bundles(job, tickets, edit entries)

@@ -3,7 +3,7 @@ import ./amendment { Amendment, amend, could_be_in_use }
 import ./clashes { mix_shades, share_a_piece }
 import ./job { Garment, Job, Piece }
 import ./lot { Lot, times_listed }
-import ./notices { call_out, for_amendment, give_remark }
+import ./notices { call_out, for_amend, give_remark }
 import ./recuts { Recuts }
 import ./ticket { says_held_replacement, says_replaces }
 
@@ -153,11 +153,11 @@ pub proof fn nothing_leaves_unnoticed(job: Job, before: [Lot], lot: Lot, garment
   require before.has(lot) and lot.covers(garment)
   claim if amend(job, before) returns amended {
     is_tied_in(amended.lots, garment, lot.bundle)
-      or call_out(for_amendment(job, amended), garment, lot.bundle)
+      or call_out(for_amend(job, amended), garment, lot.bundle)
   }
 
   claim if amend(job, before) returns amended and lot.remark is some(remark) {
-    amended.lots.has(lot) or give_remark(for_amendment(job, amended), lot.bundle, remark)
+    amended.lots.has(lot) or give_remark(for_amend(job, amended), lot.bundle, remark)
   }
 }
 

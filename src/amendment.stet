@@ -403,7 +403,7 @@ pub fn amend(job: Job, in_use: [Lot]) -> Amendment {
   claim if succeeds and is_in_order { promises.places_are_ticketed(in_use, result) }
 
   cut = already_cut(job, in_use)
-  chosen = recuts.choose_after(job, cut)
+  chosen = recuts.choose_for_amend(job, cut)
   was = places_of(in_use)
   holds = holds_of(job, chosen)
   first_free = first_free_bundle(in_use)

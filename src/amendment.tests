@@ -1,10 +1,10 @@
 import random
-import ./amend_model { amended_tickets, covers, departures, has_remark, is_replacement, pulls }
+import ./amend_model { tickets_from_amend, covers, departures, has_remark, is_replacement, pulls }
 import ./audit { Audit }
 import ./clashes { Clashes }
 import ./job { Flaw, Millimeters, Part }
 import ./judge
-import ./model { Sketch }
+import ./print_model { Sketch }
 import ./notices
 import ./plan { make_plan }
 import ./samples { awkward_job, back, front, job_of }
@@ -138,7 +138,7 @@ fn checked_amendment(job: Job, tickets: [Ticket]) -> List<Ticket> {
     == judge.keep_the_rules(job, tickets)
   amended = amend(job, tickets.map(each => lot_on(each, job) else panic("it passed the audit")))
   after = amended.lots.map(lot => lot.ticket(job))
-  expect after == amended_tickets(job, tickets)
+  expect after == tickets_from_amend(job, tickets)
   expect problems_in(job, after, allows_changes: false) == [] and judge.keep_the_rules(job, after)
   check_no_harm(tickets, after)
   var seen = Clashes.new()
@@ -155,7 +155,7 @@ fn checked_amendment(job: Job, tickets: [Ticket]) -> List<Ticket> {
   )
 
   // The pulls and the garments that leave come first, and the recuts and holds after them.
-  told = notices.for_amendment(job, amended)
+  told = notices.for_amend(job, amended)
   first = pulls(job, tickets, after) + departures(job, tickets, after)
   expect told.starts_with(first)
   expect told[first.size..].all(each => each.contains("recut ") or each.ends_with(" no piece"))
@@ -192,8 +192,13 @@ fn move_on(edit job: Job, edit tickets: List<Ticket>, edit rng: random.Rng) {
 // The first set may have been printed before bundles were evened out.
 fn check_history(take job: Job, seed: Int, is_older_set: Bool) {
   var rng = random.new(seed)
-  model.name_parts_alike(edit job, edit rng)
-  var tickets = if is_older_set { model.uneven_tickets(job) } else { model.expected_tickets(job) }
+  print_model.name_parts_alike(edit job, edit rng)
+  var tickets = if is_older_set {
+    print_model.uneven_tickets(job)
+  } else {
+    print_model.tickets_from_print(job)
+  }
+
   for _ in 0..5 {
     move_on(edit job, edit tickets, edit rng)
     tickets = checked_amendment(job, tickets)
@@ -219,5 +224,6 @@ test "the audit finds no cloth for a garment that amending holds, however awkwar
   job = awkward_job(lower: [4], upper: [0, 1, 2, 3], last_spare: 3)
   var earlier = copy job
   for at in 0..3 { earlier.rolls[at].spare = 0 }
-  expect checked_amendment(job, model.expected_tickets(earlier)).all(each => not each.is_held())
+  expect checked_amendment(job, print_model.tickets_from_print(earlier))
+    .all(each => not each.is_held())
 }

@@ -19,12 +19,12 @@ pub type Audit {
   replaced: Set<Piece> = Set(),
   problems: List<Text> = [],
 }
-  claim @cloth_left.size == @job.rolls.size and @planned.is_sound(@job)
+  claim @cloth_left.size == @job.rolls.size and @planned.is_from_scratch(@job)
 
 pub fn Audit.new(job: Job, allows_changes: Bool = false) -> Audit {
   Audit {
     job,
-    planned: recuts.choose(job),
+    planned: recuts.choose_for_print(job),
     allows_changes,
     cloth_left: job.rolls.map(roll => roll.spare),
   }

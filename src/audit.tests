@@ -1,6 +1,6 @@
 import ./job { Flaw, Part }
 import ./judge
-import ./model { Sketch }
+import ./print_model { Sketch }
 import ./plan { make_plan }
 import ./samples { back, front, job_of }
 import ./ticket { hold_note }
@@ -287,7 +287,7 @@ fn befall(mishap: Mishap, at: Size, edit tickets: List<Ticket>, edit job: Job) {
     :misname(:style) => tickets[at].style = "X"
     :misname(:size) => tickets[at].size = "X"
     :misname(:part_name) => tickets[at].part_name = "X"
-    :hold => tickets[at].note = model.hold
+    :hold => tickets[at].note = print_model.hold
     :hold_replacement => tickets[at].note = was.note.replace("REPLACES", "HOLD REPL")
     :remark => tickets[at].note = "RUSH"
     :take_note_of_next => tickets[at].note = tickets[(at + 1) % tickets.size].note
@@ -299,7 +299,7 @@ fn befall(mishap: Mishap, at: Size, edit tickets: List<Ticket>, edit job: Job) {
 
 test "the audit is content just when a plain judge is" (sketch: Sketch, mishaps: Mishaps) {
   var job = sketch.job()
-  var tickets = model.expected_tickets(job)
+  var tickets = print_model.tickets_from_print(job)
   expect judge.keep_the_rules(job, tickets)
   for (place, mishap) in mishaps {
     if not tickets.is_empty() {

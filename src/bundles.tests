@@ -1,5 +1,5 @@
 import ./job { Flaw }
-import ./model
+import ./print_model
 import ./samples { back, front, job_of }
 
 // Returns the layers of each bundle in one stack, numbered as on tickets.
@@ -37,7 +37,7 @@ test "a run is shared evenly among the fewest bundles, with the larger ones firs
 
 test "a run is divided as the plain planner deals it out" {
   (layers, limit) = (each(1..=50), each(1..=14))
-  expect sizes_of_run(layers, limit) == model.bundle_sizes(layers, limit, evens_out: true)
+  expect sizes_of_run(layers, limit) == print_model.bundle_sizes(layers, limit, evens_out: true)
 }
 
 test "a bundle ends where the roll changes, even within a shade" {

@@ -1,6 +1,8 @@
 // A slow, plain judge of tickets, written from NOTES.md. It must not call the code that it checks.
 import ./job { Job }
-import ./model { expected_tickets, held_replacing, hold, is_bad, layers_on, length, replacing }
+import ./print_model {
+  tickets_from_print, held_replacing, hold, is_bad, layers_on, length, replacing,
+}
 import ./ticket { Ticket }
 
 // One piece on one ticket, with its layer counted from 1.
@@ -65,7 +67,7 @@ fn garment_is_right(job: Job, stack: Size, layer: Size, all_entries: [Entry]) ->
 
   // Nor may there be cloth for the replacements that the plain planner would give its missing
   // parts.
-  planned = expected_tickets(job)
+  planned = tickets_from_print(job)
     .filter(each => each.stack == stack + 1 and each.first_layer == layer + 1)
     .filter(each => not entries.any(entry => entry.ticket.part == each.part))
     .map(ticket => Entry { ticket, layer: layer + 1 })

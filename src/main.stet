@@ -82,7 +82,7 @@ fn tell_cutter(lines: [Text]) {
   }
 }
 
-fn print_lots(job: Job, lots: [Lot]) {
+fn write_tickets(job: Job, lots: [Lot]) {
   proved require every lot in lots { lot.is_printable(job) }
 
   printout.check_read_back(job, lots) catch _ {
@@ -101,7 +101,7 @@ fn print_tickets(job: Job) {
 
   // The cutter is told of the plan that was printed.
   claim if succeeds {
-    any notices.for_cutter(told_job, told) returned lines {
+    any notices.for_print(told_job, told) returned lines {
       told_job == job and identical(told, plan.make_plan(job)) and tell_cutter(lines) returned _
     }
   }
@@ -115,8 +115,8 @@ fn print_tickets(job: Job) {
   }
 
   planned = plan.make_plan(job)
-  print_lots(job, planned.lots)
-  tell_cutter(notices.for_cutter(job, planned))
+  write_tickets(job, planned.lots)
+  tell_cutter(notices.for_print(job, planned))
 }
 
 fn read_tickets(file: cli.FileOrDash, visit: fn(Ticket)) {
@@ -206,7 +206,7 @@ fn amend_tickets(job: Job, file: cli.FileOrDash, only_new: Bool) {
       amended_job == job
         and load_in_use(file, job) returned in_use
         and io.printed() == text_of(job, if only_new { done.issued } else { done.lots })
-        and any notices.for_amendment(told_job, told) returned lines {
+        and any notices.for_amend(told_job, told) returned lines {
           told_job == job and identical(told, done) and tell_cutter(lines) returned _
         }
     }
@@ -227,8 +227,8 @@ fn amend_tickets(job: Job, file: cli.FileOrDash, only_new: Bool) {
     fail Failure { trouble: :bad_input, message: "a new bundle's number would pass {max_bundles}" }
   }
 
-  print_lots(job, if only_new { amended.issued } else { amended.lots })
-  tell_cutter(notices.for_amendment(job, amended))
+  write_tickets(job, if only_new { amended.issued } else { amended.lots })
+  tell_cutter(notices.for_amend(job, amended))
 }
 
 fn compare_printers(job: Job) {

@@ -4,7 +4,7 @@ import random
 import server/scenarios { CommandResult, run_command, start_command, write_file }
 import ./job { Flaw, Layer, Millimeters, Part, Roll, Stack }
 import ./judge
-import ./model { Sketch }
+import ./print_model { Sketch }
 import ./old_writer { Damaged, OldPrinter, OldWriter }
 
 const shirts_job: Str = embed "../examples/shirts.json"
@@ -201,7 +201,7 @@ test "any job's record is printed, and traced back to it" (sketch: Sketch) with 
     write_file("job", record_of(job))
     printed = run_command("print job")
     expect printed.exit_code == 0
-    expect OldWriter.parse(printed.stdout) == model.expected_tickets(job)
+    expect OldWriter.parse(printed.stdout) == print_model.tickets_from_print(job)
 
     checked = run_command("trace - --job job", input: printed.stdout)
     expect checked.exit_code == 0 and checked.stdout.ends_with("the tickets agree with the job\n")
@@ -276,7 +276,7 @@ fn tees(spare: Millimeters, fronts: [Int] = [], backs: [Int] = [], second: Roll?
 // These tickets were printed before bundles were evened out, and amending has to keep their
 // bundles.
 fn printed_for(record: Str) -> Text {
-  model.uneven_tickets(job_file.read_job(record)).map(each => each.printed()).join("")
+  print_model.uneven_tickets(job_file.read_job(record)).map(each => each.printed()).join("")
 }
 
 // Leaves the record in the file "job".
@@ -630,7 +630,7 @@ fn as_file(tickets: [Ticket]) -> Text { tickets.map(each => each.printed()).join
 
 test "a ruined garment is taken out of its bundle" with scenarios {
   with_tool(() => {
-    tickets = as_file(model.expected_tickets(four_tees(0)))
+    tickets = as_file(print_model.tickets_from_print(four_tees(0)))
     amended = amend_for(record_of(four_tees(0, [(2, 1), (2, 2)])), tickets)
     expect summary(amended)
       == ["1 FRONT 1-1 R1", "1 FRONT 3-4 R1", "1 BACK 1-1 R1", "1 BACK 3-4 R1"]
@@ -648,7 +648,7 @@ test "a ruined garment is taken out of its bundle" with scenarios {
 }
 
 fn with_remark(job: Job, remark: Str, parts: [Int] = [1, 2]) -> Text {
-  as_file(model.expected_tickets(job)
+  as_file(print_model.tickets_from_print(job)
     .map(each => if parts.has(each.part) { Ticket { ..each, note: remark } } else { each }))
 }
 
@@ -698,7 +698,7 @@ test "a held garment loses its remark, and a release doesn't bring it back" with
 
 // Returns the tickets for the fronts and the backs of `four_tees`.
 fn front_and_back() -> (Ticket, Ticket) {
-  tickets = model.expected_tickets(four_tees(0))
+  tickets = print_model.tickets_from_print(four_tees(0))
   (tickets[0], tickets[1])
 }
 
@@ -785,7 +785,7 @@ fn any_ticket(edit rng: random.Rng) -> Ticket {
     shade: ["A", "A", "A", "a", "B"][rng.below(5)],
     first_layer: layers[first],
     last_layer: layers[last],
-    note: ["", "", "RUSH", "REPLACES 01-002-01 OF R1", model.hold][rng.below(5)],
+    note: ["", "", "RUSH", "REPLACES 01-002-01 OF R1", print_model.hold][rng.below(5)],
   }
 }
 
@@ -805,7 +805,7 @@ test "any tickets' clashes are reported as the plain judge finds them" (seed: In
 // These two are the limit that README.md gives, on what `amend` can know of the cloth.
 test "what's cut is counted at the job's present lengths" with scenarios {
   with_tool(() => {
-    tickets = as_file(model.expected_tickets(four_tees(1000, [(2, 1)])))
+    tickets = as_file(print_model.tickets_from_print(four_tees(1000, [(2, 1)])))
     var job = four_tees(1000, [(2, 1), (3, 1)])
     job.stacks[0].parts[0].along = (0, 500)
     expect amend_for(record_of(job), tickets).stderr
@@ -826,11 +826,11 @@ test "a recut is ordered again unless the tickets given have its replacement" wi
   with_tool(() => {
     job = four_tees(720, [(2, 1)])
     recut = "bundle 1: recut 01-002-01 FRONT from 720 mm of R1"
-    expect amend_for(record_of(job), as_file(model.expected_tickets(job))).stderr == ""
+    expect amend_for(record_of(job), as_file(print_model.tickets_from_print(job))).stderr == ""
     expect amend_for(record_of(job), with_remark(job, "RUSH")).stderr.lines()
       == ["pull bundle 1, M FRONT, layer 2, remark: RUSH", recut]
 
-    earlier_set = as_file(model.expected_tickets(four_tees(720)))
+    earlier_set = as_file(print_model.tickets_from_print(four_tees(720)))
     expect amend_for(record_of(job), earlier_set).stderr.lines()
       == ["pull bundle 1, M FRONT, layers 1-4", recut]
   })
@@ -843,7 +843,7 @@ test "a pull gives the part's number if another in its stack has the same name" 
   later = Job { ..job, layers: four_tees(740, [(2, part)]).layers }
   with_tool(() => {
     pull = "pull bundle 1, M SLEEVE (part 0{part}), layers 1-4"
-    plain = amend_for(record_of(later), as_file(model.expected_tickets(job)))
+    plain = amend_for(record_of(later), as_file(print_model.tickets_from_print(job)))
     expect plain.stderr.lines()[0] == pull
 
     amended = amend_for(record_of(later), with_remark(job, "RUSH"), "--new")

@@ -41,7 +41,7 @@ fn hold_notice(job: Job, bundle: Size?, garment: Garment, lacking: [Piece]) -> T
   "{place}: HOLD, {shortage(shade, lacking.size)} to recut {names}"
 }
 
-fn hold_notices(job: Job, plan: Plan) -> List<Text> {
+fn hold_notices_for_print(job: Job, plan: Plan) -> List<Text> {
   proved require every bundle in plan.bundles { bundle.is_sound(job, plan.recuts.incomplete) }
 
   var notices = List<Text>()
@@ -70,11 +70,11 @@ fn stray_flaw_notices(job: Job) -> List<Text> {
   notices
 }
 
-pub fn for_cutter(job: Job, plan: Plan) -> List<Text> {
+pub fn for_print(job: Job, plan: Plan) -> List<Text> {
   proved require every lot in plan.lots { lot.is_printable(job) }
   proved require every bundle in plan.bundles { bundle.is_sound(job, plan.recuts.incomplete) }
 
-  recut_notices(job, plan.lots) + hold_notices(job, plan) + stray_flaw_notices(job)
+  recut_notices(job, plan.lots) + hold_notices_for_print(job, plan) + stray_flaw_notices(job)
 }
 
 // One of the notices tells the cutter to get this garment out of this bundle.
@@ -128,7 +128,7 @@ fn departure_notices(amended: Amendment) -> List<Text> {
   notices
 }
 
-pub fn for_amendment(job: Job, amended: Amendment) -> List<Text> {
+pub fn for_amend(job: Job, amended: Amendment) -> List<Text> {
   proved require amended.is_printable(job)
 
   // Every garment that leaves its bundle has a notice that names that bundle.

@@ -1,7 +1,7 @@
 import random
 import ./amendment { amend }
 import ./job { Flaw, Layer }
-import ./model { Sketch }
+import ./print_model { Sketch }
 import ./plan { make_plan }
 import ./samples { back, front, job_of }
 import ./ticket { Ticket }
@@ -10,13 +10,13 @@ test "a hold doesn't blame the shade when its rolls have the cloth between them"
   // The back comes first, and takes R1's cloth. It could have come from R2, and the front from R1.
   var job = job_of([0], 5, [front(1), back(1)], [1100, 600, 0])
   job.stacks[0].parts.reverse()
-  expect for_cutter(job, make_plan(job)) == [
+  expect for_print(job, make_plan(job)) == [
     "bundle 1: HOLD, no single roll of shade A has enough left to recut 01-001-01 BACK, 01-001-02 FRONT",
   ]
 }
 
 fn length_on(ticket: Ticket, job: Job) -> Int {
-  model.length(job.stacks[ticket.stack - 1].parts[ticket.part - 1])
+  print_model.length(job.stacks[ticket.stack - 1].parts[ticket.part - 1])
 }
 
 // What the tickets' replacements leave on each roll of the shade.
@@ -41,8 +41,8 @@ fn could_share(lengths: [Int], left: [Int]) -> Bool {
 
 // Each garment that lacks pieces has a notice, which names them and gives a reason that's true.
 fn check_holds(job: Job) {
-  tickets = model.expected_tickets(job)
-  var notices = for_cutter(job, make_plan(job)).filter(each => each.contains("HOLD"))
+  tickets = print_model.tickets_from_print(job)
+  var notices = for_print(job, make_plan(job)).filter(each => each.contains("HOLD"))
   for stack_index, stack in job.stacks {
     for layer_index, layer in job.layers {
       own = tickets.filter(
@@ -53,7 +53,7 @@ fn check_holds(job: Job) {
       for at, part in stack.parts {
         if own.any(each => each.part == at + 1) { continue }
         names.push("0{stack_index + 1}-00{layer_index + 1}-0{at + 1} {part.name}")
-        lengths.push(model.length(part))
+        lengths.push(print_model.length(part))
       }
 
       if names.is_empty() { continue }
@@ -87,13 +87,14 @@ test "a hold is reported truly however the cloth is divided between two rolls" {
 
 test "any job's recuts are reported as they're ticketed" (sketch: Sketch) {
   job = sketch.job()
-  replacements = model.expected_tickets(job).filter(each => each.note.starts_with("REPLACES"))
+  replacements =
+    print_model.tickets_from_print(job).filter(each => each.note.starts_with("REPLACES"))
   expected = replacements.map(each => {
     piece = "0{each.stack}-00{each.first_layer}-0{each.part} {each.part_name}"
     "bundle {each.bundle}: recut {piece} from {length_on(each, job)} mm of {each.roll}"
   })
 
-  expect for_cutter(job, make_plan(job)).filter(each => each.contains(": recut ")) == expected
+  expect for_print(job, make_plan(job)).filter(each => each.contains(": recut ")) == expected
 }
 
 test "any job's flaws are reported just when they touch no piece" (sketch: Sketch) {
@@ -102,13 +103,16 @@ test "any job's flaws are reported just when they touch no piece" (sketch: Sketc
   for at, layer in job.layers {
     for flaw in layer.flaws {
       alone = Layer { roll: layer.roll, flaws: [flaw] }
-      if job.stacks.any(stack => stack.parts.any(part => model.is_bad(alone, part))) { continue }
+      if job.stacks.any(stack => stack.parts.any(part => print_model.is_bad(alone, part))) {
+        continue
+      }
+
       place = "{flaw.along.0} mm along and {flaw.across.0} mm across"
       expected.push("layer {at + 1}: the flaw at {place} touches no piece")
     }
   }
 
-  expect for_cutter(job, make_plan(job)).filter(each => each.starts_with("layer ")) == expected
+  expect for_print(job, make_plan(job)).filter(each => each.starts_with("layer ")) == expected
 }
 
 test "an amendment's notices are pulls, moves, recuts, holds and stray flaws, in that order" {
@@ -116,7 +120,7 @@ test "an amendment's notices are pulls, moves, recuts, holds and stray flaws, in
   in_use = make_plan(job_of(layers, 5, [front(2)], [700, 0, 0])).lots.reversed()
   var job = job_of(layers, 5, [back(1), front(2), back(2), front(5), back(5)], [700, 500, 0])
   job.layers[0].flaws.push(Flaw { along: (9000, 9000), across: (1, 1) })
-  expect for_amendment(job, amend(job, in_use)) == [
+  expect for_amend(job, amend(job, in_use)) == [
     "pull bundle 1, M BACK, layers 1-5",
     "pull bundle 1, M FRONT, layers 3-5",
     "pull bundle 1, M FRONT, layer 2",
@@ -131,7 +135,7 @@ test "an amendment's notices are pulls, moves, recuts, holds and stray flaws, in
 
 test "no notice to pull a ticket fits another as well" (sketch: Sketch, seed: Int) {
   var job = sketch.job(), rng = random.new(seed)
-  model.name_parts_alike(edit job, edit rng)
+  print_model.name_parts_alike(edit job, edit rng)
   pulls = make_plan(job).lots.map(lot => pull_notice(job, lot))
   expect pulls.filter(notice => pulls.count(each => each == notice) > 1) == []
 }

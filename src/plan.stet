@@ -32,7 +32,7 @@ pub spec fn belongs_in(job: Job, chosen: Recuts, bundle: Bundle, lot: Lot) -> Bo
 // A ticket lists its layers as one range, so a flawed piece splits it in two. Its replacement
 // comes between them, which is where it goes in the bundle.
 fn lots_of_part(job: Job, chosen: Recuts, bundle: Bundle, index: Size, part: Size) -> List<Lot> {
-  proved require chosen.is_sound(job) and bundle.is_sound(job, chosen.incomplete)
+  proved require chosen.is_from_scratch(job) and bundle.is_sound(job, chosen.incomplete)
   proved require part < job.stacks[bundle.stack].parts.size
   claim every lot in result { lot.bundle == index and belongs_in(job, chosen, bundle, lot) }
   claim every piece: Piece {
@@ -79,7 +79,7 @@ fn lots_of_part(job: Job, chosen: Recuts, bundle: Bundle, index: Size, part: Siz
 }
 
 fn lots_of_bundle(job: Job, chosen: Recuts, bundle: Bundle, index: Size) -> List<Lot> {
-  proved require chosen.is_sound(job) and bundle.is_sound(job, chosen.incomplete)
+  proved require chosen.is_from_scratch(job) and bundle.is_sound(job, chosen.incomplete)
   claim every lot in result { lot.bundle == index and belongs_in(job, chosen, bundle, lot) }
   claim every piece: Piece {
     times_listed(result, piece)
@@ -105,7 +105,8 @@ pub fn make_plan(job: Job) -> Plan {
   claim never panics
   claim terminates
   claim every lot in result.lots { lot.is_printable(job) }
-  claim identical(result.recuts, recuts.choose(job)) and result.recuts.is_sound(job)
+  claim identical(result.recuts, recuts.choose_for_print(job))
+    and result.recuts.is_from_scratch(job)
   claim result.bundles == bundles.divide(job, result.recuts.incomplete)
   claim bundles.are_in_order(result.bundles)
   claim every bundle in result.bundles { bundle.is_sound(job, result.recuts.incomplete) }
@@ -121,7 +122,7 @@ pub fn make_plan(job: Job) -> Plan {
 
   claim if job.is_flawless() { result.lots == whole_lots(job, result.bundles) }
 
-  chosen = recuts.choose(job)
+  chosen = recuts.choose_for_print(job)
   divided = bundles.divide(job, chosen.incomplete)
   var lots = List<Lot>()
   for index, bundle in divided {

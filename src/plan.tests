@@ -1,6 +1,6 @@
 import ./audit { Audit }
 import ./job { Flaw }
-import ./model { Sketch }
+import ./print_model { Sketch }
 import ./printout
 import ./samples { back, front, job_of }
 
@@ -79,5 +79,5 @@ test "any job's tickets read back, and pass the audit" (
 
 test "any job has the plain planner's tickets" (sketch: Sketch) {
   job = sketch.job()
-  expect make_plan(job).lots.map(lot => lot.ticket(job)) == model.expected_tickets(job)
+  expect make_plan(job).lots.map(lot => lot.ticket(job)) == print_model.tickets_from_print(job)
 }

@@ -1,5 +1,5 @@
-// Turns a plan's lots into text, and checks that text against the older writer. It goes a little at
-// a time, so that a large job's text is never in memory all at once.
+// Turns lots into text, and checks that text against the older writer. It goes a little at a time,
+// so that a large job's text is never in memory all at once.
 import io
 import ./job { Job }
 import ./lot { Lot, text_of }

@@ -27,7 +27,9 @@ pub spec fn Recuts.is_sound_below(self, job: Job, stack: Int, layer: Int) -> Boo
     })
 }
 
-pub spec fn Recuts.is_sound(self, job: Job) -> Bool { @is_sound_below(job, job.stacks.size, 0) }
+pub spec fn Recuts.is_from_scratch(self, job: Job) -> Bool {
+  @is_sound_below(job, job.stacks.size, 0)
+}
 
 // Says whether there's cloth in this piece's place: the piece itself, or its replacement.
 pub spec fn is_supplied(job: Job, chosen: Recuts, piece: Piece) -> Bool {
@@ -186,8 +188,8 @@ fn Recuts.repair(edit self, job: Job, garment: Garment, edit left: List<Millimet
 }
 
 // Gives out the spare cloth stack by stack, from the bottom layer up.
-pub fn choose(job: Job) -> Recuts {
-  claim result.is_sound(job)
+pub fn choose_for_print(job: Job) -> Recuts {
+  claim result.is_from_scratch(job)
 
   // No roll is asked for more than it has.
   claim every index, roll in job.rolls { cloth_used(result.by_piece.values(), index) <= roll.spare }
@@ -315,11 +317,11 @@ fn Recuts.top_up(
 }
 
 // Keeps the replacements that are already cut, and gives out the cloth that they leave.
-pub fn choose_after(job: Job, cut: Map<Piece, Recut>) -> Recuts {
+pub fn choose_for_amend(job: Job, cut: Map<Piece, Recut>) -> Recuts {
   proved require are_replacements(job, cut)
   claim result.adds_to(job, cut) and result.is_within_spare(job)
 
-  planned = choose(job)
+  planned = choose_for_print(job)
   var chosen = Recuts { by_piece: cut, incomplete: Set() }
   var left = cloth_after(job, cut)
   for stack in 0..job.stacks.size {

@@ -3,7 +3,7 @@ import ./samples { awkward_job, back, front, job_of }
 // Returns the roll that each of the flawed pieces is recut from. The layers are from R2, R2 and R3.
 fn sources(flawed: [Piece], spare: [Millimeters; 3]) -> Text {
   job = job_of([1, 1, 2], 5, flawed, spare)
-  rolls_of(flawed, choose(job))
+  rolls_of(flawed, choose_for_print(job))
 }
 
 fn rolls_of(flawed: [Piece], recuts: Recuts) -> Text {
@@ -35,7 +35,7 @@ test "a garment that can't be completed leaves its cloth for the next" {
 fn sources_after(piece: Piece, roll: Size, flawed: [Piece], spare: [Millimeters; 3]) -> Text {
   job = job_of([1, 1, 2], 5, flawed, spare)
   cut = Map.of_pairs([(piece, Recut { roll, length: job.length_of(piece) })])
-  rolls_of(flawed, choose_after(job, cut))
+  rolls_of(flawed, choose_for_amend(job, cut))
 }
 
 test "a replacement that's already cut keeps its roll and its cloth" {
@@ -55,5 +55,5 @@ test "a garment gets the rolls that print would use, if choosing from what's lef
   job = awkward_job(lower: [4], upper: [0, 1, 2, 3], last_spare: 3)
   cut = Map.of_pairs([(Piece { stack: 0, layer: 0, part: 4 }, Recut { roll: 3, length: 3 })])
   upper = job.flawed_pieces(Garment { stack: 0, layer: 1 })
-  expect rolls_of(upper, choose_after(job, cut)) == "R2 R3 R1 R2"
+  expect rolls_of(upper, choose_for_amend(job, cut)) == "R2 R3 R1 R2"
 }

@@ -1,4 +1,4 @@
-// What the sewing floor relies on, stated about the fields of the tickets for any job.
+// What the sewing floor relies on from `print`, stated about the fields of the tickets for any job.
 import ./clashes { mix_shades, share_a_piece }
 import ./job { Job, Piece }
 import ./lot { Lot, times_listed }

@@ -195,7 +195,7 @@ fn merged_tickets(job: Job, evens_out: Bool) -> List<Ticket> {
   merged
 }
 
-pub fn expected_tickets(job: Job) -> List<Ticket> {
+pub fn tickets_from_print(job: Job) -> List<Ticket> {
   rolls = Set.of(job.layers.map(layer => layer.roll))
   flaws = job.layers.sum(layer => layer.flaws.size)
   merged_tickets(job, evens_out: rolls.size > 1 or flaws > 0)
