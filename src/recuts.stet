@@ -1,4 +1,5 @@
-// Decides which roll each flawed piece is recut from.
+// Decides which roll each flawed piece is recut from. `print` and `amend` give out cloth in the
+// same way, and the last two functions here have all that differs.
 import ./job { Garment, Job, Millimeters, Piece }
 
 // A replacement takes its whole length from the roll, since replacements aren't laid side by side.
@@ -11,25 +12,42 @@ spec fn Recut.is_for(self, job: Job, piece: Piece) -> Bool {
   job.has_piece(piece) and job.matches_shade(@roll, piece.layer) and @length == job.cloth_for(piece)
 }
 
-// Before this stack and layer, each flawed piece is either recut in its own shade or belongs to an
-// incomplete garment. Nothing else is recut, or counted as incomplete.
-pub spec fn Recuts.is_sound_below(self, job: Job, stack: Int, layer: Int) -> Bool {
-  (every piece, recut in @by_piece { recut.is_for(job, piece) })
+// Each is for a flawed piece, and is as long as that piece and in its shade.
+pub spec fn are_replacements(job: Job, by_piece: Map<Piece, Recut>) -> Bool {
+  every piece, recut in by_piece { job.is_spoiled(piece) and recut.is_for(job, piece) }
+}
+
+// What's already cut is unchanged. Before this stack and layer, each other flawed piece is either
+// recut or belongs to an incomplete garment. Nothing else is recut, or counted as incomplete.
+pub spec fn Recuts.adds_below(
+  self,
+  job: Job,
+  cut: Map<Piece, Recut>,
+  stack: Int,
+  layer: Int,
+) -> Bool {
+  are_replacements(job, @by_piece)
+    and (every piece, recut in cut { @by_piece.get(piece) == recut })
     and (every piece: Piece {
-      @by_piece.has(piece)
-        == (piece.garment().is_before(stack, layer)
-          and job.is_spoiled(piece)
-          and not @incomplete.has(piece.garment()))
+      cut.has(piece)
+        or @by_piece.has(piece)
+          == (piece.garment().is_before(stack, layer)
+            and job.is_spoiled(piece)
+            and not @incomplete.has(piece.garment()))
     })
     and (every garment in @incomplete {
-      garment.is_before(stack, layer)
-        and any piece: Piece { piece.garment() == garment and job.is_spoiled(piece) }
+      garment.is_before(stack, layer) and any piece: Piece {
+        piece.garment() == garment and job.is_spoiled(piece) and not cut.has(piece)
+      }
     })
 }
 
-pub spec fn Recuts.is_from_scratch(self, job: Job) -> Bool {
-  @is_sound_below(job, job.stacks.size, 0)
+pub spec fn Recuts.adds_to(self, job: Job, cut: Map<Piece, Recut>) -> Bool {
+  @adds_below(job, cut, job.stacks.size, 0)
 }
+
+// The cloth was given out with nothing already cut, as it is for `print`.
+pub spec fn Recuts.is_from_scratch(self, job: Job) -> Bool { @adds_to(job, Map()) }
 
 // Says whether there's cloth in this piece's place: the piece itself, or its replacement.
 pub spec fn is_supplied(job: Job, chosen: Recuts, piece: Piece) -> Bool {
@@ -40,9 +58,15 @@ pub spec fn cloth_used(recuts: [Recut], roll: Int) -> Int {
   recuts.sum(recut => if recut.roll == roll { recut.length } else { 0 })
 }
 
-spec fn Recuts.leaves(self, job: Job, left: [Millimeters]) -> Bool {
+// No roll is asked for more than it has.
+pub spec fn Recuts.is_within_spare(self, job: Job) -> Bool {
+  every index, roll in job.rolls { cloth_used(@by_piece.values(), index) <= roll.spare }
+}
+
+// What these replacements take from each roll, and what's left on it, add up to its spare length.
+spec fn leave(job: Job, by_piece: Map<Piece, Recut>, left: [Millimeters]) -> Bool {
   left.size == job.rolls.size and every index, roll in job.rolls {
-    cloth_used(@by_piece.values(), index) + left[index] == roll.spare
+    cloth_used(by_piece.values(), index) + left[index] == roll.spare
   }
 }
 
@@ -57,6 +81,49 @@ spec fn Recuts.misses_no_roll(self, job: Job, left: [Millimeters]) -> Bool {
   every garment in @incomplete {
     every roll in 0..left.size { not could_complete(job, garment, roll, left[roll]) }
   }
+}
+
+// A garment is given up only if no roll in its shade has enough left over for its flawed pieces.
+spec fn Recuts.holds_only_for_want_of_cloth(self, job: Job) -> Bool {
+  every garment in @incomplete {
+    every index, roll in job.rolls {
+      not could_complete(job, garment, index, roll.spare - cloth_used(@by_piece.values(), index))
+    }
+  }
+}
+
+// Returns the garment's flawed pieces that have no replacement.
+pub fn lacking(job: Job, by_piece: Map<Piece, Recut>, garment: Garment) -> List<Piece> {
+  proved require job.has_garment(garment)
+  claim every piece: Piece {
+    result.has(piece)
+      == (piece.garment() == garment and job.is_spoiled(piece) and not by_piece.has(piece))
+  }
+
+  claim every i in 0..result.size {
+    every j in 0..i { result[j].part < result[i].part }
+  }
+
+  claim result.sum(piece => job.cloth_for(piece))
+    <= job.cloth_needed(garment, job.stacks[garment.stack].parts.size)
+
+  job.flawed_pieces(garment).filter(piece => not by_piece.has(piece))
+}
+
+fn cloth_after(job: Job, cut: Map<Piece, Recut>) -> List<Millimeters> {
+  proved require are_replacements(job, cut)
+  claim leave(job, cut, result)
+
+  var left: List<Millimeters> = job.rolls.map(roll => roll.spare)
+  recuts = cut.values()
+  for recut in recuts {
+    invariant left.size == job.rolls.size
+
+    if left[recut.roll] < recut.length { panic("the audit refuses overspent cloth") }
+    left[recut.roll] -= recut.length
+  }
+
+  left
 }
 
 // Returns the piece's own roll if it has enough cloth left, or else the first in its shade that
@@ -150,6 +217,7 @@ fn record(edit by_piece: Map<Piece, Recut>, pieces: [Piece], recuts: [Recut]) {
 pub fn Recuts.follow(self, pieces: [Piece], edit left: List<Millimeters>) -> List<Recut>? {
   proved require every _, recut in @by_piece { recut.roll < left.size }
   claim left.size == (old left).size
+  claim every roll in 0..left.size { left[roll] <= (old left)[roll] }
   claim if result is none { left == old left }
   claim if result is some(recuts) {
     recuts.size == pieces.size
@@ -169,146 +237,25 @@ pub fn Recuts.follow(self, pieces: [Piece], edit left: List<Millimeters>) -> Lis
   recuts
 }
 
-// Recuts the flawed pieces of the next garment, or else marks it as incomplete.
-fn Recuts.repair(edit self, job: Job, garment: Garment, edit left: List<Millimeters>) {
-  proved require job.has_garment(garment)
-    and @is_sound_below(job, garment.stack, garment.layer)
-    and @leaves(job, left)
-  proved require @misses_no_roll(job, left)
-  claim @is_sound_below(job, garment.stack, garment.layer + 1)
-  claim @leaves(job, left) and @misses_no_roll(job, left)
-
-  pieces = job.flawed_pieces(garment)
-  if pieces.is_empty() { return }
-  if recut_all(job, pieces, edit left) is some(recuts) {
-    record(edit @by_piece, pieces, recuts)
-  } else {
-    @incomplete.add(garment)
-  }
-}
-
-// Gives out the spare cloth stack by stack, from the bottom layer up.
-pub fn choose_for_print(job: Job) -> Recuts {
-  claim result.is_from_scratch(job)
-
-  // No roll is asked for more than it has.
-  claim every index, roll in job.rolls { cloth_used(result.by_piece.values(), index) <= roll.spare }
-
-  // A garment is given up only if no roll in its shade has enough left over to complete it.
-  claim every garment in result.incomplete {
-    every index, roll in job.rolls {
-      not could_complete(
-        job,
-        garment,
-        index,
-        roll.spare - cloth_used(result.by_piece.values(), index),
-      )
-    }
-  }
-
-  var chosen = Recuts { by_piece: Map(), incomplete: Set() }
-  var left: List<Millimeters> = job.rolls.map(roll => roll.spare)
-  for stack in 0..job.stacks.size {
-    invariant chosen.is_sound_below(job, stack, 0)
-      and chosen.leaves(job, left)
-      and chosen.misses_no_roll(job, left)
-
-    for layer in 0..job.layers.size { chosen.repair(job, Garment { stack, layer }, edit left) }
-  }
-
-  chosen
-}
-
-// Each is for a flawed piece, and is as long as that piece and in its shade.
-pub spec fn are_replacements(job: Job, by_piece: Map<Piece, Recut>) -> Bool {
-  every piece, recut in by_piece { job.is_spoiled(piece) and recut.is_for(job, piece) }
-}
-
-// What's already cut is unchanged. Before this stack and layer, each other flawed piece is either
-// recut or belongs to an incomplete garment. Nothing else is recut, or counted as incomplete.
-pub spec fn Recuts.adds_below(
-  self,
-  job: Job,
-  cut: Map<Piece, Recut>,
-  stack: Int,
-  layer: Int,
-) -> Bool {
-  are_replacements(job, @by_piece)
-    and (every piece, recut in cut { @by_piece.get(piece) == recut })
-    and (every piece: Piece {
-      cut.has(piece)
-        or @by_piece.has(piece)
-          == (piece.garment().is_before(stack, layer)
-            and job.is_spoiled(piece)
-            and not @incomplete.has(piece.garment()))
-    })
-    and (every garment in @incomplete {
-      garment.is_before(stack, layer) and any piece: Piece {
-        piece.garment() == garment and job.is_spoiled(piece) and not cut.has(piece)
-      }
-    })
-}
-
-pub spec fn Recuts.adds_to(self, job: Job, cut: Map<Piece, Recut>) -> Bool {
-  @adds_below(job, cut, job.stacks.size, 0)
-}
-
-// No roll is asked for more than it has.
-pub spec fn Recuts.is_within_spare(self, job: Job) -> Bool {
-  every index, roll in job.rolls { cloth_used(@by_piece.values(), index) <= roll.spare }
-}
-
-// Returns the garment's flawed pieces that have no replacement.
-pub fn lacking(job: Job, by_piece: Map<Piece, Recut>, garment: Garment) -> List<Piece> {
-  proved require job.has_garment(garment)
-  claim every piece: Piece {
-    result.has(piece)
-      == (piece.garment() == garment and job.is_spoiled(piece) and not by_piece.has(piece))
-  }
-
-  claim every i in 0..result.size {
-    every j in 0..i { result[j].part < result[i].part }
-  }
-
-  job.flawed_pieces(garment).filter(piece => not by_piece.has(piece))
-}
-
-fn cloth_after(job: Job, cut: Map<Piece, Recut>) -> List<Millimeters> {
-  proved require are_replacements(job, cut)
-  claim result.size == job.rolls.size
-  claim every index, roll in job.rolls {
-    cloth_used(cut.values(), index) + result[index] == roll.spare
-  }
-
-  var left: List<Millimeters> = job.rolls.map(roll => roll.spare)
-  recuts = cut.values()
-  for recut in recuts {
-    invariant left.size == job.rolls.size
-
-    if left[recut.roll] < recut.length { panic("the audit refuses overspent cloth") }
-    left[recut.roll] -= recut.length
-  }
-
-  left
-}
-
-// Gives a garment all that it lacks, or else marks it as incomplete. Choosing from what's left can
-// miss the way that `planned` found, which the audit would then report, so that's tried too.
-fn Recuts.top_up(
+// Gives the next garment all that it lacks, or else marks it as incomplete.
+fn Recuts.repair(
   edit self,
   job: Job,
   cut: Map<Piece, Recut>,
-  planned: Recuts,
+  fallback: Recuts?,
   garment: Garment,
   edit left: List<Millimeters>,
 ) {
-  proved require job.has_garment(garment) and are_replacements(job, planned.by_piece)
-  proved require @adds_below(job, cut, garment.stack, garment.layer) and @leaves(job, left)
-  claim @adds_below(job, cut, garment.stack, garment.layer + 1) and @leaves(job, left)
+  proved require job.has_garment(garment)
+  proved require if fallback is some(other) { are_replacements(job, other.by_piece) }
+  proved require @adds_below(job, cut, garment.stack, garment.layer)
+  proved require leave(job, @by_piece, left) and @misses_no_roll(job, left)
+  claim @adds_below(job, cut, garment.stack, garment.layer + 1)
+  claim leave(job, @by_piece, left) and @misses_no_roll(job, left)
 
   pieces = lacking(job, cut, garment)
   if pieces.is_empty() { return }
-  found = recut_all(job, pieces, edit left) else planned.follow(pieces, edit left)
+  found = recut_all(job, pieces, edit left) else fallback?.follow(pieces, edit left)
   if found is some(recuts) {
     record(edit @by_piece, pieces, recuts)
   } else {
@@ -316,21 +263,46 @@ fn Recuts.top_up(
   }
 }
 
-// Keeps the replacements that are already cut, and gives out the cloth that they leave.
-pub fn choose_for_amend(job: Job, cut: Map<Piece, Recut>) -> Recuts {
-  proved require are_replacements(job, cut)
+// Keeps the replacements that are already `cut`, and gives out the cloth that's `left` stack by
+// stack, from the bottom layer up. If a garment finds no rolls, it tries its rolls in `fallback`.
+fn give_out_cloth(
+  job: Job,
+  cut: Map<Piece, Recut>,
+  take left: List<Millimeters>,
+  fallback: Recuts?,
+) -> Recuts {
+  proved require are_replacements(job, cut) and leave(job, cut, left)
+  proved require if fallback is some(other) { are_replacements(job, other.by_piece) }
   claim result.adds_to(job, cut) and result.is_within_spare(job)
+  claim result.holds_only_for_want_of_cloth(job)
 
-  planned = choose_for_print(job)
   var chosen = Recuts { by_piece: cut, incomplete: Set() }
-  var left = cloth_after(job, cut)
   for stack in 0..job.stacks.size {
-    invariant chosen.adds_below(job, cut, stack, 0) and chosen.leaves(job, left)
+    invariant chosen.adds_below(job, cut, stack, 0)
+      and leave(job, chosen.by_piece, left)
+      and chosen.misses_no_roll(job, left)
 
     for layer in 0..job.layers.size {
-      chosen.top_up(job, cut, planned, Garment { stack, layer }, edit left)
+      chosen.repair(job, cut, fallback, Garment { stack, layer }, edit left)
     }
   }
 
   chosen
+}
+
+// `print` starts with nothing cut, and has no choice to fall back on.
+pub fn choose_for_print(job: Job) -> Recuts {
+  claim result.is_from_scratch(job) and result.is_within_spare(job)
+  claim result.holds_only_for_want_of_cloth(job)
+
+  give_out_cloth(job, cut: Map(), left: job.rolls.map(roll => roll.spare), fallback: none)
+}
+
+// `amend` starts from what's cut. Choosing from what that leaves can miss a way that `print` would
+// find, which the audit would then report, so it falls back on the rolls that `print` would use.
+pub fn choose_for_amend(job: Job, cut: Map<Piece, Recut>) -> Recuts {
+  proved require are_replacements(job, cut)
+  claim result.adds_to(job, cut) and result.is_within_spare(job)
+
+  give_out_cloth(job, cut, left: cloth_after(job, cut), fallback: choose_for_print(job))
 }
