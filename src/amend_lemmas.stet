@@ -5,6 +5,7 @@ import ./job { Garment, Job, Piece }
 import ./lot { Lot, once_if, times_listed }
 import ./places { Place, is_anchored, join_none, move_only_to_unmix, share_a_bundle }
 import ./recuts { Recut, is_supplied }
+import ./shared_promises { are_bundled, are_from_one_roll, list_pieces_once }
 
 // Each of these lots' garments has a place, and each place is that of one of its garment's lots.
 pub spec fn are_places_of(lots: [Lot], placed: Map<Garment, Place>) -> Bool {
@@ -55,7 +56,7 @@ spec fn are_unmixed(job: Job, placed: Map<Garment, Place>) -> Bool {
     every y: Garment {
       if x != y and share_a_bundle(placed, x, y) {
         x.stack == y.stack
-          and promises.are_from_one_roll(job, x, y)
+          and are_from_one_roll(job, x, y)
           and placed[x].is_held == placed[y].is_held
       }
     }
@@ -130,7 +131,7 @@ pub proof fn bundles_are_kept(
   first_free: Int,
   outcome: Outcome,
 ) {
-  require promises.are_bundled(job, before)
+  require are_bundled(job, before)
     and are_places_of(before, was)
     and ticket_all(job, after, outcome)
   require every lot in before { lot.bundle < first_free }
@@ -142,7 +143,7 @@ pub proof fn bundles_are_kept(
 
   require move_only_to_unmix(was, holds, first_free, outcome.places)
     and join_none(was, outcome.places)
-  claim promises.are_bundled(job, after)
+  claim are_bundled(job, after)
   claim promises.keep_bundles(before, after)
   claim promises.only_split_bundles(before, after)
 
@@ -158,9 +159,7 @@ pub proof fn good_pieces_are_listed_once(
   cut: Map<Piece, Recut>,
   piece: Piece,
 ) {
-  require could_be_in_use(job, lots)
-    and promises.list_pieces_once(job, lots)
-    and are_recuts_of(lots, cut)
+  require could_be_in_use(job, lots) and list_pieces_once(job, lots) and are_recuts_of(lots, cut)
   claim lots.count(lot => has_good(job, lot, piece))
     == once_if(job.is_usable(piece) or cut.has(piece))
 
@@ -194,7 +193,7 @@ pub proof fn recuts_are_kept(
   outcome: Outcome,
 ) {
   require could_be_in_use(job, before)
-    and promises.list_pieces_once(job, before)
+    and list_pieces_once(job, before)
     and are_recuts_of(before, cut)
   require outcome.recuts.adds_to(job, cut) and ticket_all(job, after, outcome)
   require every piece, _ in cut { times_listed(to_cut, piece) == 0 }
@@ -207,7 +206,7 @@ pub proof fn recuts_are_kept(
 }
 
 pub proof fn places_have_tickets(job: Job, before: [Lot], amended: Amendment) {
-  require promises.are_bundled(job, before) and are_places_of(before, amended.was)
+  require are_bundled(job, before) and are_places_of(before, amended.was)
   require ticket_all(job, amended.lots, amended.outcome)
   require every garment, _ in amended.outcome.places {
     any piece: Piece {

@@ -1,57 +1,10 @@
 // What the sewing floor relies on when tickets are amended. `amend` claims each of these.
 import ./amendment { Amendment, amend, could_be_in_use }
-import ./clashes { mix_shades, share_a_piece }
 import ./job { Garment, Job, Piece }
 import ./lot { Lot, times_listed }
 import ./notices { call_out, for_amend, give_remark }
 import ./recuts { Recuts }
-import ./ticket { says_held_replacement, says_replaces }
-
-// Every usable piece is on exactly one ticket, and no piece is on two.
-pub spec fn list_pieces_once(job: Job, lots: [Lot]) -> Bool {
-  every piece: Piece {
-    times_listed(lots, piece) <= 1 and if job.is_usable(piece) { times_listed(lots, piece) == 1 }
-  }
-}
-
-pub spec fn are_from_one_roll(job: Job, a: Garment, b: Garment) -> Bool {
-  job.has_garment(a) and job.has_garment(b) and job.layers[a.layer].roll == job.layers[b.layer].roll
-}
-
-// A garment is all in one bundle, and a bundle has one stack, one roll's layers and one hold.
-pub spec fn are_bundled(job: Job, lots: [Lot]) -> Bool {
-  every a in lots {
-    every b in lots {
-      every x: Garment {
-        every y: Garment {
-          if a.covers(x) and b.covers(y) {
-            if a.bundle == b.bundle {
-              x.stack == y.stack
-                and are_from_one_roll(job, x, y)
-                and a.kind.is_held == b.kind.is_held
-            } else {
-              x != y
-            }
-          }
-        }
-      }
-    }
-  }
-}
-
-// A flawed piece is listed only by a replacement in its shade, and any other names its own roll.
-pub spec fn name_their_rolls(job: Job, lots: [Lot]) -> Bool {
-  every lot in lots {
-    every piece: Piece {
-      if lot.has(piece) {
-        job.has_piece(piece)
-          and job.matches_shade(lot.roll, piece.layer)
-          and lot.kind.is_replacement == job.is_spoiled(piece)
-          and (lot.kind.is_replacement or lot.roll == job.layers[piece.layer].roll)
-      }
-    }
-  }
-}
+import ./shared_promises { is_sound_set }
 
 // A ticket is held just when some part of its garment is on no ticket.
 pub spec fn hold_incomplete_garments(job: Job, lots: [Lot]) -> Bool {
@@ -147,9 +100,7 @@ pub spec fn places_are_ticketed(before: [Lot], amended: Amendment) -> Bool {
 // A garment is still in its bundle, and a ticket with a remark is still in the set, or else the
 // cutter is told.
 pub proof fn nothing_leaves_unnoticed(job: Job, before: [Lot], lot: Lot, garment: Garment) {
-  require could_be_in_use(job, before)
-    and list_pieces_once(job, before)
-    and are_bundled(job, before)
+  require could_be_in_use(job, before) and is_sound_set(job, before)
   require before.has(lot) and lot.covers(garment)
   claim if amend(job, before) returns amended {
     is_tied_in(amended.lots, garment, lot.bundle)
@@ -158,56 +109,5 @@ pub proof fn nothing_leaves_unnoticed(job: Job, before: [Lot], lot: Lot, garment
 
   claim if amend(job, before) returns amended and lot.remark is some(remark) {
     amended.lots.has(lot) or give_remark(for_amend(job, amended), lot.bundle, remark)
-  }
-}
-
-// The rules above are about lots. This is what a lot's ticket says.
-pub proof fn tickets_say_what_lots_are(job: Job, lot: Lot) {
-  require lot.is_printable(job)
-
-  spec ticket = lot.ticket(job)
-  spec own = job.rolls[job.layers[lot.from].roll].id
-  claim ticket.bundle == lot.bundle + 1
-    and ticket.stack == lot.stack + 1
-    and ticket.part == lot.part + 1
-  claim ticket.first_layer == lot.from + 1 and ticket.last_layer == lot.to
-  claim ticket.roll == job.rolls[lot.roll].id and ticket.shade == job.rolls[lot.roll].shade
-  claim match lot.kind {
-    :to_sew => if lot.remark is some(remark) { ticket.note == remark } else { ticket.note == "" }
-    :held => ticket.note == "HOLD: GARMENT INCOMPLETE"
-    :replacement => says_replaces(ticket.note, ticket.stack, ticket.first_layer, ticket.part, own)
-    :held_replacement =>
-      says_held_replacement(ticket.note, ticket.stack, ticket.first_layer, ticket.part, own)
-  }
-
-  claim lot.kind.is_held == (lot.kind is :held | :held_replacement)
-  claim lot.kind.is_replacement == (lot.kind is :replacement | :held_replacement)
-}
-
-// `trace` finds no clash between any two tickets of a set that keeps these promises.
-pub proof fn tickets_never_clash(job: Job, lots: [Lot], first: Size, second: Size) {
-  require first < second < lots.size and every lot in lots { lot.is_printable(job) }
-  require list_pieces_once(job, lots) and are_bundled(job, lots) and name_their_rolls(job, lots)
-
-  spec a = lots[second].ticket(job)
-  spec b = lots[first].ticket(job)
-  claim not share_a_piece(a, b) and not mix_shades(a, b)
-
-  spec piece = Piece {
-    ..lots[first].first_piece(),
-    layer: max(lots[first].from, lots[second].from),
-  }
-
-  prove times_listed(lots, piece) <= 1
-  prove not (lots[first].has(piece) and lots[second].has(piece))
-  prove every lot in lots {
-    lot.has(lot.first_piece())
-      and lot.covers(lot.first_piece().garment())
-      and job.matches_shade(lot.roll, lot.from)
-  }
-
-  prove if a.bundle == b.bundle { a.shade == b.shade }
-  prove if lots[first].covers(piece.garment()) and lots[second].covers(piece.garment()) {
-    a.bundle == b.bundle
   }
 }

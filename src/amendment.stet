@@ -5,6 +5,7 @@ import ./job { Garment, Job, Piece }
 import ./lot { Lot, kind_of, once_if, times_listed }
 import ./places { Place }
 import ./recuts { Recut, Recuts, are_replacements, is_supplied }
+import ./shared_promises { are_bundled, is_sound_set, list_pieces_once, name_their_rolls }
 import ./ticket { Ticket }
 
 // What becomes of each flawed piece, and of each garment that has anything to ticket.
@@ -371,7 +372,7 @@ fn carry_out(
 pub fn amend(job: Job, in_use: [Lot]) -> Amendment {
   proved require could_be_in_use(job, in_use)
   claim if succeeds {
-    result.is_printable(job) and promises.name_their_rolls(job, result.lots)
+    result.is_printable(job) and name_their_rolls(job, result.lots)
   }
 
   claim if succeeds {
@@ -393,14 +394,14 @@ pub fn amend(job: Job, in_use: [Lot]) -> Amendment {
   claim if succeeds { promises.pass_on_remarks(in_use, result.lots) }
 
   // The audit checks this of the lots in use, and it's true again of the result.
-  spec is_in_order = promises.list_pieces_once(job, in_use) and promises.are_bundled(job, in_use)
-  claim if succeeds and is_in_order { promises.list_pieces_once(job, result.lots) }
-  claim if succeeds and is_in_order { promises.are_bundled(job, result.lots) }
-  claim if succeeds and is_in_order { promises.hold_incomplete_garments(job, result.lots) }
-  claim if succeeds and is_in_order { promises.keep_recuts(in_use, result.lots, result.to_cut) }
-  claim if succeeds and is_in_order { promises.keep_bundles(in_use, result.lots) }
-  claim if succeeds and is_in_order { promises.only_split_bundles(in_use, result.lots) }
-  claim if succeeds and is_in_order { promises.places_are_ticketed(in_use, result) }
+  spec was_sound = is_sound_set(job, in_use)
+  claim if succeeds and was_sound { list_pieces_once(job, result.lots) }
+  claim if succeeds and was_sound { are_bundled(job, result.lots) }
+  claim if succeeds and was_sound { promises.hold_incomplete_garments(job, result.lots) }
+  claim if succeeds and was_sound { promises.keep_recuts(in_use, result.lots, result.to_cut) }
+  claim if succeeds and was_sound { promises.keep_bundles(in_use, result.lots) }
+  claim if succeeds and was_sound { promises.only_split_bundles(in_use, result.lots) }
+  claim if succeeds and was_sound { promises.places_are_ticketed(in_use, result) }
 
   cut = already_cut(job, in_use)
   chosen = recuts.choose_for_amend(job, cut)
@@ -409,7 +410,7 @@ pub fn amend(job: Job, in_use: [Lot]) -> Amendment {
   first_free = first_free_bundle(in_use)
   outcome = Outcome { recuts: chosen, places: places.regroup(was, holds, first_free) }
   amended = carry_out(job, in_use, cut, was, outcome)
-  prove if is_in_order { lemmas.ticket_all(job, amended.lots, amended.outcome) } by {
+  prove if was_sound { lemmas.ticket_all(job, amended.lots, amended.outcome) } by {
     prove every piece: Piece {
       times_listed(amended.lots, piece) == once_if(is_supplied(job, amended.outcome.recuts, piece))
     } by {
@@ -417,16 +418,16 @@ pub fn amend(job: Job, in_use: [Lot]) -> Amendment {
     }
   }
 
-  prove if is_in_order { promises.hold_incomplete_garments(job, amended.lots) } by {
+  prove if was_sound { promises.hold_incomplete_garments(job, amended.lots) } by {
     lemmas.holds_are_true(job, amended.lots, cut, amended.outcome)
   }
 
-  prove if is_in_order { promises.keep_recuts(in_use, amended.lots, amended.to_cut) } by {
+  prove if was_sound { promises.keep_recuts(in_use, amended.lots, amended.to_cut) } by {
     lemmas.recuts_are_kept(job, in_use, amended.lots, amended.to_cut, cut, amended.outcome)
   }
 
-  prove if is_in_order {
-    promises.are_bundled(job, amended.lots)
+  prove if was_sound {
+    are_bundled(job, amended.lots)
       and promises.keep_bundles(in_use, amended.lots)
       and promises.only_split_bundles(in_use, amended.lots)
   } by {
@@ -435,7 +436,7 @@ pub fn amend(job: Job, in_use: [Lot]) -> Amendment {
     )
   }
 
-  prove if is_in_order { promises.places_are_ticketed(in_use, amended) } by {
+  prove if was_sound { promises.places_are_ticketed(in_use, amended) } by {
     lemmas.places_have_tickets(job, in_use, amended)
   }
 

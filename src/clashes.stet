@@ -8,12 +8,12 @@ pub table Clash  | message: Str {
 }
 
 // These say what a clash is. They must not call the code that finds one.
-spec fn lists(ticket: Ticket, layer: Int) -> Bool {
+spec fn has_layer(ticket: Ticket, layer: Int) -> Bool {
   ticket.first_layer <= layer <= ticket.last_layer
 }
 
-spec fn share_a_garment(a: Ticket, b: Ticket) -> Bool {
-  a.stack == b.stack and any layer in a.first_layer..=a.last_layer { lists(b, layer) }
+pub spec fn share_a_garment(a: Ticket, b: Ticket) -> Bool {
+  a.stack == b.stack and any layer in a.first_layer..=a.last_layer { has_layer(b, layer) }
 }
 
 pub spec fn share_a_piece(a: Ticket, b: Ticket) -> Bool {
@@ -69,7 +69,7 @@ fn SeenStack.add_pieces(edit self, ticket: Ticket) -> Bool {
   claim every part: PartNumber {
     every layer: Int {
       @has_piece(part, layer)
-        == ((old self).has_piece(part, layer) or (part == ticket.part and lists(ticket, layer)))
+        == ((old self).has_piece(part, layer) or (part == ticket.part and has_layer(ticket, layer)))
     }
   }
 
@@ -101,7 +101,8 @@ fn SeenStack.add_shade(edit self, ticket: Ticket) -> Bool {
   claim every shade: Name {
     every layer: Int {
       @has_shade(shade, layer)
-        == ((old self).has_shade(shade, layer) or (shade == ticket.shade and lists(ticket, layer)))
+        == ((old self).has_shade(shade, layer)
+          or (shade == ticket.shade and has_layer(ticket, layer)))
     }
   }
 
@@ -142,7 +143,7 @@ pub type Clashes {
     every part: PartNumber {
       every layer: Int {
         (@stacks.get(key) is some(stack) and stack.has_piece(part, layer)) == any each in @added {
-          (each.cut, each.stack) == key and each.part == part and lists(each, layer)
+          (each.cut, each.stack) == key and each.part == part and has_layer(each, layer)
         }
       }
     }
@@ -151,7 +152,7 @@ pub type Clashes {
     every shade: Name {
       every layer: Int {
         (@stacks.get(key) is some(stack) and stack.has_shade(shade, layer)) == any each in @added {
-          (each.cut, each.stack) == key and each.shade == shade and lists(each, layer)
+          (each.cut, each.stack) == key and each.shade == shade and has_layer(each, layer)
         }
       }
     }

@@ -1,18 +1,15 @@
 // What the sewing floor relies on from `print`, stated about the fields of the tickets for any job.
-import ./clashes { mix_shades, share_a_piece }
+import ./clashes { share_a_garment }
 import ./job { Job, Piece }
 import ./lot { Lot, times_listed }
 import ./plan { make_plan }
+import ./shared_promises { is_sound_set, never_clash, tickets_never_clash }
 import ./ticket { Ticket, says_replaces }
 
 spec fn lists(ticket: Ticket, piece: Piece) -> Bool {
   ticket.stack == piece.stack + 1
     and ticket.part == piece.part + 1
     and ticket.first_layer <= piece.layer + 1 <= ticket.last_layer
-}
-
-spec fn share_a_garment(a: Ticket, b: Ticket) -> Bool {
-  a.stack == b.stack and a.first_layer <= b.last_layer and b.first_layer <= a.last_layer
 }
 
 pub proof fn shades_never_mix(job: Job, first: Lot, second: Lot) {
@@ -65,23 +62,12 @@ pub proof fn no_piece_is_lost_or_doubled(job: Job, piece: Piece) {
   claim if job.is_usable(piece) { times_listed(make_plan(job).lots, piece) == 1 }
 }
 
-// So `trace` finds no clash between any two of them.
-pub proof fn tickets_never_clash(job: Job, first: Size, second: Size) {
-  require first < second < make_plan(job).lots.size
-
+// So `trace` finds no clash among the tickets, and `amend` keeps all its promises for them.
+pub proof fn printed_sets_are_sound(job: Job) {
   spec lots = make_plan(job).lots
-  spec a = lots[second].ticket(job)
-  spec b = lots[first].ticket(job)
-  claim not share_a_piece(a, b) and not mix_shades(a, b)
+  claim is_sound_set(job, lots) and never_clash(job, lots)
 
-  shades_never_mix(job, lots[second], lots[first])
-  spec piece = Piece {
-    ..lots[first].first_piece(),
-    layer: max(lots[first].from, lots[second].from),
-  }
-
-  prove times_listed(lots, piece) <= 1
-  prove not (lots[first].has(piece) and lots[second].has(piece))
+  tickets_never_clash(job, lots)
 }
 
 pub proof fn tickets_name_their_rolls(job: Job, lot: Lot, piece: Piece) {
