@@ -5,7 +5,9 @@ import ./job { Garment, Job, Piece }
 import ./lot { Lot, once_if, times_listed }
 import ./places { Place, is_anchored, join_none, move_only_to_unmix, share_a_bundle }
 import ./recuts { Recut, is_supplied }
-import ./shared_promises { are_bundled, are_from_one_roll, list_pieces_once }
+import ./shared_promises {
+  are_bundled, are_from_one_roll, is_sound_set, list_pieces_once, tickets_never_clash,
+}
 
 // Each of these lots' garments has a place, and each place is that of one of its garment's lots.
 pub spec fn are_places_of(lots: [Lot], placed: Map<Garment, Place>) -> Bool {
@@ -32,10 +34,32 @@ pub spec fn are_recuts_of(lots: [Lot], cut: Map<Piece, Recut>) -> Bool {
 }
 
 // The lots are true, and list each usable piece and each replacement once.
-pub spec fn ticket_all(job: Job, lots: [Lot], outcome: Outcome) -> Bool {
+spec fn ticket_all(job: Job, lots: [Lot], outcome: Outcome) -> Bool {
   (every lot in lots { outcome.agrees_with(job, lot) }) and every piece: Piece {
     times_listed(lots, piece) == once_if(is_supplied(job, outcome.recuts, piece))
   }
+}
+
+// Each new recut is listed once, and each other piece that's supplied as often as it was before.
+pub spec fn lists_what_is_supplied(
+  job: Job,
+  before: [Lot],
+  cut: Map<Piece, Recut>,
+  amended: Amendment,
+) -> Bool {
+  (every piece: Piece {
+    times_listed(amended.to_cut, piece)
+      == once_if(amended.outcome.recuts.by_piece.has(piece) and not cut.has(piece))
+  })
+    and every piece: Piece {
+      times_listed(amended.lots, piece)
+        == times_listed(amended.to_cut, piece)
+          + if is_supplied(job, amended.outcome.recuts, piece) {
+            before.count(lot => has_good(job, lot, piece))
+          } else {
+            0
+          }
+    }
 }
 
 spec fn lie_in(lots: [Lot], placed: Map<Garment, Place>) -> Bool {
@@ -122,7 +146,7 @@ proof fn no_bundles_are_joined(
   claim promises.only_split_bundles(before, after)
 }
 
-pub proof fn bundles_are_kept(
+proof fn bundles_are_kept(
   job: Job,
   before: [Lot],
   after: [Lot],
@@ -153,12 +177,7 @@ pub proof fn bundles_are_kept(
   no_bundles_are_joined(before, after, was, outcome.places)
 }
 
-pub proof fn good_pieces_are_listed_once(
-  job: Job,
-  lots: [Lot],
-  cut: Map<Piece, Recut>,
-  piece: Piece,
-) {
+proof fn good_pieces_are_listed_once(job: Job, lots: [Lot], cut: Map<Piece, Recut>, piece: Piece) {
   require could_be_in_use(job, lots) and list_pieces_once(job, lots) and are_recuts_of(lots, cut)
   claim lots.count(lot => has_good(job, lot, piece))
     == once_if(job.is_usable(piece) or cut.has(piece))
@@ -166,7 +185,7 @@ pub proof fn good_pieces_are_listed_once(
   prove lots.count(lot => has_good(job, lot, piece)) <= times_listed(lots, piece) <= 1
 }
 
-pub proof fn holds_are_true(job: Job, lots: [Lot], cut: Map<Piece, Recut>, outcome: Outcome) {
+proof fn holds_are_true(job: Job, lots: [Lot], cut: Map<Piece, Recut>, outcome: Outcome) {
   require outcome.is_sound(job)
     and outcome.recuts.adds_to(job, cut)
     and ticket_all(job, lots, outcome)
@@ -184,7 +203,7 @@ pub proof fn holds_are_true(job: Job, lots: [Lot], cut: Map<Piece, Recut>, outco
   }
 }
 
-pub proof fn recuts_are_kept(
+proof fn recuts_are_kept(
   job: Job,
   before: [Lot],
   after: [Lot],
@@ -205,7 +224,7 @@ pub proof fn recuts_are_kept(
   }
 }
 
-pub proof fn places_have_tickets(job: Job, before: [Lot], amended: Amendment) {
+proof fn places_have_tickets(job: Job, before: [Lot], amended: Amendment) {
   require are_bundled(job, before) and are_places_of(before, amended.was)
   require ticket_all(job, amended.lots, amended.outcome)
   require every garment, _ in amended.outcome.places {
@@ -217,4 +236,46 @@ pub proof fn places_have_tickets(job: Job, before: [Lot], amended: Amendment) {
   claim promises.places_are_ticketed(before, amended)
 
   true_lots_lie_in_their_places(job, amended.lots, amended.outcome)
+}
+
+// The arguments are what `amend`'s steps gave, and the requirements are what those steps claim.
+pub proof fn promises_follow(
+  job: Job,
+  before: [Lot],
+  cut: Map<Piece, Recut>,
+  holds: Map<Garment, Bool>,
+  first_free: Int,
+  amended: Amendment,
+) {
+  spec outcome = amended.outcome
+  spec after = amended.lots
+
+  require could_be_in_use(job, before) and every lot in before { lot.bundle < first_free }
+  require are_recuts_of(before, cut) and outcome.recuts.adds_to(job, cut) and outcome.is_sound(job)
+  require are_places_of(before, amended.was) and join_none(amended.was, outcome.places)
+  require move_only_to_unmix(amended.was, holds, first_free, outcome.places)
+  require every garment, _ in holds {
+    any piece: Piece {
+      piece.garment() == garment and is_supplied(job, outcome.recuts, piece)
+    }
+  }
+
+  require every lot in after { outcome.agrees_with(job, lot) }
+  require lists_what_is_supplied(job, before, cut, amended)
+
+  claim if is_sound_set(job, before) { promises.are_kept_for_a_sound_set(job, before, amended) }
+
+  if is_sound_set(job, before) {
+    prove every piece: Piece {
+      times_listed(after, piece) == once_if(is_supplied(job, outcome.recuts, piece))
+    } by {
+      good_pieces_are_listed_once(job, before, cut, piece)
+    }
+
+    holds_are_true(job, after, cut, outcome)
+    recuts_are_kept(job, before, after, amended.to_cut, cut, outcome)
+    bundles_are_kept(job, before, after, amended.was, holds, first_free, outcome)
+    places_have_tickets(job, before, amended)
+    tickets_never_clash(job, after)
+  }
 }

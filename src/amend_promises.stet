@@ -1,10 +1,36 @@
-// What the sewing floor relies on when tickets are amended. `amend` claims each of these.
+// What the sewing floor relies on when tickets are amended. `amend` claims the first two of these,
+// which list the others.
 import ./amendment { Amendment, amend, could_be_in_use }
 import ./job { Garment, Job, Piece }
 import ./lot { Lot, times_listed }
 import ./notices { call_out, for_amend, give_remark }
 import ./recuts { Recuts }
-import ./shared_promises { is_sound_set }
+import ./shared_promises { is_sound_set, name_their_rolls, never_clash }
+
+pub spec fn are_kept_for_any_set(job: Job, before: [Lot], amended: Amendment) -> Bool {
+  name_their_rolls(job, amended.lots)
+    and are_within_spare(job, amended.lots, amended.outcome.recuts)
+    and keep_or_pull(job, before, amended)
+    and pass_on_remarks(before, amended.lots)
+}
+
+// The amended set is sound too, so these hold however often it's amended.
+pub spec fn are_kept_for_a_sound_set(job: Job, before: [Lot], amended: Amendment) -> Bool {
+  is_sound_set(job, amended.lots)
+    and never_clash(job, amended.lots)
+    and hold_incomplete_garments(job, amended.lots)
+    and keep_recuts(before, amended.lots, amended.to_cut)
+    and keep_bundles(before, amended.lots)
+    and only_split_bundles(before, amended.lots)
+    and places_are_ticketed(before, amended)
+}
+
+// A lot that's still true stays as it is, and any that doesn't stay is pulled.
+spec fn keep_or_pull(job: Job, before: [Lot], amended: Amendment) -> Bool {
+  every lot in before {
+    amended.lots.has(lot) or (amended.pulled.has(lot) and not amended.outcome.agrees_with(job, lot))
+  }
+}
 
 // A ticket is held just when some part of its garment is on no ticket.
 pub spec fn hold_incomplete_garments(job: Job, lots: [Lot]) -> Bool {
@@ -20,7 +46,7 @@ pub spec fn hold_incomplete_garments(job: Job, lots: [Lot]) -> Bool {
 }
 
 // Each replacement, old or new, is counted against its roll, and no roll has too little.
-pub spec fn are_within_spare(job: Job, lots: [Lot], counted: Recuts) -> Bool {
+spec fn are_within_spare(job: Job, lots: [Lot], counted: Recuts) -> Bool {
   counted.is_within_spare(job) and every lot in lots {
     if lot.kind.is_replacement {
       counted.by_piece.get(lot.first_piece()) is some(recut)

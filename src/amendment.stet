@@ -5,7 +5,7 @@ import ./job { Garment, Job, Piece }
 import ./lot { Lot, kind_of, once_if, times_listed }
 import ./places { Place }
 import ./recuts { Recut, Recuts, are_replacements, is_supplied }
-import ./shared_promises { are_bundled, is_sound_set, list_pieces_once, name_their_rolls }
+import ./shared_promises { is_sound_set }
 import ./ticket { Ticket }
 
 // What becomes of each flawed piece, and of each garment that has anything to ticket.
@@ -313,20 +313,7 @@ fn carry_out(
   }
 
   claim promises.pass_on_remarks(in_use, result.lots)
-  claim every piece: Piece {
-    times_listed(result.to_cut, piece)
-      == once_if(result.outcome.recuts.by_piece.has(piece) and not cut.has(piece))
-  }
-
-  claim every piece: Piece {
-    times_listed(result.lots, piece)
-      == times_listed(result.to_cut, piece)
-        + if is_supplied(job, result.outcome.recuts, piece) {
-          in_use.count(lot => has_good(job, lot, piece))
-        } else {
-          0
-        }
-  }
+  claim lemmas.lists_what_is_supplied(job, in_use, cut, result)
 
   to_cut = in_ticket_order(outcome.new_replacements(job, cut))
   var kept = List<Lot>(), pulled = List<Lot>(), issued = copy to_cut
@@ -368,40 +355,14 @@ fn carry_out(
   }
 }
 
-// The lots in use have to have passed the audit, apart from what further flaws and cloth explain.
+// The lots in use have to have passed the audit for `amend`, which checks that they're a sound set.
 pub fn amend(job: Job, in_use: [Lot]) -> Amendment {
   proved require could_be_in_use(job, in_use)
-  claim if succeeds {
-    result.is_printable(job) and name_their_rolls(job, result.lots)
+  claim if succeeds { result.is_printable(job) }
+  claim if succeeds { promises.are_kept_for_any_set(job, in_use, result) }
+  claim if succeeds and is_sound_set(job, in_use) {
+    promises.are_kept_for_a_sound_set(job, in_use, result)
   }
-
-  claim if succeeds {
-    promises.are_within_spare(job, result.lots, result.outcome.recuts)
-  }
-
-  // A lot that's still true stays as it is.
-  claim if succeeds {
-    every lot in in_use {
-      if result.outcome.agrees_with(job, lot) { result.lots.has(lot) }
-    }
-  }
-
-  // Any other is pulled, and its remark passes to its good pieces.
-  claim if succeeds {
-    every lot in in_use { result.lots.has(lot) or result.pulled.has(lot) }
-  }
-
-  claim if succeeds { promises.pass_on_remarks(in_use, result.lots) }
-
-  // The audit checks this of the lots in use, and it's true again of the result.
-  spec was_sound = is_sound_set(job, in_use)
-  claim if succeeds and was_sound { list_pieces_once(job, result.lots) }
-  claim if succeeds and was_sound { are_bundled(job, result.lots) }
-  claim if succeeds and was_sound { promises.hold_incomplete_garments(job, result.lots) }
-  claim if succeeds and was_sound { promises.keep_recuts(in_use, result.lots, result.to_cut) }
-  claim if succeeds and was_sound { promises.keep_bundles(in_use, result.lots) }
-  claim if succeeds and was_sound { promises.only_split_bundles(in_use, result.lots) }
-  claim if succeeds and was_sound { promises.places_are_ticketed(in_use, result) }
 
   cut = already_cut(job, in_use)
   chosen = recuts.choose_for_amend(job, cut)
@@ -410,35 +371,7 @@ pub fn amend(job: Job, in_use: [Lot]) -> Amendment {
   first_free = first_free_bundle(in_use)
   outcome = Outcome { recuts: chosen, places: places.regroup(was, holds, first_free) }
   amended = carry_out(job, in_use, cut, was, outcome)
-  prove if was_sound { lemmas.ticket_all(job, amended.lots, amended.outcome) } by {
-    prove every piece: Piece {
-      times_listed(amended.lots, piece) == once_if(is_supplied(job, amended.outcome.recuts, piece))
-    } by {
-      lemmas.good_pieces_are_listed_once(job, in_use, cut, piece)
-    }
-  }
 
-  prove if was_sound { promises.hold_incomplete_garments(job, amended.lots) } by {
-    lemmas.holds_are_true(job, amended.lots, cut, amended.outcome)
-  }
-
-  prove if was_sound { promises.keep_recuts(in_use, amended.lots, amended.to_cut) } by {
-    lemmas.recuts_are_kept(job, in_use, amended.lots, amended.to_cut, cut, amended.outcome)
-  }
-
-  prove if was_sound {
-    are_bundled(job, amended.lots)
-      and promises.keep_bundles(in_use, amended.lots)
-      and promises.only_split_bundles(in_use, amended.lots)
-  } by {
-    lemmas.bundles_are_kept(
-      job, in_use, amended.lots, amended.was, holds, first_free, amended.outcome,
-    )
-  }
-
-  prove if was_sound { promises.places_are_ticketed(in_use, amended) } by {
-    lemmas.places_have_tickets(job, in_use, amended)
-  }
-
+  proof lemmas.promises_follow(job, in_use, cut, holds, first_free, amended)
   amended
 }
