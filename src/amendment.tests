@@ -1,6 +1,6 @@
 import random
 import ./amend_model { tickets_from_amend, covers, departures, has_remark, is_replacement, pulls }
-import ./audit { Audit }
+import ./audit { Audit, Purpose }
 import ./clashes { Clashes }
 import ./job { Flaw, Millimeters, Part }
 import ./judge
@@ -106,8 +106,8 @@ test "a remark stays on a ticket that's still true, and passes from one that's p
     == ["1 FRONT 1-1 R1 REPLACES 01-001-01 OF R1", "1 FRONT 2-4 R1 RUSH", "1 BACK 1-4 R1 RUSH"]
 }
 
-fn problems_in(job: Job, tickets: [Ticket], allows_changes: Bool) -> List<Text> {
-  var audit = Audit.new(job, allows_changes)
+fn problems_in(job: Job, tickets: [Ticket], purpose: Purpose) -> List<Text> {
+  var audit = Audit.new(job, purpose)
   for ticket in tickets { audit.add(ticket) }
   audit.finish()
 }
@@ -133,13 +133,12 @@ fn check_no_harm(before: [Ticket], after: [Ticket]) {
 
 // Amends the tickets, checks the result in every way, and returns it.
 fn checked_amendment(job: Job, tickets: [Ticket]) -> List<Ticket> {
-  expect problems_in(job, tickets, allows_changes: true) == []
-  expect problems_in(job, tickets, allows_changes: false).is_empty()
-    == judge.keep_the_rules(job, tickets)
+  expect problems_in(job, tickets, :amend) == []
+  expect problems_in(job, tickets, :trace).is_empty() == judge.keep_the_rules(job, tickets)
   amended = amend(job, tickets.map(each => lot_on(each, job) else panic("it passed the audit")))
   after = amended.lots.map(lot => lot.ticket(job))
   expect after == tickets_from_amend(job, tickets)
-  expect problems_in(job, after, allows_changes: false) == [] and judge.keep_the_rules(job, after)
+  expect problems_in(job, after, :trace) == [] and judge.keep_the_rules(job, after)
   check_no_harm(tickets, after)
   var seen = Clashes.new()
   for ticket in after { expect seen.add(ticket) is none }

@@ -4,6 +4,13 @@ import ./job { Garment, Job, Millimeters, Piece }
 import ./recuts { Recuts }
 import ./ticket { BundleNumber, Ticket, held_replacement_note, replacement_note }
 
+// The command that an audit is for. `amend` is given a job that may have more flaws and cloth than
+// the tickets were made for, and puts right what those explain.
+pub table Purpose | reports_flawed_pieces: Bool | reports_unused_cloth: Bool {
+  trace           | true                        | true
+  amend           | false                       | false
+}
+
 // What all the garments in a bundle have in common.
 data BundleKind { stack: Size, roll: Size, is_held: Bool }
 data SeenBundle { kind: BundleKind, garments: Int = 0 }
@@ -11,8 +18,8 @@ data SeenGarment { bundle: BundleNumber, is_held: Bool, parts: Set<Size> = Set()
 
 pub type Audit {
   job: read Job,
-  planned: Recuts,       // This only suggests how a garment could have been completed.
-  allows_changes: Bool,  // The job may have more flaws and cloth than the tickets were made for.
+  purpose: Purpose,
+  planned: Recuts,  // This only suggests how a garment could have been completed.
   cloth_left: List<Millimeters>,
   bundles: Map<BundleNumber, SeenBundle> = Map(),
   garments: Map<Garment, SeenGarment> = Map(),
@@ -21,11 +28,11 @@ pub type Audit {
 }
   claim @cloth_left.size == @job.rolls.size and @planned.is_from_scratch(@job)
 
-pub fn Audit.new(job: Job, allows_changes: Bool = false) -> Audit {
+pub fn Audit.new(job: Job, purpose: Purpose) -> Audit {
   Audit {
     job,
+    purpose,
     planned: recuts.choose_for_print(job),
-    allows_changes,
     cloth_left: job.rolls.map(roll => roll.spare),
   }
 }
@@ -57,7 +64,10 @@ fn Audit.check_source(edit self, ticket: Ticket, piece: Piece, roll: Size) {
 
   if not ticket.is_replacement() {
     if ticket.roll != own.id { @complain(ticket, "{piece.id()} was cut from {own.id}") }
-    if not @allows_changes and @job.is_flawed(piece) { @complain(ticket, "{piece.id()} is flawed") }
+    if @purpose.reports_flawed_pieces and @job.is_flawed(piece) {
+      @complain(ticket, "{piece.id()} is flawed")
+    }
+
     return
   }
 
@@ -150,43 +160,57 @@ fn Audit.could_recut_as_planned(self, garment: Garment) -> Bool {
   @planned.follow(@lacking(garment), edit left) is not none
 }
 
-fn Audit.check_garment(edit self, garment: Garment) {
+// A garment's pieces that have no ticket. A usable one is lost, and a flawed one needs a recut.
+data Gaps { lost: List<Piece> = [], needs_recut: Bool = false }
+
+fn Audit.gaps_in(self, garment: Garment) -> Gaps {
   proved require @job.has_garment(garment)
+  claim every piece in result.lost { @job.has_piece(piece) }
 
   seen = @garments.get(garment)
-  var lacks_replacement = false
+  var gaps = Gaps {}
   for part in 0..@job.stacks[garment.stack].parts.size {
     if seen is some(found) and found.parts.has(part) { continue }
     piece = garment.piece(part)
-    if @job.is_flawed(piece) {
-      lacks_replacement = true
-    } else {
-      @problems.push("{piece.id()} is on no ticket")
-    }
+    if @job.is_flawed(piece) { gaps.needs_recut = true } else { gaps.lost.push(piece) }
   }
 
-  if lacks_replacement
-      and not @allows_changes
-      and (@could_recut_from_one_roll(garment) or @could_recut_as_planned(garment)) {
-    place = "stack {garment.stack + 1}, layer {garment.layer + 1}"
+  gaps
+}
 
+// The garment needs a recut. If it isn't even held, `check_hold` reports that instead.
+fn Audit.check_for_unused_cloth(edit self, garment: Garment) {
+  proved require @job.has_garment(garment)
+
+  if not @could_recut_from_one_roll(garment) and not @could_recut_as_planned(garment) { return }
+  place = "stack {garment.stack + 1}, layer {garment.layer + 1}"
+  match @garments.get(garment)?.is_held {
     // A garment that's flawed all over has no tickets but its replacements, which may be lost.
-    if seen is none {
-      @problems.push("{place} has no replacements, though there is cloth for them")
-    } else if seen?.is_held == true {
-      @problems.push("{place} is held, though there is cloth to complete it")
-    }
+    none => @problems.push("{place} has no replacements, though there is cloth for them")
+    some(true) => @problems.push("{place} is held, though there is cloth to complete it")
+    some(false) => {}
+  }
+}
+
+fn Audit.check_hold(edit self, garment: Garment, needs_recut: Bool) {
+  seen = @garments.get(garment) else return
+  if seen.is_held == needs_recut { return }
+  problem = if seen.is_held {
+    "is held, but needs no recut"
+  } else {
+    "needs a recut, but isn't held"
   }
 
-  if seen is some(found) and found.is_held != lacks_replacement {
-    problem = if found.is_held {
-      "is held, but needs no recut"
-    } else {
-      "needs a recut, but isn't held"
-    }
+  @problems.push("bundle {seen.bundle}: the garment in layer {garment.layer + 1} {problem}")
+}
 
-    @problems.push("bundle {found.bundle}: the garment in layer {garment.layer + 1} {problem}")
-  }
+fn Audit.check_garment(edit self, garment: Garment) {
+  proved require @job.has_garment(garment)
+
+  gaps = @gaps_in(garment)
+  for piece in gaps.lost { @problems.push("{piece.id()} is on no ticket") }
+  if gaps.needs_recut and @purpose.reports_unused_cloth { @check_for_unused_cloth(garment) }
+  @check_hold(garment, gaps.needs_recut)
 }
 
 // Returns a line for each problem, including what no ticket covered.

@@ -15,7 +15,7 @@ fn problems_after(change: fn(edit List<Ticket>)) -> List<Text> { problems_in(sam
 fn problems_in(job: Job, change: fn(edit List<Ticket>)) -> List<Text> {
   var tickets = make_plan(job).lots.map(lot => lot.ticket(job))
   change(edit tickets)
-  var audit = Audit.new(job)
+  var audit = Audit.new(job, :trace)
   for ticket in tickets { audit.add(ticket) }
   audit.finish()
 }
@@ -192,7 +192,7 @@ test "a flawed piece that's still on a ticket is one that its garment lacks" {
 // Print's tickets pass the audit, and don't once any are lost. This asks no judge, since one that's
 // written from the audit's rules would share their mistakes.
 fn check_loss(job: Job, is_lost: fn(Size) -> Bool) {
-  var audit = Audit.new(job), is_whole = true
+  var audit = Audit.new(job, :trace), is_whole = true
   for at, lot in make_plan(job).lots {
     if is_lost(at) { is_whole = false } else { audit.add(lot.ticket(job)) }
   }
@@ -307,7 +307,7 @@ test "the audit is content just when a plain judge is" (sketch: Sketch, mishaps:
     }
   }
 
-  var audit = Audit.new(job)
+  var audit = Audit.new(job, :trace)
   for ticket in tickets { audit.add(ticket) }
   expect audit.finish().is_empty() == judge.keep_the_rules(job, tickets)
 }
@@ -321,7 +321,7 @@ fn unexplained(
   var tickets = make_plan(sample()).lots.map(lot => lot.ticket(sample()))
   change(edit tickets)
   job = job_of([0, 0, 0, 2], 2, flawed, spare)
-  var audit = Audit.new(job, allows_changes: true)
+  var audit = Audit.new(job, :amend)
   for ticket in tickets { audit.add(ticket) }
   audit.finish()
 }

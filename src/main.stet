@@ -153,7 +153,7 @@ fn trace_tickets(file: cli.FileOrDash) {
 }
 
 fn audit_tickets(file: cli.FileOrDash, job: Job) {
-  var traced = Trace.new(), audited = Audit.new(job)
+  var traced = Trace.new(), audited = Audit.new(job, :trace)
   read_tickets(file, ticket => {
     traced.add(ticket)
     audited.add(ticket)
@@ -181,7 +181,7 @@ fn load_in_use(file: cli.FileOrDash, job: Job) -> List<Lot> {
     any Audit.finish(_) returned problems { problems.is_empty() }
   }
 
-  var in_use = List<Lot>(), audited = Audit.new(job, allows_changes: true)
+  var in_use = List<Lot>(), audited = Audit.new(job, :amend)
   read_tickets(file, ticket => {
     audited.add(ticket)
     if not audited.has_problems() {

@@ -72,7 +72,7 @@ test "any job's tickets read back, and pass the audit" (
   lots = make_plan(job).lots
   printout.check_read_back(job, lots)
 
-  var audit = Audit.new(job)
+  var audit = Audit.new(job, :trace)
   for lot in lots { audit.add(lot.ticket(job)) }
   expect audit.finish() == []
 }
