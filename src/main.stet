@@ -48,6 +48,18 @@ table Trouble  | exit_code: u8 {
 
 type Failure { trouble: Trouble, message: Text }
 
+// A check on a set of tickets, and what it says when it passes or fails.
+table Check   | if_passed: Str                     | if_failed: Str {
+  for_clashes | ""                                 | "some tickets clash with earlier ones"
+  against_job | "the tickets agree with the job\n" | "the tickets don't agree with the job"
+}
+
+fn Check.fail_on(self, problems: [Text]) {
+  if not problems.is_empty() { fail Failure { trouble: :failed_check, message: @if_failed } }
+}
+
+fn problem_line(problem: Str) -> Text { "problem: {problem}" }
+
 fn load_job(file: cli.File) -> Job {
   claim if succeeds {
     any io.read(path, _) returned source {
@@ -134,22 +146,29 @@ fn no_tickets(file: cli.FileOrDash) -> Failure {
   Failure { trouble: :bad_input, message: "{file.text()}: line 1: there are no tickets" }
 }
 
+fn report_trace(traced: Trace, check: Check, problems: [Text]) {
+  output(add => {
+    add(traced.report())
+    for problem in problems {
+      add(problem_line(problem))
+      add("\n")
+    }
+
+    if problems.is_empty() { add(check.if_passed) }
+  })
+
+  check.fail_on(problems)
+}
+
 fn trace_tickets(file: cli.FileOrDash) {
-  var traced = Trace.new(), seen = Clashes.new(), problems = ""
+  var traced = Trace.new(), seen = Clashes.new(), problems = List<Text>()
   read_tickets(file, ticket => {
     traced.add(ticket)
-    if seen.add(ticket) is some(clash) { problems.add("problem: {clash.describe(ticket)}\n") }
+    if seen.add(ticket) is some(clash) { problems.push(clash.describe(ticket)) }
   })
 
   if traced.is_empty() { fail no_tickets(file) }
-  output(add => {
-    add(traced.report())
-    add(problems)
-  })
-
-  if not problems.is_empty() {
-    fail Failure { trouble: :failed_check, message: "some tickets clash with earlier ones" }
-  }
+  report_trace(traced, :for_clashes, problems)
 }
 
 fn audit_tickets(file: cli.FileOrDash, job: Job) {
@@ -161,17 +180,7 @@ fn audit_tickets(file: cli.FileOrDash, job: Job) {
 
   // A job has no tickets if all its pieces are flawed, and none can be recut.
   if traced.is_empty() and not plan.make_plan(job).lots.is_empty() { fail no_tickets(file) }
-
-  problems = audited.finish()
-  output(add => {
-    add(traced.report())
-    for problem in problems { add("problem: {problem}\n") }
-    if problems.is_empty() { add("the tickets agree with the job\n") }
-  })
-
-  if not problems.is_empty() {
-    fail Failure { trouble: :failed_check, message: "the tickets don't agree with the job" }
-  }
+  report_trace(traced, :against_job, audited.finish())
 }
 
 // Refuses tickets that differ from the job by more than further flaws and cloth explain.
@@ -191,11 +200,8 @@ fn load_in_use(file: cli.FileOrDash, job: Job) -> List<Lot> {
   })
 
   problems = audited.finish()
-  if not problems.is_empty() {
-    tell_cutter(problems.map(problem => "problem: {problem}"))
-    fail Failure { trouble: :failed_check, message: "the tickets don't agree with the job" }
-  }
-
+  tell_cutter(problems.map(problem_line))
+  Check.against_job.fail_on(problems)
   in_use
 }
 
