@@ -1,7 +1,5 @@
 """The Python side of old_writer.stet. It only converts values for the older module."""
 
-from itertools import islice
-
 import ticket_writer
 from stet import Damaged, Ticket
 
@@ -23,5 +21,5 @@ class OldPrinter:
     def start(job):
         return OldPrinter(ticket_writer.print_job(**job._asdict()))
 
-    def next(self, count):
-        return "".join(islice(self.tickets, count)).encode("ascii")
+    def next(self):
+        return next(self.tickets, "").encode("ascii")

@@ -22,6 +22,6 @@ pub port OldWriter {
   parse(text: [u8]) readonly -> List<Ticket> fails Damaged
   OldPrinter.start(job: SimpleJob) -> OldPrinter
 
-  // Returns the text of the next `count` tickets, or of as many as are left.
-  OldPrinter.next(edit self, count: Int) -> List<u8>
+  // Returns the text of the next ticket, which is empty if there are no more.
+  OldPrinter.next(edit self) -> List<u8>
 }

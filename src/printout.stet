@@ -91,7 +91,7 @@ pub fn compare(job: Job, lots: [Lot]) -> Difference? {
   for index in 0..=lots.size {
     // The last turn checks that the old printer has nothing more.
     new_text = if lots.get(index) is some(lot) { lot.ticket(job).printed() } else { "" }
-    old_bytes = printer.next(1)
+    old_bytes = printer.next()
     if old_bytes != new_text.bytes {
       return Difference { ticket: index + 1, old_text: old_bytes.utf8_lossy(), new_text }
     }
