@@ -1,4 +1,5 @@
-// A slow, plain amender, written from the ticket's words. It must not call the code that it checks.
+// A slow, plain amender, written from README.md and the rules for amending in NOTES.md. It must not
+// call the code that it checks.
 import ./job { Job }
 import ./print_model {
   tickets_from_print, held_replacing, hold, is_bad, layers_on, length, replacing, sources,

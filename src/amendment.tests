@@ -1,13 +1,13 @@
 import random
-import ./amend_model { tickets_from_amend, covers, departures, has_remark, is_replacement, pulls }
+import ./amend_model { tickets_from_amend, departures, has_remark, is_replacement, pulls }
 import ./audit { Audit, Purpose }
 import ./clashes { Clashes }
 import ./job { Flaw, Millimeters, Part }
-import ./judge
-import ./print_model { Sketch }
+import ./judge { share_a_garment }
 import ./notices
 import ./plan { make_plan }
-import ./samples { awkward_job, back, front, job_of }
+import ./print_model
+import ./samples { Sketch, awkward_job, back, front, job_of }
 
 test "any job's tickets are read back as its lots" (sketch: Sketch) {
   job = sketch.job()
@@ -112,10 +112,6 @@ fn problems_in(job: Job, tickets: [Ticket], purpose: Purpose) -> List<Text> {
   audit.finish()
 }
 
-fn share_a_garment(a: Ticket, b: Ticket) -> Bool {
-  covers(a, b.stack, max(a.first_layer, b.first_layer)) and a.first_layer <= b.last_layer
-}
-
 // This goes by what would hurt on the floor, and not by the rules that the plain amender follows.
 fn check_no_harm(before: [Ticket], after: [Ticket]) {
   for was in before {
@@ -191,7 +187,7 @@ fn move_on(edit job: Job, edit tickets: List<Ticket>, edit rng: random.Rng) {
 // The first set may have been printed before bundles were evened out.
 fn check_history(take job: Job, seed: Int, is_older_set: Bool) {
   var rng = random.new(seed)
-  print_model.name_parts_alike(edit job, edit rng)
+  samples.name_parts_alike(edit job, edit rng)
   var tickets = if is_older_set {
     print_model.uneven_tickets(job)
   } else {

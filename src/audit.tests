@@ -1,8 +1,8 @@
-import ./job { Flaw, Part }
+import ./job { Part }
 import ./judge
-import ./print_model { Sketch }
+import ./print_model
 import ./plan { make_plan }
-import ./samples { back, front, job_of }
+import ./samples { Sketch, awkward_job, back, front, job_of }
 import ./ticket { hold_note }
 
 // The first stack's tickets are, by index:
@@ -217,17 +217,7 @@ test "lost tickets are found however the cloth is divided between two rolls" {
 // The lower garment is held, and the upper one then takes 3 mm of R1. If rolls were chosen again
 // after that, the lower one would fit.
 test "print's own hold passes, even if less cloth would have led to a better choice" {
-  var job = job_of([0, 0], 2, [], [7, 9, 7])
-  job.rolls[2].shade = "A"
-  lengths: List<Size> = [5, 7, 4, 4, 3]
-  job.stacks[0].parts = List.filled_by(5, at => Part {
-    name: "P{at}",
-    along: (0, lengths[at]),
-    across: (at * 10, at * 10 + 5),
-  })
-
-  job.layers[0].flaws.push(Flaw { along: (0, 0), across: (0, 35) })
-  job.layers[1].flaws.push(Flaw { along: (0, 0), across: (40, 45) })
+  job = awkward_job(lower: [0, 1, 2, 3], upper: [4], last_spare: 0)
   expect make_plan(job).bundles[0].is_held
   expect problems_in(job, _ => {}).is_empty()
 }

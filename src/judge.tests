@@ -1,4 +1,5 @@
-// A slow, plain judge of tickets, written from NOTES.md. It must not call the code that it checks.
+// A slow, plain judge of tickets, written from README.md and NOTES.md. It must not call the code
+// that it checks.
 import ./job { Job }
 import ./print_model {
   tickets_from_print, held_replacing, hold, is_bad, layers_on, length, replacing,
@@ -100,7 +101,7 @@ pub fn keep_the_rules(job: Job, tickets: [Ticket]) -> Bool {
   true
 }
 
-fn share_a_garment(a: Ticket, b: Ticket) -> Bool {
+pub fn share_a_garment(a: Ticket, b: Ticket) -> Bool {
   a.stack == b.stack and a.first_layer <= b.last_layer and b.first_layer <= a.last_layer
 }
 

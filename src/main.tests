@@ -4,8 +4,9 @@ import random
 import server/scenarios { CommandResult, run_command, start_command, write_file }
 import ./job { Flaw, Layer, Millimeters, Part, Roll, Stack }
 import ./judge
-import ./print_model { Sketch }
 import ./old_writer { Damaged, OldPrinter, OldWriter }
+import ./print_model
+import ./samples { Sketch }
 
 const shirts_job: Str = embed "../examples/shirts.json"
 const simple_job: Str = embed "../examples/simple.json"

@@ -1,9 +1,9 @@
 import random
 import ./amendment { amend }
 import ./job { Flaw, Layer }
-import ./print_model { Sketch }
+import ./print_model
 import ./plan { make_plan }
-import ./samples { back, front, job_of }
+import ./samples { Sketch, back, front, job_of }
 import ./ticket { Ticket }
 
 test "a hold doesn't blame the shade when its rolls have the cloth between them" {
@@ -135,7 +135,7 @@ test "an amendment's notices are pulls, moves, recuts, holds and stray flaws, in
 
 test "no notice to pull a ticket fits another as well" (sketch: Sketch, seed: Int) {
   var job = sketch.job(), rng = random.new(seed)
-  print_model.name_parts_alike(edit job, edit rng)
+  samples.name_parts_alike(edit job, edit rng)
   pulls = make_plan(job).lots.map(lot => pull_notice(job, lot))
   expect pulls.filter(notice => pulls.count(each => each == notice) > 1) == []
 }

@@ -1,8 +1,8 @@
 import ./audit { Audit }
 import ./job { Flaw }
-import ./print_model { Sketch }
+import ./print_model
 import ./printout
-import ./samples { back, front, job_of }
+import ./samples { Sketch, back, front, job_of }
 
 // Returns a line for each ticket of the first stack.
 fn tickets_of(job: Job) -> List<Text> {
@@ -36,7 +36,9 @@ test "a replacement keeps its place in the bundle, and names both rolls and the 
   ]
 }
 
-// These ranges are small, so that flaws meet pieces and the spare cloth often runs out.
+// A `Sketch` has to stay small for the plain planner: 8 layers at most, with 2 flaws in each. This
+// test needs no planner, so it draws marks instead. They give taller lays and larger bundles, with
+// any number of flaws on the full-size marker. The ranges still let the spare cloth often run out.
 type RollIndex = Int where 0 <= it <= 2
 type Layers = List<RollIndex> where 1 <= it.size <= 12
 type SmallBundle = Int where 1 <= it <= 5

@@ -1,4 +1,6 @@
-// Jobs for the tests of several modules.
+// The jobs that tests use. `job_of` makes one by hand, and a test that takes a `Sketch` is given
+// generated ones.
+import random
 import ./job { BundleSize, Flaw, Job, Layer, Millimeters, Part, Piece, Roll, Stack }
 
 // A front is 700 mm long, and a back 500 mm.
@@ -64,4 +66,61 @@ pub fn awkward_job(lower: [Size], upper: [Size], last_spare: Millimeters) -> Job
   }
 
   job
+}
+
+// The table is a small grid, so that flaws meet the edges of parts and spare cloth often runs out.
+type Start = Int where 0 <= it <= 4
+type Extent = Int where 0 <= it <= 2
+type RollIndex = Int where 0 <= it <= 3
+type SmallBundle = Int where 1 <= it <= 4
+type Spare = Int where 0 <= it <= 7
+
+data Patch { along: Start, length: Extent, across: Start, width: Extent }
+type FewFlaws = List<Patch> where it.size <= 2
+type FewParts = List<Patch> where 1 <= it.size <= 3
+type FewStacks = List<FewParts> where 1 <= it.size <= 3
+type FewLayers = List<(RollIndex, FewFlaws)> where 1 <= it.size <= 8
+
+pub data Sketch {
+  bundle_size: SmallBundle,
+  spare: [Spare; 4],
+  layers: FewLayers,
+  stacks: FewStacks,
+}
+
+// Three rolls are in shade A, and the second roll is in shade a, which is another one.
+pub fn Sketch.job(self) -> Job {
+  Job {
+    cut: "C1",
+    style: "TEE",
+    bundle_size: @bundle_size,
+    rolls: List.filled_by(4, at => Roll {
+      id: "R{at}",
+      shade: if at == 1 { "a" } else { "A" },
+      spare: @spare[at],
+    }),
+    layers: @layers.map(((roll, flaws)) => Layer { roll, flaws: flaws.map(patch => patch.flaw()) }),
+    stacks: List.filled_by(@stacks.size, stack => Stack {
+      size: "S{stack}",
+      parts: List.filled_by(
+        @stacks[stack].size,
+        part => @stacks[stack][part].part("P{stack}{part}"),
+      ),
+    }),
+  }
+}
+
+// Parts then often share a name, both within a stack and across stacks.
+pub fn name_parts_alike(edit job: Job, edit rng: random.Rng) {
+  for edit stack in job.stacks {
+    for edit part in stack.parts { part.name = ["CUFF", "cuff", "CUFF 2"][rng.below(3)] }
+  }
+}
+
+fn Patch.flaw(self) -> Flaw {
+  Flaw { along: (@along, @along + @length), across: (@across, @across + @width) }
+}
+
+fn Patch.part(self, name: Str) -> Part {
+  Part { name, along: (@along, @along + @length + 1), across: (@across, @across + @width + 1) }
 }
