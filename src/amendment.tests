@@ -1,7 +1,7 @@
 import random
-import ./amend_model { tickets_from_amend, departures, has_remark, is_replacement, pulls }
-import ./audit { Audit, Purpose }
+import ./amend_model { departures, has_remark, is_replacement, pulls, tickets_from_amend }
 import ./clashes { Clashes }
+import ./helpers { first_stack_summary, planned_tickets, problems_in, tickets_of }
 import ./job { Flaw, Millimeters, Part }
 import ./judge { share_a_garment }
 import ./notices
@@ -14,17 +14,15 @@ test "any job's tickets are read back as its lots" (sketch: Sketch) {
   for lot in make_plan(job).lots { expect lot_on(lot.ticket(job), job) == lot }
 }
 
-fn first_ticket(job: Job) -> Ticket { make_plan(job).lots[0].ticket(job) }
-
 test "a ticket's lot keeps a remark, and a held replacement's note" {
   job = job_of([0], 5, [front(1)], [700, 0, 0])
-  ticket = Ticket { ..first_ticket(job), note: each("RUSH", "HOLD REPL 01-001-01 OF R1") }
+  ticket = Ticket { ..planned_tickets(job)[0], note: each("RUSH", "HOLD REPL 01-001-01 OF R1") }
   expect lot_on(ticket, job)?.ticket(job) == ticket
 }
 
 test "a ticket that this job couldn't have has no lot" {
   job = job_of([0], 5)
-  var ticket = first_ticket(job)
+  var ticket = copy planned_tickets(job)[0]
   match each(0..7) {
     0 => ticket.stack = 3
     1 => ticket.part = 3
@@ -38,16 +36,6 @@ test "a ticket that this job couldn't have has no lot" {
   expect lot_on(ticket, job) is none
 }
 
-// Returns a line for each lot of the first stack.
-fn lines_of(job: Job, lots: [Lot]) -> List<Text> {
-  lots.filter(lot => lot.stack == 0).map(lot => {
-    each = lot.ticket(job)
-    line =
-      "{each.bundle} {each.part_name} {each.first_layer}-{each.last_layer} {each.roll} {each.note}"
-    copy line.trim()
-  })
-}
-
 // Four layers from R1. If they're flawless, the first stack is bundle 1 and the second bundle 2.
 fn lay(flawed: [Piece], spare: [Millimeters; 3] = [0, 0, 0]) -> Job {
   job_of([0, 0, 0, 0], 4, flawed, spare)
@@ -57,22 +45,22 @@ test "a new flaw pulls only its own ticket, if there's cloth" {
   job = lay([front(2)], [0, 700, 0])
   amended = amend(job, make_plan(lay([])).lots)
   issued: List<Text> = [
-    "1 FRONT 1-1 R1",
-    "1 FRONT 2-2 R2 REPLACES 01-002-01 OF R1",
-    "1 FRONT 3-4 R1",
+    "1 FRONT 1-1 R1 A",
+    "1 FRONT 2-2 R2 A REPLACES 01-002-01 OF R1",
+    "1 FRONT 3-4 R1 A",
   ]
-  expect lines_of(job, amended.pulled) == ["1 FRONT 1-4 R1"]
-  expect lines_of(job, amended.issued) == issued
-  expect lines_of(job, amended.lots) == issued + ["1 BACK 1-4 R1"]
+  expect first_stack_summary(job, amended.pulled) == ["1 FRONT 1-4 R1 A"]
+  expect first_stack_summary(job, amended.issued) == issued
+  expect first_stack_summary(job, amended.lots) == issued + ["1 BACK 1-4 R1 A"]
 }
 
 test "newly held garments move together, and leave gaps" {
   job = lay([front(1), front(2), back(4)])
-  expect lines_of(job, amend(job, make_plan(lay([])).lots).lots) == [
-    "1 FRONT 3-3 R1",
-    "1 BACK 3-3 R1",
-    "3 FRONT 4-4 R1 HOLD: GARMENT INCOMPLETE",
-    "3 BACK 1-2 R1 HOLD: GARMENT INCOMPLETE",
+  expect first_stack_summary(job, amend(job, make_plan(lay([])).lots).lots) == [
+    "1 FRONT 3-3 R1 A",
+    "1 BACK 3-3 R1 A",
+    "3 FRONT 4-4 R1 A HOLD: GARMENT INCOMPLETE",
+    "3 BACK 1-2 R1 A HOLD: GARMENT INCOMPLETE",
   ]
 }
 
@@ -80,36 +68,34 @@ test "a replacement is held and released with its garment, and isn't cut again" 
   short = lay([front(2), back(2)], [0, 700, 0])
   held = amend(short, make_plan(lay([front(2)], [0, 700, 0])).lots)
   expect held.to_cut.is_empty()
-  expect lines_of(short, held.issued).last() == "3 FRONT 2-2 R2 HOLD REPL 01-002-01 OF R1"
+  expect first_stack_summary(short, held.issued).last()
+    == "3 FRONT 2-2 R2 A HOLD REPL 01-002-01 OF R1"
 
   ample = lay([front(2), back(2)], [9000, 700, 0])
   released = amend(ample, held.lots)
-  expect lines_of(ample, released.to_cut) == ["3 BACK 2-2 R1 REPLACES 01-002-02 OF R1"]
-  expect lines_of(ample, released.issued)
-    == ["3 FRONT 2-2 R2 REPLACES 01-002-01 OF R1", "3 BACK 2-2 R1 REPLACES 01-002-02 OF R1"]
+  expect first_stack_summary(ample, released.to_cut) == ["3 BACK 2-2 R1 A REPLACES 01-002-02 OF R1"]
+  expect first_stack_summary(ample, released.issued)
+    == ["3 FRONT 2-2 R2 A REPLACES 01-002-01 OF R1", "3 BACK 2-2 R1 A REPLACES 01-002-02 OF R1"]
 }
 
 test "a garment that loses every piece leaves its bundle, and comes back in a new one" {
   ruined = lay([front(1), back(1)])
   without = amend(ruined, make_plan(lay([])).lots).lots
-  expect lines_of(ruined, without) == ["1 FRONT 2-4 R1", "1 BACK 2-4 R1"]
+  expect first_stack_summary(ruined, without) == ["1 FRONT 2-4 R1 A", "1 BACK 2-4 R1 A"]
 
   ample = lay([front(1), back(1)], [1200, 0, 0])
-  expect lines_of(ample, amend(ample, without).issued)
-    == ["3 FRONT 1-1 R1 REPLACES 01-001-01 OF R1", "3 BACK 1-1 R1 REPLACES 01-001-02 OF R1"]
+  expect first_stack_summary(ample, amend(ample, without).issued)
+    == ["3 FRONT 1-1 R1 A REPLACES 01-001-01 OF R1", "3 BACK 1-1 R1 A REPLACES 01-001-02 OF R1"]
 }
 
 test "a remark stays on a ticket that's still true, and passes from one that's pulled" {
   job = lay([front(1)], [700, 0, 0])
   in_use = make_plan(lay([])).lots.map(lot => Lot { ..lot, remark: Frozen.of("RUSH") })
-  expect lines_of(job, amend(job, in_use).lots)
-    == ["1 FRONT 1-1 R1 REPLACES 01-001-01 OF R1", "1 FRONT 2-4 R1 RUSH", "1 BACK 1-4 R1 RUSH"]
-}
-
-fn problems_in(job: Job, tickets: [Ticket], purpose: Purpose) -> List<Text> {
-  var audit = Audit.new(job, purpose)
-  for ticket in tickets { audit.add(ticket) }
-  audit.finish()
+  expect first_stack_summary(job, amend(job, in_use).lots) == [
+    "1 FRONT 1-1 R1 A REPLACES 01-001-01 OF R1",
+    "1 FRONT 2-4 R1 A RUSH",
+    "1 BACK 1-4 R1 A RUSH",
+  ]
 }
 
 // This goes by what would hurt on the floor, and not by the rules that the plain amender follows.
@@ -132,7 +118,7 @@ fn checked_amendment(job: Job, tickets: [Ticket]) -> List<Ticket> {
   expect problems_in(job, tickets, :amend) == []
   expect problems_in(job, tickets, :trace).is_empty() == judge.keep_the_rules(job, tickets)
   amended = amend(job, tickets.map(each => lot_on(each, job) else panic("it passed the audit")))
-  after = amended.lots.map(lot => lot.ticket(job))
+  after = tickets_of(job, amended.lots)
   expect after == tickets_from_amend(job, tickets)
   expect problems_in(job, after, :trace) == [] and judge.keep_the_rules(job, after)
   check_no_harm(tickets, after)
@@ -140,9 +126,9 @@ fn checked_amendment(job: Job, tickets: [Ticket]) -> List<Ticket> {
   for ticket in after { expect seen.add(ticket) is none }
 
   issued = after.filter(each => not tickets.has(each))
-  expect amended.issued.map(lot => lot.ticket(job)) == issued
-  expect amended.pulled.map(lot => lot.ticket(job)) == tickets.filter(each => not after.has(each))
-  expect amended.to_cut.map(lot => lot.ticket(job)) == issued.filter(
+  expect tickets_of(job, amended.issued) == issued
+  expect tickets_of(job, amended.pulled) == tickets.filter(each => not after.has(each))
+  expect tickets_of(job, amended.to_cut) == issued.filter(
     now => is_replacement(now)
       and not tickets.any(
         was => is_replacement(was) and was.part == now.part and share_a_garment(was, now)

@@ -1,7 +1,8 @@
+import ./helpers { planned_tickets, problems_in }
 import ./job { Part }
 import ./judge
-import ./print_model
 import ./plan { make_plan }
+import ./print_model
 import ./samples { Sketch, awkward_job, back, front, job_of }
 import ./ticket { hold_note }
 
@@ -10,14 +11,15 @@ import ./ticket { hold_note }
 //   3: bundle 2, FRONT 3    4: BACK 3                   5: bundle 3, FRONT 4, held
 fn sample() -> Job { job_of([0, 0, 0, 2], 2, [front(2), back(4)], [700, 0, 400]) }
 
-fn problems_after(change: fn(edit List<Ticket>)) -> List<Text> { problems_in(sample(), change) }
-
-fn problems_in(job: Job, change: fn(edit List<Ticket>)) -> List<Text> {
-  var tickets = make_plan(job).lots.map(lot => lot.ticket(job))
+// Returns the job's tickets, after a change to them.
+fn changed(job: Job, change: fn(edit List<Ticket>)) -> List<Ticket> {
+  var tickets = planned_tickets(job)
   change(edit tickets)
-  var audit = Audit.new(job, :trace)
-  for ticket in tickets { audit.add(ticket) }
-  audit.finish()
+  tickets
+}
+
+fn problems_after(change: fn(edit List<Ticket>)) -> List<Text> {
+  problems_in(sample(), changed(sample(), change))
 }
 
 test "right tickets pass, in any order and with remarks" {
@@ -34,14 +36,17 @@ test "a lost ticket is found" {
 
 test "lost replacements are found when they were all that a garment had" {
   flawed = [front(1), back(1)]
-  expect problems_in(job_of([0], 2, flawed, [1200, 0, 0]), tickets => tickets.remove_range(0, 2))
+  ample = job_of([0], 2, flawed, [1200, 0, 0])
+  expect problems_in(ample, planned_tickets(ample)[2..])
     == ["stack 1, layer 1 has no replacements, though there is cloth for them"]
-  expect problems_in(job_of([0], 2, flawed, [1199, 0, 9000]), _ => {}).is_empty()
+
+  short = job_of([0], 2, flawed, [1199, 0, 9000])
+  expect problems_in(short, planned_tickets(short)).is_empty()
 }
 
 test "lost replacements are found when they came from two rolls" {
   job = job_of([0], 2, [front(1), back(1)], [700, 500, 0])
-  expect problems_in(job, tickets => tickets.remove_range(0, 2))
+  expect problems_in(job, planned_tickets(job)[2..])
     == ["stack 1, layer 1 has no replacements, though there is cloth for them"]
 }
 
@@ -102,10 +107,7 @@ fn problems_with_more_cloth(
   spare: [Millimeters; 3],
   more: [Millimeters; 3],
 ) -> List<Text> {
-  printed_for = job_of([0, 0], 2, flawed, spare)
-  problems_in(job_of([0, 0], 2, flawed, more), tickets => {
-    tickets = make_plan(printed_for).lots.map(lot => lot.ticket(printed_for))
-  })
+  problems_in(job_of([0, 0], 2, flawed, more), planned_tickets(job_of([0, 0], 2, flawed, spare)))
 }
 
 test "a garment that's held while a roll of its shade could complete it is found" {
@@ -117,10 +119,10 @@ test "a garment that's held while a roll of its shade could complete it is found
 test "a garment that's held while print would complete it from two rolls is found" {
   var job = job_of([0], 2, [front(1), back(1)])
   job.stacks[0].parts.push(Part { name: "CUFF", along: (0, 100), across: (1200, 1300) })
-  held = make_plan(job).lots.map(lot => lot.ticket(job))
+  held = planned_tickets(job)
   job.rolls[0].spare = 700
   job.rolls[1].spare = 500
-  expect problems_in(job, tickets => tickets = held)
+  expect problems_in(job, held)
     == ["stack 1, layer 1 is held, though there is cloth to complete it"]
 }
 
@@ -133,13 +135,11 @@ test "cloth that went to other garments doesn't count against a hold" {
 
 // The first garment's front was recut from R1, and then its back turned out to be flawed too.
 fn problems_with_held_front(spare: [Millimeters; 3], change: fn(edit Ticket)) -> List<Text> {
-  printed_for = job_of([0], 2, [front(1)], [700, 0, 0])
-  problems_in(job_of([0], 2, [front(1), back(1)], spare), tickets => {
-    tickets = make_plan(printed_for).lots.map(lot => lot.ticket(printed_for))
-    _ = tickets.remove(1)
-    tickets[0].note = "HOLD REPL 01-001-01 OF R1"
-    change(edit tickets[0])
-  })
+  var tickets = planned_tickets(job_of([0], 2, [front(1)], [700, 0, 0]))
+  _ = tickets.remove(1)
+  tickets[0].note = "HOLD REPL 01-001-01 OF R1"
+  change(edit tickets[0])
+  problems_in(job_of([0], 2, [front(1), back(1)], spare), tickets)
 }
 
 test "a held garment needs cloth only for the pieces that it still lacks" {
@@ -156,12 +156,11 @@ test "one roll is found for what a garment still lacks, although print would use
 test "print's two rolls are found for what a garment still lacks" {
   var job = job_of([0], 2, [front(1), back(1)], [1200, 100, 0])
   job.stacks[0].parts.push(Part { name: "CUFF", along: (0, 100), across: (600, 700) })
-  problems = problems_in(job, tickets => {
-    tickets.remove_range(1, 3)
-    tickets[0].note = "HOLD REPL 01-001-01 OF R1"
-  })
-
-  expect problems == ["stack 1, layer 1 is held, though there is cloth to complete it"]
+  var tickets = planned_tickets(job)
+  tickets.remove_range(1, 3)
+  tickets[0].note = "HOLD REPL 01-001-01 OF R1"
+  expect problems_in(job, tickets)
+    == ["stack 1, layer 1 is held, though there is cloth to complete it"]
 }
 
 test "a held replacement is checked as a replacement" {
@@ -183,21 +182,20 @@ test "a held replacement is checked as held" {
 }
 
 test "a flawed piece that's still on a ticket is one that its garment lacks" {
-  printed_for = job_of([0], 2, [front(1)])
-  held = make_plan(printed_for).lots.map(lot => lot.ticket(printed_for))
-  expect problems_in(job_of([0], 2, [front(1), back(1)], [700, 0, 0]), tickets => tickets = held)
+  held = planned_tickets(job_of([0], 2, [front(1)]))
+  expect problems_in(job_of([0], 2, [front(1), back(1)], [700, 0, 0]), held)
     == ["bundle 1, M BACK, layer 1: 01-001-02 is flawed"]
 }
 
 // Print's tickets pass the audit, and don't once any are lost. This asks no judge, since one that's
 // written from the audit's rules would share their mistakes.
 fn check_loss(job: Job, is_lost: fn(Size) -> Bool) {
-  var audit = Audit.new(job, :trace), is_whole = true
-  for at, lot in make_plan(job).lots {
-    if is_lost(at) { is_whole = false } else { audit.add(lot.ticket(job)) }
+  var kept = List<Ticket>(), is_whole = true
+  for at, ticket in planned_tickets(job) {
+    if is_lost(at) { is_whole = false } else { kept.push(ticket) }
   }
 
-  expect audit.finish().is_empty() == is_whole
+  expect problems_in(job, kept).is_empty() == is_whole
 }
 
 test "any job's lost tickets are found" (sketch: Sketch, lost: List<Bool>) {
@@ -219,7 +217,7 @@ test "lost tickets are found however the cloth is divided between two rolls" {
 test "print's own hold passes, even if less cloth would have led to a better choice" {
   job = awkward_job(lower: [0, 1, 2, 3], upper: [4], last_spare: 0)
   expect make_plan(job).bundles[0].is_held
-  expect problems_in(job, _ => {}).is_empty()
+  expect problems_in(job, planned_tickets(job)).is_empty()
 }
 
 type Small = Int where 1 <= it <= 9
@@ -297,9 +295,7 @@ test "the audit is content just when a plain judge is" (sketch: Sketch, mishaps:
     }
   }
 
-  var audit = Audit.new(job, :trace)
-  for ticket in tickets { audit.add(ticket) }
-  expect audit.finish().is_empty() == judge.keep_the_rules(job, tickets)
+  expect problems_in(job, tickets).is_empty() == judge.keep_the_rules(job, tickets)
 }
 
 // The sample's tickets, checked as they are before amending, against a job with these flaws.
@@ -308,12 +304,7 @@ fn unexplained(
   spare: [Millimeters; 3],
   change: fn(edit List<Ticket>),
 ) -> List<Text> {
-  var tickets = make_plan(sample()).lots.map(lot => lot.ticket(sample()))
-  change(edit tickets)
-  job = job_of([0, 0, 0, 2], 2, flawed, spare)
-  var audit = Audit.new(job, :amend)
-  for ticket in tickets { audit.add(ticket) }
-  audit.finish()
+  problems_in(job_of([0, 0, 0, 2], 2, flawed, spare), changed(sample(), change), :amend)
 }
 
 test "further flaws and cloth are allowed before amending" {

@@ -2,6 +2,7 @@
 import json
 import random
 import server/scenarios { CommandResult, run_command, start_command, write_file }
+import ./helpers { summary }
 import ./job { Flaw, Layer, Millimeters, Part, Roll, Stack }
 import ./judge
 import ./old_writer { Damaged, OldPrinter, OldWriter }
@@ -287,22 +288,18 @@ fn amend_for(record: Str, tickets: Str, options: Str = "") -> CommandResult {
   run_command("amend job tickets {options}".trim())
 }
 
-// Returns a line for each ticket of a command that succeeded.
-fn summary(done: CommandResult) -> List<Text> {
+// Returns the tickets from a command that succeeded.
+fn tickets_in(done: CommandResult) -> List<Ticket> {
   if done.exit_code != 0 { panic("{done.stderr}") }
-  OldWriter.parse(done.stdout).map(each => {
-    line =
-      "{each.bundle} {each.part_name} {each.first_layer}-{each.last_layer} {each.roll} {each.note}"
-    copy line.trim()
-  })
+  OldWriter.parse(done.stdout)
 }
 
 test "only the new tickets are printed with --new, and the notices are the same" with scenarios {
   with_tool(() => {
     tickets = printed_for(tees(720))
     amended = amend_for(tees(720, fronts: [2]), tickets, "--new")
-    expect summary(amended)
-      == ["1 FRONT 1-1 R1", "1 FRONT 2-2 R1 REPLACES 01-002-01 OF R1", "1 FRONT 3-4 R1"]
+    expect summary(tickets_in(amended))
+      == ["1 FRONT 1-1 R1 A", "1 FRONT 2-2 R1 A REPLACES 01-002-01 OF R1", "1 FRONT 3-4 R1 A"]
     expect amended.stderr.lines()
       == ["pull bundle 1, M FRONT, layers 1-4", "bundle 1: recut 01-002-01 FRONT from 720 mm of R1"]
     expect run_command("amend job tickets")
@@ -315,15 +312,15 @@ test "a new flaw doesn't take cloth that's already cut" with scenarios {
     record = tees(720, fronts: [5, 2], second: Roll { id: "R2", shade: "B", spare: 5000 })
     amended = amend_for(record, printed_for(tees(720, fronts: [5])))
     expect amended.stderr.contains("bundle 1: move layer 2 to bundle 3\n")
-    expect summary(amended) == [
-      "1 FRONT 1-1 R1",
-      "1 FRONT 3-4 R1",
-      "1 BACK 1-1 R1",
-      "1 BACK 3-4 R1",
-      "2 FRONT 5-5 R1 REPLACES 01-005-01 OF R1",
-      "2 FRONT 6-6 R1",
-      "2 BACK 5-6 R1",
-      "3 BACK 2-2 R1 HOLD: GARMENT INCOMPLETE",
+    expect summary(tickets_in(amended)) == [
+      "1 FRONT 1-1 R1 A",
+      "1 FRONT 3-4 R1 A",
+      "1 BACK 1-1 R1 A",
+      "1 BACK 3-4 R1 A",
+      "2 FRONT 5-5 R1 A REPLACES 01-005-01 OF R1",
+      "2 FRONT 6-6 R1 A",
+      "2 BACK 5-6 R1 A",
+      "3 BACK 2-2 R1 A HOLD: GARMENT INCOMPLETE",
     ]
   })
 }
@@ -333,7 +330,8 @@ test "a new roll releases a held bundle, which keeps its number" with scenarios 
     tickets = printed_for(tees(0, backs: [2]))
     write_file("job", tees(0, backs: [2], second: Roll { id: "R2", shade: "A", spare: 740 }))
     amended = run_command("amend job - --new", input: tickets)
-    expect summary(amended) == ["2 FRONT 2-2 R1", "2 BACK 2-2 R2 REPLACES 01-002-02 OF R1"]
+    expect summary(tickets_in(amended))
+      == ["2 FRONT 2-2 R1 A", "2 BACK 2-2 R2 A REPLACES 01-002-02 OF R1"]
     expect amended.stderr.contains("bundle 2: recut 01-002-02 BACK from 740 mm of R2\n")
   })
 }
@@ -342,14 +340,14 @@ test "a garment with a replacement is held, traced and released" with scenarios 
   with_tool(() => {
     held = amend_for(tees(720, fronts: [2], backs: [2]), printed_for(tees(720, fronts: [2])))
     expect held.stderr.ends_with("bundle 3: HOLD, too little of shade A to recut 01-002-02 BACK\n")
-    expect summary(held) == [
-      "1 FRONT 1-1 R1",
-      "1 FRONT 3-4 R1",
-      "1 BACK 1-1 R1",
-      "1 BACK 3-4 R1",
-      "2 FRONT 5-6 R1",
-      "2 BACK 5-6 R1",
-      "3 FRONT 2-2 R1 HOLD REPL 01-002-01 OF R1",
+    expect summary(tickets_in(held)) == [
+      "1 FRONT 1-1 R1 A",
+      "1 FRONT 3-4 R1 A",
+      "1 BACK 1-1 R1 A",
+      "1 BACK 3-4 R1 A",
+      "2 FRONT 5-6 R1 A",
+      "2 BACK 5-6 R1 A",
+      "3 FRONT 2-2 R1 A HOLD REPL 01-002-01 OF R1",
     ]
 
     expect run_command("trace - --job job", input: held.stdout) == CommandResult {
@@ -362,8 +360,8 @@ test "a garment with a replacement is held, traced and released" with scenarios 
     }
 
     released = amend_for(tees(1460, fronts: [2], backs: [2]), held.stdout, "--new")
-    expect summary(released)
-      == ["3 FRONT 2-2 R1 REPLACES 01-002-01 OF R1", "3 BACK 2-2 R1 REPLACES 01-002-02 OF R1"]
+    expect summary(tickets_in(released))
+      == ["3 FRONT 2-2 R1 A REPLACES 01-002-01 OF R1", "3 BACK 2-2 R1 A REPLACES 01-002-02 OF R1"]
     expect released.stderr.lines()
       == ["pull bundle 3, M FRONT, layer 2", "bundle 3: recut 01-002-02 BACK from 740 mm of R1"]
   })
@@ -375,16 +373,16 @@ test "new bundles are numbered on from the highest, by their lowest layer" with 
       tees(0, fronts: [1, 3, 4], backs: [1], second: Roll { id: "R2", shade: "A", spare: 2180 })
     amended = amend_for(record, printed_for(tees(0, fronts: [1, 3, 4], backs: [1])))
     expect amended.stderr.contains("bundle 3: move layer 3 to bundle 6\n")
-    expect summary(amended) == [
-      "2 FRONT 2-2 R1",
-      "2 BACK 2-2 R1",
-      "3 BACK 4-4 R1 HOLD: GARMENT INCOMPLETE",
-      "4 FRONT 5-6 R1",
-      "4 BACK 5-6 R1",
-      "5 FRONT 1-1 R2 REPLACES 01-001-01 OF R1",
-      "5 BACK 1-1 R2 REPLACES 01-001-02 OF R1",
-      "6 FRONT 3-3 R2 REPLACES 01-003-01 OF R1",
-      "6 BACK 3-3 R1",
+    expect summary(tickets_in(amended)) == [
+      "2 FRONT 2-2 R1 A",
+      "2 BACK 2-2 R1 A",
+      "3 BACK 4-4 R1 A HOLD: GARMENT INCOMPLETE",
+      "4 FRONT 5-6 R1 A",
+      "4 BACK 5-6 R1 A",
+      "5 FRONT 1-1 R2 A REPLACES 01-001-01 OF R1",
+      "5 BACK 1-1 R2 A REPLACES 01-001-02 OF R1",
+      "6 FRONT 3-3 R2 A REPLACES 01-003-01 OF R1",
+      "6 BACK 3-3 R1 A",
     ]
   })
 }
@@ -417,9 +415,9 @@ test "an empty file is amended as a set of no tickets" with scenarios {
 
     all: List<Int> = [1, 2, 3, 4, 5, 6]
     ruined = amend_for(tees(0, fronts: all, backs: all), "")
-    expect summary(ruined).is_empty() and ruined.stderr.count("no bundle: HOLD") == 6
-    expect summary(amend_for(tees(1460, fronts: all, backs: all), ""))
-      == ["1 FRONT 1-1 R1 REPLACES 01-001-01 OF R1", "1 BACK 1-1 R1 REPLACES 01-001-02 OF R1"]
+    expect summary(tickets_in(ruined)).is_empty() and ruined.stderr.count("no bundle: HOLD") == 6
+    expect summary(tickets_in(amend_for(tees(1460, fronts: all, backs: all), "")))
+      == ["1 FRONT 1-1 R1 A REPLACES 01-001-01 OF R1", "1 BACK 1-1 R1 A REPLACES 01-001-02 OF R1"]
   })
 }
 
@@ -489,8 +487,8 @@ fn Lay.print(self) -> CommandResult {
 test "each roll's layers are evened out, and full bundles stay full" with scenarios {
   with_tool(() => {
     lay = Lay { bundle_size: 12, layers: [("R1", 13), ("R2", 24)] }
-    expect summary(lay.print())
-      == ["1 FRONT 1-7 R1", "2 FRONT 8-13 R1", "3 FRONT 14-25 R2", "4 FRONT 26-37 R2"]
+    expect summary(tickets_in(lay.print()))
+      == ["1 FRONT 1-7 R1 A", "2 FRONT 8-13 R1 A", "3 FRONT 14-25 R2 B", "4 FRONT 26-37 R2 B"]
   })
 }
 
@@ -502,9 +500,9 @@ test "evened bundles are numbered stack by stack, from the table up" with scenar
       sizes: [("M", [front_part]), ("L", [large_front])],
     }
 
-    expect summary(lay.print()) == [
-      "1 FRONT 1-9 R1", "2 FRONT 10-18 R1", "3 FRONT 19-26 R1", "4 FRONT 27-27 R2",
-      "5 FRONT 1-9 R1", "6 FRONT 10-18 R1", "7 FRONT 19-26 R1", "8 FRONT 27-27 R2",
+    expect summary(tickets_in(lay.print())) == [
+      "1 FRONT 1-9 R1 A", "2 FRONT 10-18 R1 A", "3 FRONT 19-26 R1 A", "4 FRONT 27-27 R2 B",
+      "5 FRONT 1-9 R1 A", "6 FRONT 10-18 R1 A", "7 FRONT 19-26 R1 A", "8 FRONT 27-27 R2 B",
     ]
   })
 }
@@ -521,14 +519,14 @@ test "a recut doesn't end a run, and its notice names the evened bundle" with sc
 
     printed = lay.print()
     expect printed.stderr == "bundle 3: recut 01-008-01 FRONT from 720 mm of R1\n"
-    expect summary(printed) == [
-      "1 FRONT 1-4 R1",
-      "1 BACK 1-4 R1",
-      "2 FRONT 5-7 R1",
-      "2 BACK 5-7 R1",
-      "3 FRONT 8-8 R1 REPLACES 01-008-01 OF R1",
-      "3 FRONT 9-10 R1",
-      "3 BACK 8-10 R1",
+    expect summary(tickets_in(printed)) == [
+      "1 FRONT 1-4 R1 A",
+      "1 BACK 1-4 R1 A",
+      "2 FRONT 5-7 R1 A",
+      "2 BACK 5-7 R1 A",
+      "3 FRONT 8-8 R1 A REPLACES 01-008-01 OF R1",
+      "3 FRONT 9-10 R1 A",
+      "3 BACK 8-10 R1 A",
     ]
   })
 }
@@ -551,15 +549,15 @@ test "a held run is evened out, and so are the runs on either side" with scenari
       "bundle 4: HOLD, too little of shade A to recut 01-010-01 FRONT",
     ]
 
-    expect summary(printed) == [
-      "1 FRONT 1-3 R1",
-      "1 BACK 1-3 R1",
-      "2 FRONT 4-5 R1",
-      "2 BACK 4-5 R1",
-      "3 BACK 6-8 R1 HOLD: GARMENT INCOMPLETE",
-      "4 BACK 9-10 R1 HOLD: GARMENT INCOMPLETE",
-      "5 FRONT 11-12 R1",
-      "5 BACK 11-12 R1",
+    expect summary(tickets_in(printed)) == [
+      "1 FRONT 1-3 R1 A",
+      "1 BACK 1-3 R1 A",
+      "2 FRONT 4-5 R1 A",
+      "2 BACK 4-5 R1 A",
+      "3 BACK 6-8 R1 A HOLD: GARMENT INCOMPLETE",
+      "4 BACK 9-10 R1 A HOLD: GARMENT INCOMPLETE",
+      "5 FRONT 11-12 R1 A",
+      "5 BACK 11-12 R1 A",
     ]
   })
 }
@@ -572,8 +570,9 @@ test "entries for one roll make one run, unless another roll comes between" with
       second_shade: "A",
     }
 
-    expect summary(lay.print()) == [
-      "1 FRONT 1-3 R1", "2 FRONT 4-5 R1", "3 FRONT 6-6 R2", "4 FRONT 7-9 R1", "5 FRONT 10-12 R1",
+    expect summary(tickets_in(lay.print())) == [
+      "1 FRONT 1-3 R1 A", "2 FRONT 4-5 R1 A", "3 FRONT 6-6 R2 A", "4 FRONT 7-9 R1 A",
+      "5 FRONT 10-12 R1 A",
     ]
   })
 }
@@ -595,11 +594,11 @@ test "uneven tickets still pass, and keep their bundles when they're amended" wi
     amended = amend_for(Lay { ..lay, fronts: [4] }.record(), tickets)
     expect amended.stderr.lines()
       == ["pull bundle 1, M FRONT, layers 1-4", "bundle 1: recut 01-004-01 FRONT from 720 mm of R1"]
-    expect summary(amended) == [
-      "1 FRONT 1-3 R1",
-      "1 FRONT 4-4 R1 REPLACES 01-004-01 OF R1",
-      "2 FRONT 5-5 R1",
-      "3 FRONT 6-7 R2",
+    expect summary(tickets_in(amended)) == [
+      "1 FRONT 1-3 R1 A",
+      "1 FRONT 4-4 R1 A REPLACES 01-004-01 OF R1",
+      "2 FRONT 5-5 R1 A",
+      "3 FRONT 6-7 R2 B",
     ]
   })
 }
@@ -633,8 +632,8 @@ test "a ruined garment is taken out of its bundle" with scenarios {
   with_tool(() => {
     tickets = as_file(print_model.tickets_from_print(four_tees(0)))
     amended = amend_for(record_of(four_tees(0, [(2, 1), (2, 2)])), tickets)
-    expect summary(amended)
-      == ["1 FRONT 1-1 R1", "1 FRONT 3-4 R1", "1 BACK 1-1 R1", "1 BACK 3-4 R1"]
+    expect summary(tickets_in(amended))
+      == ["1 FRONT 1-1 R1 A", "1 FRONT 3-4 R1 A", "1 BACK 1-1 R1 A", "1 BACK 3-4 R1 A"]
     expect amended.stderr.lines() == [
       "pull bundle 1, M FRONT, layers 1-4",
       "pull bundle 1, M BACK, layers 1-4",
@@ -657,11 +656,11 @@ test "a pulled ticket's remark is in its notice, and passes to its good pieces" 
   with_tool(() => {
     tickets = with_remark(four_tees(720), "HOLD: SHADE CHECK")
     amended = amend_for(record_of(four_tees(720, [(2, 1)])), tickets)
-    expect summary(amended) == [
-      "1 FRONT 1-1 R1 HOLD: SHADE CHECK",
-      "1 FRONT 2-2 R1 REPLACES 01-002-01 OF R1",
-      "1 FRONT 3-4 R1 HOLD: SHADE CHECK",
-      "1 BACK 1-4 R1 HOLD: SHADE CHECK",
+    expect summary(tickets_in(amended)) == [
+      "1 FRONT 1-1 R1 A HOLD: SHADE CHECK",
+      "1 FRONT 2-2 R1 A REPLACES 01-002-01 OF R1",
+      "1 FRONT 3-4 R1 A HOLD: SHADE CHECK",
+      "1 BACK 1-4 R1 A HOLD: SHADE CHECK",
     ]
 
     expect amended.stderr.lines() == [
@@ -675,12 +674,12 @@ test "a held garment loses its remark, and a release doesn't bring it back" with
   with_tool(() => {
     flaws: List<(Int, Int)> = [(2, 1), (4, 1), (4, 2)]
     held = amend_for(record_of(four_tees(0, flaws)), with_remark(four_tees(0), "RUSH", parts: [2]))
-    expect summary(held) == [
-      "1 FRONT 1-1 R1",
-      "1 FRONT 3-3 R1",
-      "1 BACK 1-1 R1 RUSH",
-      "1 BACK 3-3 R1 RUSH",
-      "2 BACK 2-2 R1 HOLD: GARMENT INCOMPLETE",
+    expect summary(tickets_in(held)) == [
+      "1 FRONT 1-1 R1 A",
+      "1 FRONT 3-3 R1 A",
+      "1 BACK 1-1 R1 A RUSH",
+      "1 BACK 3-3 R1 A RUSH",
+      "2 BACK 2-2 R1 A HOLD: GARMENT INCOMPLETE",
     ]
 
     expect run_command("amend job tickets --new") == held
@@ -692,7 +691,8 @@ test "a held garment loses its remark, and a release doesn't bring it back" with
     ]
 
     released = amend_for(record_of(four_tees(720, flaws)), held.stdout, "--new")
-    expect summary(released) == ["2 FRONT 2-2 R1 REPLACES 01-002-01 OF R1", "2 BACK 2-2 R1"]
+    expect summary(tickets_in(released))
+      == ["2 FRONT 2-2 R1 A REPLACES 01-002-01 OF R1", "2 BACK 2-2 R1 A"]
     expect released.stderr.starts_with("pull bundle 2, M BACK, layer 2\n")
   })
 }
@@ -849,10 +849,10 @@ test "a pull gives the part's number if another in its stack has the same name" 
 
     amended = amend_for(record_of(later), with_remark(job, "RUSH"), "--new")
     expect amended.stderr.lines()[0] == "{pull}, remark: RUSH"
-    expect summary(amended) == [
-      "1 SLEEVE 1-1 R1 RUSH",
-      "1 SLEEVE 2-2 R1 REPLACES 01-002-0{part} OF R1",
-      "1 SLEEVE 3-4 R1 RUSH",
+    expect summary(tickets_in(amended)) == [
+      "1 SLEEVE 1-1 R1 A RUSH",
+      "1 SLEEVE 2-2 R1 A REPLACES 01-002-0{part} OF R1",
+      "1 SLEEVE 3-4 R1 A RUSH",
     ]
   })
 }

@@ -1,25 +1,18 @@
-import ./audit { Audit }
+import ./helpers { first_stack_summary, planned_tickets, problems_in, tickets_of }
 import ./job { Flaw }
 import ./print_model
 import ./printout
 import ./samples { Sketch, back, front, job_of }
 
-// Returns a line for each ticket of the first stack.
-fn tickets_of(job: Job) -> List<Text> {
-  tickets = make_plan(job).lots.map(lot => lot.ticket(job)).filter(each => each.stack == 1)
-  tickets.map(each => {
-    line = "{each.bundle} {each.part_name} {each.first_layer}-{each.last_layer} {each.roll} {each.shade} {each.note}"
-    copy line.trim()
-  })
-}
-
 test "each bundle has a ticket for each part, which names its roll and shade" {
-  expect tickets_of(job_of([0, 0, 2], 5))
+  job = job_of([0, 0, 2], 5)
+  expect first_stack_summary(job, make_plan(job).lots)
     == ["1 FRONT 1-2 R1 A", "1 BACK 1-2 R1 A", "2 FRONT 3-3 R3 B", "2 BACK 3-3 R3 B"]
 }
 
 test "the usable pieces of an incomplete garment are held, and its flawed ones are left out" {
-  expect tickets_of(job_of([0, 0, 0], 5, [front(2), back(3)])) == [
+  job = job_of([0, 0, 0], 5, [front(2), back(3)])
+  expect first_stack_summary(job, make_plan(job).lots) == [
     "1 FRONT 1-1 R1 A",
     "1 BACK 1-1 R1 A",
     "2 FRONT 3-3 R1 A HOLD: GARMENT INCOMPLETE",
@@ -28,7 +21,8 @@ test "the usable pieces of an incomplete garment are held, and its flawed ones a
 }
 
 test "a replacement keeps its place in the bundle, and names both rolls and the piece" {
-  expect tickets_of(job_of([0, 0, 0], 5, [front(2)], [0, 700, 0])) == [
+  job = job_of([0, 0, 0], 5, [front(2)], [0, 700, 0])
+  expect first_stack_summary(job, make_plan(job).lots) == [
     "1 FRONT 1-1 R1 A",
     "1 FRONT 2-2 R2 A REPLACES 01-002-01 OF R1",
     "1 FRONT 3-3 R1 A",
@@ -73,13 +67,10 @@ test "any job's tickets read back, and pass the audit" (
 
   lots = make_plan(job).lots
   printout.check_read_back(job, lots)
-
-  var audit = Audit.new(job, :trace)
-  for lot in lots { audit.add(lot.ticket(job)) }
-  expect audit.finish() == []
+  expect problems_in(job, tickets_of(job, lots)) == []
 }
 
 test "any job has the plain planner's tickets" (sketch: Sketch) {
   job = sketch.job()
-  expect make_plan(job).lots.map(lot => lot.ticket(job)) == print_model.tickets_from_print(job)
+  expect planned_tickets(job) == print_model.tickets_from_print(job)
 }
