@@ -3,11 +3,10 @@ import json
 import random
 import server/scenarios { CommandResult, run_command, start_command, write_file }
 import ./helpers { summary }
-import ./job { Flaw, Layer, Millimeters, Part, Roll, Stack }
 import ./judge
 import ./old_writer { Damaged, OldPrinter, OldWriter }
 import ./print_model
-import ./samples { Sketch }
+import ./samples { Sketch, add_flaws, back, from_r1, from_r3, front, job_of }
 
 const shirts_job: Str = embed "../examples/shirts.json"
 const simple_job: Str = embed "../examples/simple.json"
@@ -73,16 +72,13 @@ test "nothing is printed if the old parser reads something else" with scenarios 
 
 test "nothing is printed if the old parser refuses a ticket in a later batch" with scenarios {
   with_tool(() => {
-    write_file(
-      "long",
-      simple_job.replace("14", "501").replace(`"bundle_size": 12`, `"bundle_size": 1`),
-    )
-    tickets = run_command("print long").stdout
+    job = job_of(from_r1(501), 1, sizes: 1)
+    tickets = run_on(job, "print job").stdout
     expect tickets.count("| CUT ") == 1002
 
     OldWriter.parse.answer_next(OldWriter.parse(tickets[..tickets.size / 1002 * 1000]))
     OldWriter.parse.answer_next(Damaged { line: 1, reason: "smudged" })
-    expect run_command("print long")
+    expect run_on(job, "print job")
       == refused(1, "the old parser misread a ticket, so none were printed")
   })
 }
@@ -145,16 +141,15 @@ test "tickets are checked against their job" with scenarios {
 
 test "a hold doesn't agree with a job that has the cloth for a recut" with scenarios {
   with_tool(() => {
-    flaw = `"flaws": [{"layer": 3, "along": [10, 20], "across": [10, 20]}], "sizes"`
-    flawed = simple_job.replace(`"sizes"`, flaw)
-    write_file("short", flawed)
-    write_file("ample", flawed.replace(`"shade": "A"`, `"shade": "A", "spare": 9000`))
-    tickets = run_command("print short").stdout
-    expect run_command("trace - --job short", input: tickets).exit_code == 0
-    expect run_command("trace - --job ample", input: tickets) == CommandResult {
+    var job = job_of(from_r1(14), 12, [front(3)], sizes: 1)
+    tickets = run_on(job, "print job").stdout
+    expect run_on(job, "trace - --job job", input: tickets).exit_code == 0
+
+    job.rolls[0].spare = 9000
+    expect run_on(job, "trace - --job job", input: tickets) == CommandResult {
       exit_code: 1,
       stdout: """
-        cut C1041, roll R-100, shade A: 27 pieces, in bundles 1-3
+        cut C1, roll R1, shade A: 27 pieces, in bundles 1-3
           bundle 2, M BACK, layer 3: HOLD: GARMENT INCOMPLETE
         problem: stack 1, layer 3 is held, though there is cloth to complete it
 
@@ -166,25 +161,30 @@ test "a hold doesn't agree with a job that has the cloth for a recut" with scena
 
 test "no tickets agree with a job that has none, and are refused for any other" with scenarios {
   with_tool(() => {
-    flaw = `"flaws": [{"layer": 1, "along": [10, 20], "across": [0, 1100]}], "sizes"`
-    write_file("ruined", simple_job.replace("14", "1").replace(`"sizes"`, flaw))
-    printed = run_command("print ruined")
+    ruined = job_of(from_r1(1), 12, [front(1), back(1)], sizes: 1)
+    printed = run_on(ruined, "print job")
     expect printed.exit_code == 0 and printed.stdout == ""
-    expect run_command("trace - --job ruined", input: "")
+    expect run_on(ruined, "trace - --job job", input: "")
       == CommandResult { stdout: "the tickets agree with the job\n" }
     expect run_command("trace - --job simple", input: "")
       == refused(2, "-: line 1: there are no tickets")
   })
 }
 
-fn record_of(job: Job) -> Text {
+// Neighboring layers from one roll share an entry, up to `most_per_entry` of them.
+fn record_of(job: Job, most_per_entry: Size = 999) -> Text {
   var layers = List<Text>(), flaws = List<Text>()
+  for spread in job.layers.chunks_by(layer => layer.roll) {
+    roll = json.encode(job.rolls[spread[0].roll].id)
+    for entry in spread.chunks(most_per_entry) {
+      layers.push("\{\"roll\": {roll}, \"count\": {entry.size}}")
+    }
+  }
+
   for at, layer in job.layers {
-    layers.push("\{\"roll\": {json.encode(job.rolls[layer.roll].id)}, \"count\": 1}")
     for flaw in layer.flaws {
-      flaws.push("""
-        \{"layer": {at + 1}, "along": {json.encode(flaw.along)}, "across": {json.encode(flaw.across)}}
-        """)
+      (along, across) = (json.encode(flaw.along), json.encode(flaw.across))
+      flaws.push("\{\"layer\": {at + 1}, \"along\": {along}, \"across\": {across}}")
     }
   }
 
@@ -197,10 +197,27 @@ fn record_of(job: Job) -> Text {
     """
 }
 
+// Writes the job to the file "job", and runs a command that names that file.
+fn run_on(job: Job, command: Str, input: Str = "") -> CommandResult {
+  write_file("job", record_of(job))
+  run_command(command, input: input)
+}
+
+fn as_printed(job: Job) -> Text { as_file(print_model.tickets_from_print(job)) }
+
+// Tickets from before bundles were evened out are still in use, and amending keeps their bundles.
+fn as_printed_unevenly(job: Job) -> Text { as_file(print_model.uneven_tickets(job)) }
+
+// Returns the job's tickets, with this remark on those of these parts.
+fn with_remark(job: Job, remark: Str, parts: [Int] = [1, 2]) -> Text {
+  as_file(print_model.tickets_from_print(job)
+    .map(each => if parts.has(each.part) { Ticket { ..each, note: remark } } else { each }))
+}
+
 test "any job's record is printed, and traced back to it" (sketch: Sketch) with scenarios {
   job = sketch.job()
   with_tool(() => {
-    write_file("job", record_of(job))
+    write_file("job", record_of(job, most_per_entry: 1))
     printed = run_command("print job")
     expect printed.exit_code == 0
     expect OldWriter.parse(printed.stdout) == print_model.tickets_from_print(job)
@@ -247,45 +264,15 @@ test "a reader that goes away ends the tool with 141" with scenarios {
   })
 }
 
-// Six layers of one size from R1, in bundles of four. `fronts` and `backs` are the flawed layers.
-fn tees(spare: Millimeters, fronts: [Int] = [], backs: [Int] = [], second: Roll? = none) -> Text {
-  var layers = List.filled(6, Layer { roll: 0 })
-  for layer in fronts {
-    layers[layer - 1].flaws.push(Flaw { along: (100, 110), across: (100, 110) })
-  }
-
-  for layer in backs {
-    layers[layer - 1].flaws.push(Flaw { along: (100, 110), across: (700, 710) })
-  }
-
-  var rolls: List<Roll> = [Roll { id: "R1", shade: "A", spare }]
-  if second is some(roll) { rolls.push(roll) }
-  parts: List<Part> = [
-    Part { name: "FRONT", along: (0, 720), across: (0, 540) },
-    Part { name: "BACK", along: (0, 740), across: (560, 1100) },
-  ]
-
-  record_of(Job {
-    cut: "C7",
-    style: "TEE",
-    bundle_size: 4,
-    rolls,
-    layers,
-    stacks: [Stack { size: "M", parts }],
-  })
-}
-
-// These tickets were printed before bundles were evened out, and amending has to keep their
-// bundles.
-fn printed_for(record: Str) -> Text {
-  print_model.uneven_tickets(job_file.read_job(record)).map(each => each.printed()).join("")
-}
-
-// Leaves the record in the file "job".
-fn amend_for(record: Str, tickets: Str, options: Str = "") -> CommandResult {
-  write_file("job", record)
+fn amend_for(job: Job, tickets: Str, options: Str = "") -> CommandResult {
   write_file("tickets", tickets)
-  run_command("amend job tickets {options}".trim())
+  run_on(job, "amend job tickets {options}".trim())
+}
+
+// Without backs, a bundle has just one ticket.
+fn fronts_only(take job: Job) -> Job {
+  for edit stack in job.stacks { stack.parts.truncate(1) }
+  job
 }
 
 // Returns the tickets from a command that succeeded.
@@ -296,12 +283,14 @@ fn tickets_in(done: CommandResult) -> List<Ticket> {
 
 test "only the new tickets are printed with --new, and the notices are the same" with scenarios {
   with_tool(() => {
-    tickets = printed_for(tees(720))
-    amended = amend_for(tees(720, fronts: [2]), tickets, "--new")
+    var job = job_of(from_r1(6), 4, spare: [700, 0, 0], sizes: 1)
+    tickets = as_printed(job)
+    add_flaws(edit job, [front(2)])
+    amended = amend_for(job, tickets, "--new")
     expect summary(tickets_in(amended))
       == ["1 FRONT 1-1 R1 A", "1 FRONT 2-2 R1 A REPLACES 01-002-01 OF R1", "1 FRONT 3-4 R1 A"]
     expect amended.stderr.lines()
-      == ["pull bundle 1, M FRONT, layers 1-4", "bundle 1: recut 01-002-01 FRONT from 720 mm of R1"]
+      == ["pull bundle 1, M FRONT, layers 1-4", "bundle 1: recut 01-002-01 FRONT from 700 mm of R1"]
     expect run_command("amend job tickets")
       == CommandResult { ..amended, stdout: amended.stdout + tickets[tickets.size / 4..] }
   })
@@ -309,8 +298,10 @@ test "only the new tickets are printed with --new, and the notices are the same"
 
 test "a new flaw doesn't take cloth that's already cut" with scenarios {
   with_tool(() => {
-    record = tees(720, fronts: [5, 2], second: Roll { id: "R2", shade: "B", spare: 5000 })
-    amended = amend_for(record, printed_for(tees(720, fronts: [5])))
+    var job = job_of(from_r1(6), 4, [front(5)], [700, 0, 5000], sizes: 1)
+    tickets = as_printed_unevenly(job)
+    add_flaws(edit job, [front(2)])
+    amended = amend_for(job, tickets)
     expect amended.stderr.contains("bundle 1: move layer 2 to bundle 3\n")
     expect summary(tickets_in(amended)) == [
       "1 FRONT 1-1 R1 A",
@@ -325,20 +316,24 @@ test "a new flaw doesn't take cloth that's already cut" with scenarios {
   })
 }
 
-test "a new roll releases a held bundle, which keeps its number" with scenarios {
+test "cloth on another roll releases a held bundle, which keeps its number" with scenarios {
   with_tool(() => {
-    tickets = printed_for(tees(0, backs: [2]))
-    write_file("job", tees(0, backs: [2], second: Roll { id: "R2", shade: "A", spare: 740 }))
-    amended = run_command("amend job - --new", input: tickets)
+    var job = job_of(from_r1(6), 4, [back(2)], sizes: 1)
+    tickets = as_printed_unevenly(job)
+    job.rolls[1].spare = 500
+    amended = run_on(job, "amend job - --new", input: tickets)
     expect summary(tickets_in(amended))
       == ["2 FRONT 2-2 R1 A", "2 BACK 2-2 R2 A REPLACES 01-002-02 OF R1"]
-    expect amended.stderr.contains("bundle 2: recut 01-002-02 BACK from 740 mm of R2\n")
+    expect amended.stderr.contains("bundle 2: recut 01-002-02 BACK from 500 mm of R2\n")
   })
 }
 
 test "a garment with a replacement is held, traced and released" with scenarios {
   with_tool(() => {
-    held = amend_for(tees(720, fronts: [2], backs: [2]), printed_for(tees(720, fronts: [2])))
+    var job = job_of(from_r1(6), 4, [front(2)], [700, 0, 0], sizes: 1)
+    tickets = as_printed_unevenly(job)
+    add_flaws(edit job, [back(2)])
+    held = amend_for(job, tickets)
     expect held.stderr.ends_with("bundle 3: HOLD, too little of shade A to recut 01-002-02 BACK\n")
     expect summary(tickets_in(held)) == [
       "1 FRONT 1-1 R1 A",
@@ -352,26 +347,28 @@ test "a garment with a replacement is held, traced and released" with scenarios 
 
     expect run_command("trace - --job job", input: held.stdout) == CommandResult {
       stdout: """
-        cut C7, roll R1, shade A: 11 pieces, in bundles 1-3
+        cut C1, roll R1, shade A: 11 pieces, in bundles 1-3
           bundle 3, M FRONT, layer 2: HOLD REPL 01-002-01 OF R1
         the tickets agree with the job
 
         """,
     }
 
-    released = amend_for(tees(1460, fronts: [2], backs: [2]), held.stdout, "--new")
+    job.rolls[0].spare += 500
+    released = amend_for(job, held.stdout, "--new")
     expect summary(tickets_in(released))
       == ["3 FRONT 2-2 R1 A REPLACES 01-002-01 OF R1", "3 BACK 2-2 R1 A REPLACES 01-002-02 OF R1"]
     expect released.stderr.lines()
-      == ["pull bundle 3, M FRONT, layer 2", "bundle 3: recut 01-002-02 BACK from 740 mm of R1"]
+      == ["pull bundle 3, M FRONT, layer 2", "bundle 3: recut 01-002-02 BACK from 500 mm of R1"]
   })
 }
 
 test "new bundles are numbered on from the highest, by their lowest layer" with scenarios {
   with_tool(() => {
-    record =
-      tees(0, fronts: [1, 3, 4], backs: [1], second: Roll { id: "R2", shade: "A", spare: 2180 })
-    amended = amend_for(record, printed_for(tees(0, fronts: [1, 3, 4], backs: [1])))
+    var job = job_of(from_r1(6), 4, [front(1), back(1), front(3), front(4)], sizes: 1)
+    tickets = as_printed_unevenly(job)
+    job.rolls[1].spare = 700 + 500 + 700
+    amended = amend_for(job, tickets)
     expect amended.stderr.contains("bundle 3: move layer 3 to bundle 6\n")
     expect summary(tickets_in(amended)) == [
       "2 FRONT 2-2 R1 A",
@@ -389,7 +386,19 @@ test "new bundles are numbered on from the highest, by their lowest layer" with 
 
 test "tickets that further flaws and cloth don't explain are refused" with scenarios {
   with_tool(() => {
-    expect amend_for(tees(720, backs: [6]), printed_for(tees(720, fronts: [2]))) == CommandResult {
+    var job = job_of(from_r1(6), 4, [front(2)], [700, 0, 0], sizes: 1)
+    tickets = as_printed_unevenly(job)
+    job.layers[1].flaws.clear()
+    withdrawn = amend_for(job, tickets)
+    expect withdrawn.exit_code == 1
+      and withdrawn.stdout == ""
+      and withdrawn.stderr.contains("01-002-01")
+
+    foreign = amend_for(job, simple_tickets)
+    expect foreign.exit_code == 1 and foreign.stderr.count("isn't for this job") == 4
+
+    add_flaws(edit job, [back(6)])
+    expect amend_for(job, tickets) == CommandResult {
       exit_code: 1,
       stderr: """
         problem: bundle 1, M FRONT, layer 2: 01-002-01 is replaced, but isn't flawed
@@ -397,128 +406,79 @@ test "tickets that further flaws and cloth don't explain are refused" with scena
 
         """,
     }
-
-    withdrawn = amend_for(tees(720), printed_for(tees(720, fronts: [2])))
-    expect withdrawn.exit_code == 1
-      and withdrawn.stdout == ""
-      and withdrawn.stderr.contains("01-002-01")
-
-    foreign = amend_for(tees(720), simple_tickets)
-    expect foreign.exit_code == 1 and foreign.stderr.count("isn't for this job") == 4
   })
 }
 
 test "an empty file is amended as a set of no tickets" with scenarios {
   with_tool(() => {
-    lost = amend_for(tees(0), "")
+    var job = job_of(from_r1(6), 4, sizes: 1)
+    lost = amend_for(job, "")
     expect lost.exit_code == 1 and lost.stdout == "" and lost.stderr.count("is on no ticket") == 12
 
-    all: List<Int> = [1, 2, 3, 4, 5, 6]
-    ruined = amend_for(tees(0, fronts: all, backs: all), "")
+    for layer in 1..=6 { add_flaws(edit job, [front(layer), back(layer)]) }
+    ruined = amend_for(job, "")
     expect summary(tickets_in(ruined)).is_empty() and ruined.stderr.count("no bundle: HOLD") == 6
-    expect summary(tickets_in(amend_for(tees(1460, fronts: all, backs: all), "")))
+
+    job.rolls[0].spare = 700 + 500
+    expect summary(tickets_in(amend_for(job, "")))
       == ["1 FRONT 1-1 R1 A REPLACES 01-001-01 OF R1", "1 BACK 1-1 R1 A REPLACES 01-001-02 OF R1"]
   })
 }
 
 test "amending is refused if a new bundle would pass the last number" with scenarios {
   with_tool(() => {
-    var tickets = OldWriter.parse(printed_for(tees(0)))
+    var job = job_of(from_r1(6), 4, sizes: 1)
+    var tickets = print_model.tickets_from_print(job)
     for edit ticket in tickets { ticket.bundle += 99_997 }
-    text = tickets.map(each => each.printed()).join("")
-    expect amend_for(tees(0), text) == CommandResult { stdout: text }
-    expect amend_for(tees(0, fronts: [1]), text)
-      == refused(2, "a new bundle's number would pass 99999")
+    text = as_file(tickets)
+    expect amend_for(job, text) == CommandResult { stdout: text }
+
+    add_flaws(edit job, [front(1)])
+    expect amend_for(job, text) == refused(2, "a new bundle's number would pass 99999")
   })
 }
 
 test "amending fails for damaged tickets, a misread ticket or lost notices" with scenarios {
   with_tool(() => {
-    tickets = printed_for(tees(0))
-    record = tees(0, fronts: [1])
-    expect amend_for(record, tickets[..47 * 10])
+    var job = job_of(from_r1(6), 4, sizes: 1)
+    tickets = as_printed(job)
+    add_flaws(edit job, [front(1)])
+    expect amend_for(job, tickets[..47 * 10])
       == refused(2, "tickets: line 9: the ticket is cut short")
 
     OldWriter.parse.answer_next(OldWriter.parse(tickets))
     OldWriter.parse.answer_next([])
-    expect amend_for(record, tickets, each("", "--new"))
+    expect amend_for(job, tickets, each("", "--new"))
       == refused(1, "the old parser misread a ticket, so none were printed")
 
     Stderr.write.answer_next(:failed(:full))
-    expect amend_for(record, tickets).exit_code == 3
+    expect amend_for(job, tickets).exit_code == 3
   })
-}
-
-const front_part = `{"name": "FRONT", "along": [0, 720], "across": [0, 540]}`
-const back_part = `{"name": "BACK", "along": [0, 740], "across": [560, 1100]}`
-const large_front = `{"name": "FRONT", "along": [800, 1550], "across": [0, 540]}`
-
-// A job from the rolls R1 and R2. `spare` is R1's, and `fronts` are the flawed layers.
-data Lay {
-  bundle_size: Int,
-  layers: List<(Text, Int)>,
-  sizes: List<(Text, List<Text>)> = [("M", [front_part])],
-  fronts: List<Int> = [],
-  spare: Millimeters = 0,
-  second_shade: Text = "B",
-}
-
-fn Lay.record(self) -> Text {
-  rolls: List<Roll> = [
-    Roll { id: "R1", shade: "A", spare: @spare },
-    Roll { id: "R2", shade: @second_shade },
-  ]
-  layers = @layers.map(((roll, count)) => "\{\"roll\": \"{roll}\", \"count\": {count}}")
-  sizes = @sizes.map(((size, parts)) => "\{\"size\": \"{size}\", \"parts\": [{parts.join(", ")}]}")
-  flaws = @fronts.map(at => "\{\"layer\": {at}, \"along\": [100, 110], \"across\": [100, 110]}")
-  """
-    \{
-      "cut": "C8", "style": "TEE", "bundle_size": {@bundle_size}, "rolls": {json.encode(rolls)},
-      "layers": [{layers.join(", ")}], "sizes": [{sizes.join(", ")}], "flaws": [{flaws.join(", ")}]
-    }
-    """
-}
-
-fn Lay.print(self) -> CommandResult {
-  write_file("job", @record())
-  run_command("print job")
 }
 
 test "each roll's layers are evened out, and full bundles stay full" with scenarios {
   with_tool(() => {
-    lay = Lay { bundle_size: 12, layers: [("R1", 13), ("R2", 24)] }
-    expect summary(tickets_in(lay.print()))
-      == ["1 FRONT 1-7 R1 A", "2 FRONT 8-13 R1 A", "3 FRONT 14-25 R2 B", "4 FRONT 26-37 R2 B"]
+    job = fronts_only(job_of(from_r1(13) + from_r3(24), 12, sizes: 1))
+    expect summary(tickets_in(run_on(job, "print job")))
+      == ["1 FRONT 1-7 R1 A", "2 FRONT 8-13 R1 A", "3 FRONT 14-25 R3 B", "4 FRONT 26-37 R3 B"]
   })
 }
 
 test "evened bundles are numbered stack by stack, from the table up" with scenarios {
   with_tool(() => {
-    lay = Lay {
-      bundle_size: 12,
-      layers: [("R1", 26), ("R2", 1)],
-      sizes: [("M", [front_part]), ("L", [large_front])],
-    }
-
-    expect summary(tickets_in(lay.print())) == [
-      "1 FRONT 1-9 R1 A", "2 FRONT 10-18 R1 A", "3 FRONT 19-26 R1 A", "4 FRONT 27-27 R2 B",
-      "5 FRONT 1-9 R1 A", "6 FRONT 10-18 R1 A", "7 FRONT 19-26 R1 A", "8 FRONT 27-27 R2 B",
+    job = fronts_only(job_of(from_r1(26) + from_r3(1), 12))
+    expect summary(tickets_in(run_on(job, "print job"))) == [
+      "1 FRONT 1-9 R1 A", "2 FRONT 10-18 R1 A", "3 FRONT 19-26 R1 A", "4 FRONT 27-27 R3 B",
+      "5 FRONT 1-9 R1 A", "6 FRONT 10-18 R1 A", "7 FRONT 19-26 R1 A", "8 FRONT 27-27 R3 B",
     ]
   })
 }
 
 test "a recut doesn't end a run, and its notice names the evened bundle" with scenarios {
   with_tool(() => {
-    lay = Lay {
-      bundle_size: 4,
-      layers: [("R1", 10)],
-      sizes: [("M", [front_part, back_part])],
-      fronts: [8],
-      spare: 720,
-    }
-
-    printed = lay.print()
-    expect printed.stderr == "bundle 3: recut 01-008-01 FRONT from 720 mm of R1\n"
+    job = job_of(from_r1(10), 4, [front(8)], [700, 0, 0], sizes: 1)
+    printed = run_on(job, "print job")
+    expect printed.stderr == "bundle 3: recut 01-008-01 FRONT from 700 mm of R1\n"
     expect summary(tickets_in(printed)) == [
       "1 FRONT 1-4 R1 A",
       "1 BACK 1-4 R1 A",
@@ -533,14 +493,8 @@ test "a recut doesn't end a run, and its notice names the evened bundle" with sc
 
 test "a held run is evened out, and so are the runs on either side" with scenarios {
   with_tool(() => {
-    lay = Lay {
-      bundle_size: 4,
-      layers: [("R1", 12)],
-      sizes: [("M", [front_part, back_part])],
-      fronts: [6, 7, 8, 9, 10],
-    }
-
-    printed = lay.print()
+    job = job_of(from_r1(12), 4, [6, 7, 8, 9, 10].map(front), sizes: 1)
+    printed = run_on(job, "print job")
     expect printed.stderr.lines() == [
       "bundle 3: HOLD, too little of shade A to recut 01-006-01 FRONT",
       "bundle 3: HOLD, too little of shade A to recut 01-007-01 FRONT",
@@ -564,13 +518,9 @@ test "a held run is evened out, and so are the runs on either side" with scenari
 
 test "entries for one roll make one run, unless another roll comes between" with scenarios {
   with_tool(() => {
-    lay = Lay {
-      bundle_size: 4,
-      layers: [("R1", 1), ("R1", 4), ("R2", 1), ("R1", 6)],
-      second_shade: "A",
-    }
-
-    expect summary(tickets_in(lay.print())) == [
+    job = fronts_only(job_of(from_r1(5) + [1] + from_r1(6), 4, sizes: 1))
+    write_file("job", record_of(job, most_per_entry: each(1, 4)))
+    expect summary(tickets_in(run_command("print job"))) == [
       "1 FRONT 1-3 R1 A", "2 FRONT 4-5 R1 A", "3 FRONT 6-6 R2 A", "4 FRONT 7-9 R1 A",
       "5 FRONT 10-12 R1 A",
     ]
@@ -579,59 +529,38 @@ test "entries for one roll make one run, unless another roll comes between" with
 
 test "uneven tickets still pass, and keep their bundles when they're amended" with scenarios {
   with_tool(() => {
-    lay = Lay { bundle_size: 4, layers: [("R1", 5), ("R2", 2)], spare: 720 }
-    tickets = printed_for(lay.record())
-    write_file("job", lay.record())
-    expect run_command("trace - --job job", input: tickets) == CommandResult {
+    var job = fronts_only(job_of(from_r1(5) + from_r3(2), 4, spare: [700, 0, 0], sizes: 1))
+    tickets = as_printed_unevenly(job)
+    expect run_on(job, "trace - --job job", input: tickets) == CommandResult {
       stdout: """
-        cut C8, roll R1, shade A: 5 pieces, in bundles 1-2
-        cut C8, roll R2, shade B: 2 pieces, in bundle 3
+        cut C1, roll R1, shade A: 5 pieces, in bundles 1-2
+        cut C1, roll R3, shade B: 2 pieces, in bundle 3
         the tickets agree with the job
 
         """,
     }
 
-    amended = amend_for(Lay { ..lay, fronts: [4] }.record(), tickets)
+    add_flaws(edit job, [front(4)])
+    amended = amend_for(job, tickets)
     expect amended.stderr.lines()
-      == ["pull bundle 1, M FRONT, layers 1-4", "bundle 1: recut 01-004-01 FRONT from 720 mm of R1"]
+      == ["pull bundle 1, M FRONT, layers 1-4", "bundle 1: recut 01-004-01 FRONT from 700 mm of R1"]
     expect summary(tickets_in(amended)) == [
       "1 FRONT 1-3 R1 A",
       "1 FRONT 4-4 R1 A REPLACES 01-004-01 OF R1",
       "2 FRONT 5-5 R1 A",
-      "3 FRONT 6-7 R2 B",
+      "3 FRONT 6-7 R3 B",
     ]
   })
-}
-
-// Four layers of one size from R1, which make one bundle. `flaws` has each one's layer and part.
-fn four_tees(spare: Millimeters, flaws: [(Int, Int)] = []) -> Job {
-  parts: List<Part> = [
-    Part { name: "FRONT", along: (0, 720), across: (0, 500) },
-    Part { name: "BACK", along: (0, 740), across: (600, 1100) },
-  ]
-
-  var layers = List.filled(4, Layer { roll: 0 })
-  for (layer, part) in flaws {
-    across: Millimeters = if part == 1 { 100 } else { 700 }
-    layers[layer - 1].flaws.push(Flaw { along: (100, 110), across: (across, across + 10) })
-  }
-
-  Job {
-    cut: "C1",
-    style: "TEE",
-    bundle_size: 12,
-    rolls: [Roll { id: "R1", shade: "A", spare }],
-    layers,
-    stacks: [Stack { size: "M", parts }],
-  }
 }
 
 fn as_file(tickets: [Ticket]) -> Text { tickets.map(each => each.printed()).join("") }
 
 test "a ruined garment is taken out of its bundle" with scenarios {
   with_tool(() => {
-    tickets = as_file(print_model.tickets_from_print(four_tees(0)))
-    amended = amend_for(record_of(four_tees(0, [(2, 1), (2, 2)])), tickets)
+    var job = job_of(from_r1(4), 12, sizes: 1)
+    tickets = as_printed(job)
+    add_flaws(edit job, [front(2), back(2)])
+    amended = amend_for(job, tickets)
     expect summary(tickets_in(amended))
       == ["1 FRONT 1-1 R1 A", "1 FRONT 3-4 R1 A", "1 BACK 1-1 R1 A", "1 BACK 3-4 R1 A"]
     expect amended.stderr.lines() == [
@@ -642,20 +571,16 @@ test "a ruined garment is taken out of its bundle" with scenarios {
     ]
 
     // It's on no ticket now, so the cutter isn't told again.
-    expect not amend_for(record_of(four_tees(0, [(2, 1), (2, 2)])), amended.stdout).stderr
-      .contains("take out")
+    expect not amend_for(job, amended.stdout).stderr.contains("take out")
   })
-}
-
-fn with_remark(job: Job, remark: Str, parts: [Int] = [1, 2]) -> Text {
-  as_file(print_model.tickets_from_print(job)
-    .map(each => if parts.has(each.part) { Ticket { ..each, note: remark } } else { each }))
 }
 
 test "a pulled ticket's remark is in its notice, and passes to its good pieces" with scenarios {
   with_tool(() => {
-    tickets = with_remark(four_tees(720), "HOLD: SHADE CHECK")
-    amended = amend_for(record_of(four_tees(720, [(2, 1)])), tickets)
+    var job = job_of(from_r1(4), 12, spare: [700, 0, 0], sizes: 1)
+    tickets = with_remark(job, "HOLD: SHADE CHECK")
+    add_flaws(edit job, [front(2)])
+    amended = amend_for(job, tickets)
     expect summary(tickets_in(amended)) == [
       "1 FRONT 1-1 R1 A HOLD: SHADE CHECK",
       "1 FRONT 2-2 R1 A REPLACES 01-002-01 OF R1",
@@ -665,15 +590,17 @@ test "a pulled ticket's remark is in its notice, and passes to its good pieces" 
 
     expect amended.stderr.lines() == [
       "pull bundle 1, M FRONT, layers 1-4, remark: HOLD: SHADE CHECK",
-      "bundle 1: recut 01-002-01 FRONT from 720 mm of R1",
+      "bundle 1: recut 01-002-01 FRONT from 700 mm of R1",
     ]
   })
 }
 
 test "a held garment loses its remark, and a release doesn't bring it back" with scenarios {
   with_tool(() => {
-    flaws: List<(Int, Int)> = [(2, 1), (4, 1), (4, 2)]
-    held = amend_for(record_of(four_tees(0, flaws)), with_remark(four_tees(0), "RUSH", parts: [2]))
+    var job = job_of(from_r1(4), 12, sizes: 1)
+    tickets = with_remark(job, "RUSH", parts: [2])
+    add_flaws(edit job, [front(2), front(4), back(4)])
+    held = amend_for(job, tickets)
     expect summary(tickets_in(held)) == [
       "1 FRONT 1-1 R1 A",
       "1 FRONT 3-3 R1 A",
@@ -690,16 +617,17 @@ test "a held garment loses its remark, and a release doesn't bring it back" with
       "bundle 1: take out layer 4",
     ]
 
-    released = amend_for(record_of(four_tees(720, flaws)), held.stdout, "--new")
+    job.rolls[0].spare = 700
+    released = amend_for(job, held.stdout, "--new")
     expect summary(tickets_in(released))
       == ["2 FRONT 2-2 R1 A REPLACES 01-002-01 OF R1", "2 BACK 2-2 R1 A"]
     expect released.stderr.starts_with("pull bundle 2, M BACK, layer 2\n")
   })
 }
 
-// Returns the tickets for the fronts and the backs of `four_tees`.
+// Returns the tickets for the fronts and the backs of a bundle of four.
 fn front_and_back() -> (Ticket, Ticket) {
-  tickets = print_model.tickets_from_print(four_tees(0))
+  tickets = print_model.tickets_from_print(job_of(from_r1(4), 12, sizes: 1))
   (tickets[0], tickets[1])
 }
 
@@ -806,48 +734,49 @@ test "any tickets' clashes are reported as the plain judge finds them" (seed: In
 // These two are the limit that README.md gives, on what `amend` can know of the cloth.
 test "what's cut is counted at the job's present lengths" with scenarios {
   with_tool(() => {
-    tickets = as_file(print_model.tickets_from_print(four_tees(1000, [(2, 1)])))
-    var job = four_tees(1000, [(2, 1), (3, 1)])
+    var job = job_of(from_r1(4), 12, [front(2)], [1000, 0, 0], sizes: 1)
+    tickets = as_printed(job)
+    add_flaws(edit job, [front(3)])
     job.stacks[0].parts[0].along = (0, 500)
-    expect amend_for(record_of(job), tickets).stderr
-      .ends_with("01-003-01 FRONT from 500 mm of R1\n")
+    expect amend_for(job, tickets).stderr.ends_with("01-003-01 FRONT from 500 mm of R1\n")
 
     // Taking the difference off the roll's spare length makes the count right again.
-    job.rolls[0].spare -= 720 - 500
-    expect amend_for(record_of(job), tickets).stderr
+    job.rolls[0].spare -= 700 - 500
+    expect amend_for(job, tickets).stderr
       .ends_with("HOLD, too little of shade A to recut 01-003-01 FRONT\n")
 
-    job.stacks[0].parts[0].along = (0, 800)
-    longer = amend_for(record_of(job), tickets)
+    job.stacks[0].parts[0].along = (0, 850)
+    longer = amend_for(job, tickets)
     expect longer.exit_code == 1 and longer.stderr.contains("R1 has too little spare cloth")
   })
 }
 
 test "a recut is ordered again unless the tickets given have its replacement" with scenarios {
   with_tool(() => {
-    job = four_tees(720, [(2, 1)])
-    recut = "bundle 1: recut 01-002-01 FRONT from 720 mm of R1"
-    expect amend_for(record_of(job), as_file(print_model.tickets_from_print(job))).stderr == ""
-    expect amend_for(record_of(job), with_remark(job, "RUSH")).stderr.lines()
+    job = job_of(from_r1(4), 12, [front(2)], [700, 0, 0], sizes: 1)
+    recut = "bundle 1: recut 01-002-01 FRONT from 700 mm of R1"
+    expect amend_for(job, as_printed(job)).stderr == ""
+    expect amend_for(job, with_remark(job, "RUSH")).stderr.lines()
       == ["pull bundle 1, M FRONT, layer 2, remark: RUSH", recut]
 
-    earlier_set = as_file(print_model.tickets_from_print(four_tees(720)))
-    expect amend_for(record_of(job), earlier_set).stderr.lines()
+    earlier_set = as_printed(job_of(from_r1(4), 12, sizes: 1))
+    expect amend_for(job, earlier_set).stderr.lines()
       == ["pull bundle 1, M FRONT, layers 1-4", recut]
   })
 }
 
 test "a pull gives the part's number if another in its stack has the same name" with scenarios {
   part = each(1, 2)
-  var job = four_tees(740)
+  var job = job_of(from_r1(4), 12, spare: [700, 0, 0], sizes: 1)
   for edit sleeve in job.stacks[0].parts { sleeve.name = "SLEEVE" }
-  later = Job { ..job, layers: four_tees(740, [(2, part)]).layers }
+  var later = copy job
+  add_flaws(edit later, [if part == 1 { front(2) } else { back(2) }])
   with_tool(() => {
     pull = "pull bundle 1, M SLEEVE (part 0{part}), layers 1-4"
-    plain = amend_for(record_of(later), as_file(print_model.tickets_from_print(job)))
+    plain = amend_for(later, as_printed(job))
     expect plain.stderr.lines()[0] == pull
 
-    amended = amend_for(record_of(later), with_remark(job, "RUSH"), "--new")
+    amended = amend_for(later, with_remark(job, "RUSH"), "--new")
     expect amended.stderr.lines()[0] == "{pull}, remark: RUSH"
     expect summary(tickets_in(amended)) == [
       "1 SLEEVE 1-1 R1 A RUSH",

@@ -14,22 +14,17 @@ fn stack_at(size: Str, start: Size) -> Stack {
   }
 }
 
-// Two sizes with a front and a back each. Rolls R1 and R2 are in shade A, and R3 is in shade B.
-// `layers` has the index of each layer's roll.
+// The marker has the sizes M and L, or just M if `sizes` is 1. Each has a front and a back. R1 and
+// R2 are in shade A, and R3 is in shade B. `layers` has the index of each layer's roll.
 pub fn job_of(
   layers: [Size],
   bundle_size: BundleSize,
   flawed: [Piece] = [],
   spare: [Millimeters; 3] = [0, 0, 0],
+  sizes: Size = 2,
 ) -> Job {
   stacks: List<Stack> = [stack_at("M", 0), stack_at("L", 1000)]
-  var spread = layers.map(roll => Layer { roll })
-  for piece in flawed {
-    part = stacks[piece.stack].parts[piece.part]
-    spread[piece.layer].flaws.push(Flaw { along: part.along, across: part.across })
-  }
-
-  Job {
+  var job = Job {
     cut: "C1",
     style: "TEE",
     bundle_size,
@@ -38,10 +33,24 @@ pub fn job_of(
       Roll { id: "R2", shade: "A", spare: spare[1] },
       Roll { id: "R3", shade: "B", spare: spare[2] },
     ],
-    layers: spread,
-    stacks,
+    layers: layers.map(roll => Layer { roll }),
+    stacks: stacks[..sizes],
+  }
+
+  add_flaws(edit job, flawed)
+  job
+}
+
+pub fn add_flaws(edit job: Job, flawed: [Piece]) {
+  for piece in flawed {
+    part = job.stacks[piece.stack].parts[piece.part]
+    job.layers[piece.layer].flaws.push(Flaw { along: part.along, across: part.across })
   }
 }
+
+// These give `job_of` so many layers from one roll.
+pub fn from_r1(count: Size) -> List<Size> { List.filled(count, 0) }
+pub fn from_r3(count: Size) -> List<Size> { List.filled(count, 2) }
 
 // The pieces of the first stack, with layers numbered as on tickets.
 pub fn front(layer: Int) -> Piece { Piece { stack: 0, layer: layer - 1, part: 0 } }
