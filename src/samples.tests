@@ -56,6 +56,12 @@ pub fn from_r3(count: Size) -> List<Size> { List.filled(count, 2) }
 pub fn front(layer: Int) -> Piece { Piece { stack: 0, layer: layer - 1, part: 0 } }
 pub fn back(layer: Int) -> Piece { Piece { stack: 0, layer: layer - 1, part: 1 } }
 
+// Without backs, a bundle has just one ticket.
+pub fn fronts_only(take job: Job) -> Job {
+  for edit stack in job.stacks { stack.parts.truncate(1) }
+  job
+}
+
 // Two garments from R1, with these flawed parts. The parts are 5, 7, 4, 4 and 3 mm long, and the
 // rolls, all in one shade, have 7, 9, 7 and `last_spare` mm. Taking the first roll that will do
 // finds cloth for the first four parts only if R1 has lost some.
