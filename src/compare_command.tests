@@ -1,0 +1,25 @@
+// Runs `compare` from start to finish.
+import server/scenarios { CommandResult, run_command }
+import ./main { refused, simple_tickets, with_tool }
+import ./old_writer { OldPrinter }
+
+test "a simple job is compared with the old printer" with scenarios {
+  with_tool(() => {
+    expect run_command("compare simple")
+      == CommandResult { stdout: "same bytes as the old printer: 4 tickets\n" }
+    expect run_command("compare shirts")
+      == refused(2, "the old printer can't print this job: its layers come from more than one roll")
+  })
+}
+
+test "a difference from the old printer is shown, and fails the comparison" with scenarios {
+  with_tool(() => {
+    first = simple_tickets[..simple_tickets.size / 4]
+    OldPrinter.next.answer_next(copy first.replace("TEE", "TOP").bytes)
+    expect run_command("compare simple") == CommandResult {
+      exit_code: 1,
+      stdout: "The old printer:\n{first.replace("TEE", "TOP")}This command:\n{first}",
+      stderr: "tickets: ticket 1 differs\n",
+    }
+  })
+}
