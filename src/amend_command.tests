@@ -126,6 +126,22 @@ test "a ruined garment is taken out of its bundle" with scenarios {
   })
 }
 
+// This is why README.md tells the cutter not to tie in such a garment.
+test "a garment that never had a ticket isn't taken out of its bundle" with scenarios {
+  with_tool(() => {
+    var job = job_of(from_r1(2), 12, [front(1), front(2), back(2)], sizes: 1)
+    printed = run_on(job, "print job")
+    expect printed.stderr.count("bundle 1: HOLD") == 2
+
+    job.rolls[0].spare = 700
+    expect amend_for(job, printed.stdout).stderr.lines() == [
+      "pull bundle 1, M BACK, layer 1",
+      "bundle 1: recut 01-001-01 FRONT from 700 mm of R1",
+      "no bundle: HOLD, no single roll of shade A has enough left to recut 01-002-01 FRONT, 01-002-02 BACK",
+    ]
+  })
+}
+
 test "new bundles are numbered on from the highest, by their lowest layer" with scenarios {
   with_tool(() => {
     var job = job_of(from_r1(6), 4, [front(1), back(1), front(3), front(4)], sizes: 1)

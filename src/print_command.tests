@@ -4,7 +4,7 @@ import ./helpers { summary }
 import ./main { record_of, refused, run_on, simple_job, simple_tickets, tickets_in, with_tool }
 import ./old_writer { Damaged, OldWriter }
 import ./print_model
-import ./samples { Sketch, from_r1, from_r3, front, fronts_only, job_of }
+import ./samples { Sketch, from_r1, from_r3, front, fronts_only, job_of, stray_flaw }
 
 test "a job's tickets are printed" with scenarios {
   with_tool(() => {
@@ -36,6 +36,35 @@ test "any job's record is printed, and traced back to it" (sketch: Sketch) with 
     checked = run_command("trace - --job job", input: printed.stdout)
     expect checked.exit_code == 0 and checked.stdout.ends_with("the tickets agree with the job\n")
     expect printed.stdout == "" or run_command("trace -", input: printed.stdout).exit_code == 0
+  })
+}
+
+test "a replacement comes from the first roll in its shade that has just enough" with scenarios {
+  with_tool(() => {
+    var job = job_of(from_r1(3), 12, [front(2)], [699, 700, 9000], sizes: 1)
+    job.rolls.swap(1, 2)  // The roll in shade B is now listed before R2.
+    job.layers[2].flaws.push(stray_flaw)
+    printed = run_on(job, "print job")
+    expect summary(tickets_in(printed)) == [
+      "1 FRONT 1-1 R1 A",
+      "1 FRONT 2-2 R2 A REPLACES 01-002-01 OF R1",
+      "1 FRONT 3-3 R1 A",
+      "1 BACK 1-3 R1 A",
+    ]
+
+    expect printed.stderr.lines() == [
+      "bundle 1: recut 01-002-01 FRONT from 700 mm of R2",
+      "layer 3: the flaw at 100 mm along and 1200 mm across touches no piece",
+    ]
+  })
+}
+
+test "a flawless single-roll job isn't evened out" with scenarios {
+  with_tool(() => {
+    printed = run_on(job_of(from_r1(13), 12, sizes: 1), "print job")
+    expect printed.stderr == ""
+    expect summary(tickets_in(printed))
+      == ["1 FRONT 1-12 R1 A", "1 BACK 1-12 R1 A", "2 FRONT 13-13 R1 A", "2 BACK 13-13 R1 A"]
   })
 }
 
@@ -115,6 +144,14 @@ test "a job that can't be read is refused" with scenarios {
     expect run_command("print x") == refused(2, `"x": no such file or folder`)
     write_file("bad", simple_job.replace("14", "0"))
     expect run_command("print bad") == refused(2, `bad: "layers[0].count": must be 1 to 999`)
+  })
+}
+
+test "a job that lists a roll twice is refused" with scenarios {
+  with_tool(() => {
+    var job = job_of(from_r1(2), 12, sizes: 1)
+    job.rolls[2].id = "R1"
+    expect run_on(job, "print job") == refused(2, "job: roll R1 is listed twice")
   })
 }
 

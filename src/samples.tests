@@ -56,6 +56,9 @@ pub fn from_r3(count: Size) -> List<Size> { List.filled(count, 2) }
 pub fn front(layer: Int) -> Piece { Piece { stack: 0, layer: layer - 1, part: 0 } }
 pub fn back(layer: Int) -> Piece { Piece { stack: 0, layer: layer - 1, part: 1 } }
 
+// This lies beside all the parts.
+pub const stray_flaw = Flaw { along: (100, 110), across: (1200, 1210) }
+
 // Without backs, a bundle has just one ticket.
 pub fn fronts_only(take job: Job) -> Job {
   for edit stack in job.stacks { stack.parts.truncate(1) }

@@ -79,6 +79,20 @@ test "tickets are read with either line ending, and across batches" with scenari
   })
 }
 
+test "a replacement is traced to its own roll, from standard input with CR LF" with scenarios {
+  with_tool(() => {
+    tickets = run_on(job_of(from_r1(3), 12, [front(2)], [0, 700, 0], sizes: 1), "print job").stdout
+    expect run_command("trace -", input: tickets.replace("\n", "\r\n")) == CommandResult {
+      stdout: """
+        cut C1, roll R1, shade A: 5 pieces, in bundle 1
+        cut C1, roll R2, shade A: 1 piece, in bundle 1
+          bundle 1, M FRONT, layer 2: REPLACES 01-002-01 OF R1
+
+        """,
+    }
+  })
+}
+
 test "a damaged ticket is refused by its line" with scenarios {
   with_tool(() => {
     write_file("tickets", simple_tickets.repeat(251) + simple_tickets.replace("R-100", "R-200"))
@@ -88,6 +102,17 @@ test "a damaged ticket is refused by its line" with scenarios {
       == refused(2, "-: line 9: the ticket is cut short")
     expect run_command("trace -", input: "") == refused(2, "-: line 1: there are no tickets")
     expect run_command("trace x") == refused(2, `"x": no such file or folder`)
+  })
+}
+
+test "a ticket whose roll was altered is refused, though others are good" with scenarios {
+  with_tool(() => {
+    var texts =
+      print_model.tickets_from_print(job_of(from_r1(13), 12, sizes: 1)).map(each => each.printed())
+    texts[1] = texts[1].replace("R1", "R2")
+    write_file("tickets", texts.join(""))
+    expect run_command("trace tickets")
+      == refused(2, "tickets: line 9: the ticket's check number is wrong")
   })
 }
 
@@ -172,6 +197,21 @@ test "tickets are checked against their job" with scenarios {
 
         """,
       stderr: "tickets: the tickets don't agree with the job\n",
+    }
+  })
+}
+
+test "the loss of a ticket for a single piece is found" with scenarios {
+  with_tool(() => {
+    job = job_of(from_r1(13), 12, sizes: 1)
+    write_file("tickets", as_file(print_model.tickets_from_print(job)[..3]))
+    expect run_on(job, "trace tickets --job job") == CommandResult {
+      ..refused(1, "the tickets don't agree with the job"),
+      stdout: """
+        cut C1, roll R1, shade A: 25 pieces, in bundles 1-2
+        problem: 01-013-02 is on no ticket
+
+        """,
     }
   })
 }
