@@ -1,6 +1,7 @@
 // Checks a set of tickets against their job. It goes by the rules and not by the plan, so it also
 // accepts tickets that were bundled another way, and it's a second opinion on the planner.
 import ./job { Garment, Job, Millimeters, Piece }
+import ./problems { Problems }
 import ./recuts { Recuts }
 import ./ticket { BundleNumber, Ticket, held_replacement_note, replacement_note }
 
@@ -24,7 +25,7 @@ pub type Audit {
   bundles: Map<BundleNumber, SeenBundle> = Map(),
   garments: Map<Garment, SeenGarment> = Map(),
   replaced: Set<Piece> = Set(),
-  problems: List<Text> = [],
+  problems: Problems = Problems.new(),
 }
   claim @cloth_left.size == @job.rolls.size and @planned.is_from_scratch(@job)
 
@@ -50,7 +51,7 @@ fn is_for_job(ticket: Ticket, job: Job) -> Bool {
 }
 
 fn Audit.complain(edit self, ticket: Ticket, problem: Str) {
-  @problems.push("{ticket.title()}: {problem}")
+  @problems.add("{ticket.title()}: {problem}")
 }
 
 // Checks where the ticket says that the piece came from. `roll` is the one that the ticket names.
@@ -186,8 +187,8 @@ fn Audit.check_for_unused_cloth(edit self, garment: Garment) {
   place = "stack {garment.stack + 1}, layer {garment.layer + 1}"
   match @garments.get(garment)?.is_held {
     // A garment that's flawed all over has no tickets but its replacements, which may be lost.
-    none => @problems.push("{place} has no replacements, though there is cloth for them")
-    some(true) => @problems.push("{place} is held, though there is cloth to complete it")
+    none => @problems.add("{place} has no replacements, though there is cloth for them")
+    some(true) => @problems.add("{place} is held, though there is cloth to complete it")
     some(false) => {}
   }
 }
@@ -201,20 +202,20 @@ fn Audit.check_hold(edit self, garment: Garment, needs_recut: Bool) {
     "needs a recut, but isn't held"
   }
 
-  @problems.push("bundle {seen.bundle}: the garment in layer {garment.layer + 1} {problem}")
+  @problems.add("bundle {seen.bundle}: the garment in layer {garment.layer + 1} {problem}")
 }
 
 fn Audit.check_garment(edit self, garment: Garment) {
   proved require @job.has_garment(garment)
 
   gaps = @gaps_in(garment)
-  for piece in gaps.lost { @problems.push("{piece.id()} is on no ticket") }
+  for piece in gaps.lost { @problems.add("{piece.id()} is on no ticket") }
   if gaps.needs_recut and @purpose.reports_unused_cloth { @check_for_unused_cloth(garment) }
   @check_hold(garment, gaps.needs_recut)
 }
 
-// Returns a line for each problem, including what no ticket covered.
-pub fn Audit.finish(take self) -> List<Text> {
+// Returns all the problems, including what no ticket covered.
+pub fn Audit.finish(take self) -> Problems {
   for stack in 0..@job.stacks.size {
     for layer in 0..@job.layers.size { @check_garment(Garment { stack, layer }) }
   }

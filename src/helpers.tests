@@ -27,5 +27,5 @@ pub fn first_stack_summary(job: Job, lots: [Lot]) -> List<Text> {
 pub fn problems_in(job: Job, tickets: [Ticket], purpose: Purpose = :trace) -> List<Text> {
   var audit = Audit.new(job, purpose)
   for ticket in tickets { audit.add(ticket) }
-  audit.finish()
+  audit.finish().text.lines().map(line => Text(line.trim_prefix("problem: ")))
 }

@@ -16,6 +16,7 @@ import ./old_writer { Damaged }
 import ./places { OutOfNumbers }
 import ./plan
 import ./printout
+import ./problems { Problems }
 import ./ticket { Ticket, max_bundles }
 import ./ticket_file
 import ./trace { Trace }
@@ -54,11 +55,9 @@ table Check   | if_passed: Str                     | if_failed: Str {
   against_job | "the tickets agree with the job\n" | "the tickets don't agree with the job"
 }
 
-fn Check.fail_on(self, problems: [Text]) {
+fn Check.fail_on(self, problems: Problems) {
   if not problems.is_empty() { fail Failure { trouble: :failed_check, message: @if_failed } }
 }
-
-fn problem_line(problem: Str) -> Text { "problem: {problem}" }
 
 fn load_job(file: cli.File) -> Job {
   claim if succeeds {
@@ -146,25 +145,20 @@ fn no_tickets(file: cli.FileOrDash) -> Failure {
   Failure { trouble: :bad_input, message: "{file.text()}: line 1: there are no tickets" }
 }
 
-fn report_trace(traced: Trace, check: Check, problems: [Text]) {
+fn report_trace(traced: Trace, check: Check, problems: Problems) {
   output(add => {
     add(traced.report())
-    for problem in problems {
-      add(problem_line(problem))
-      add("\n")
-    }
-
-    if problems.is_empty() { add(check.if_passed) }
+    add(if problems.is_empty() { check.if_passed } else { problems.text })
   })
 
   check.fail_on(problems)
 }
 
 fn trace_tickets(file: cli.FileOrDash) {
-  var traced = Trace.new(), seen = Clashes.new(), problems = List<Text>()
+  var traced = Trace.new(), seen = Clashes.new(), problems = Problems.new()
   read_tickets(file, ticket => {
     traced.add(ticket)
-    if seen.add(ticket) is some(clash) { problems.push(clash.describe(ticket)) }
+    if seen.add(ticket) is some(clash) { problems.add(clash.describe(ticket)) }
   })
 
   if traced.is_empty() { fail no_tickets(file) }
@@ -200,7 +194,7 @@ fn load_in_use(file: cli.FileOrDash, job: Job) -> List<Lot> {
   })
 
   problems = audited.finish()
-  tell_cutter(problems.map(problem_line))
+  tell_cutter(problems.text.lines().map(line => Text(line)))
   Check.against_job.fail_on(problems)
   in_use
 }
