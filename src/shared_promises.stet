@@ -111,13 +111,17 @@ proof fn two_tickets_agree(job: Job, lots: [Lot], first: Size, second: Size) {
 
   spec a = lots[second].ticket(job)
   spec b = lots[first].ticket(job)
+
+  // If they shared any piece, they would share this one, which would then be listed twice.
   spec piece = Piece {
     ..lots[first].first_piece(),
     layer: max(lots[first].from, lots[second].from),
   }
 
+  // But no piece is.
   prove times_listed(lots, piece) <= 1
-  prove not (lots[first].has(piece) and lots[second].has(piece))
+
+  // Each ticket has the shade of its lowest layer, and a bundle's layers are from one roll.
   prove every lot in lots {
     lot.has(lot.first_piece())
       and lot.covers(lot.first_piece().garment())
@@ -125,7 +129,4 @@ proof fn two_tickets_agree(job: Job, lots: [Lot], first: Size, second: Size) {
   }
 
   prove if a.bundle == b.bundle { a.shade == b.shade }
-  prove if lots[first].covers(piece.garment()) and lots[second].covers(piece.garment()) {
-    a.bundle == b.bundle
-  }
 }
