@@ -100,33 +100,25 @@ pub proof fn tickets_never_clash(job: Job, lots: [Lot]) {
   prove every second in 0..lots.size {
     every first in 0..second { not clash(job, lots[first], lots[second]) }
   } by {
-    two_tickets_agree(job, lots, first, second)
+    spec a = lots[second].ticket(job)
+    spec b = lots[first].ticket(job)
+
+    // If they shared any piece, they would share this one, which would then be listed twice.
+    spec piece = Piece {
+      ..lots[first].first_piece(),
+      layer: max(lots[first].from, lots[second].from),
+    }
+
+    // But no piece is.
+    prove times_listed(lots, piece) <= 1
+
+    // Each ticket has the shade of its lowest layer, and a bundle's layers are from one roll.
+    prove every lot in lots {
+      lot.has(lot.first_piece())
+        and lot.covers(lot.first_piece().garment())
+        and job.matches_shade(lot.roll, lot.from)
+    }
+
+    prove if a.bundle == b.bundle { a.shade == b.shade }
   }
-}
-
-proof fn two_tickets_agree(job: Job, lots: [Lot], first: Size, second: Size) {
-  require first < second < lots.size and every lot in lots { lot.is_printable(job) }
-  require is_sound_set(job, lots) and name_their_rolls(job, lots)
-  claim not clash(job, lots[first], lots[second])
-
-  spec a = lots[second].ticket(job)
-  spec b = lots[first].ticket(job)
-
-  // If they shared any piece, they would share this one, which would then be listed twice.
-  spec piece = Piece {
-    ..lots[first].first_piece(),
-    layer: max(lots[first].from, lots[second].from),
-  }
-
-  // But no piece is.
-  prove times_listed(lots, piece) <= 1
-
-  // Each ticket has the shade of its lowest layer, and a bundle's layers are from one roll.
-  prove every lot in lots {
-    lot.has(lot.first_piece())
-      and lot.covers(lot.first_piece().garment())
-      and job.matches_shade(lot.roll, lot.from)
-  }
-
-  prove if a.bundle == b.bundle { a.shade == b.shade }
 }
