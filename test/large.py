@@ -9,7 +9,7 @@ from itertools import groupby
 sys.dont_write_bytecode = True
 
 from lay import BUNDLE_SIZE, LAYERS, PARTS, ROLL_OF_LAYER, ROLLS, STACKS
-from lay import judge, parse_tickets, places_on, run, write_job
+from lay import judge, parse_tickets, places_on, run, start, write_job
 
 
 def check_even(tickets):
@@ -24,15 +24,17 @@ rng = random.Random(1)
 flawed = {(rng.randint(1, STACKS), rng.randint(1, LAYERS), rng.randint(1, PARTS)) for _ in range(3000)}
 write_job("flawed.json", [{"roll": roll, "count": 111} for roll in ROLLS], flawed)
 printed = run("print", "flawed.json")
+audited = start("trace", "-", "--job", "flawed.json", text=printed)
+traced = start("trace", "-", text=printed)
+doubled = start("trace", "-", text=printed * 2, exit_code=1)
 tickets = parse_tickets(printed)
 judge(tickets, flawed)
 check_even(tickets)
-assert run("trace", "-", "--job", "flawed.json", text=printed).endswith("agree with the job\n")
+assert audited.result().endswith("agree with the job\n")
 
 # Without the job, the set passes, and every ticket of a second copy is reported.
-report = run("trace", "-", text=printed)
-doubled = run("trace", "-", text=printed * 2, exit_code=1)
-assert "problem: " not in report and doubled.count(": repeats a piece\n") == len(tickets)
+assert "problem: " not in traced.result()
+assert doubled.result().count(": repeats a piece\n") == len(tickets)
 
 write_job("simple.json", [{"roll": "ROLL-NO-0000", "count": LAYERS}], [])
 assert run("compare", "simple.json") == "same bytes as the old printer: 98,010 tickets\n"

@@ -9,6 +9,7 @@ import pathlib
 import subprocess
 import sys
 from collections import Counter
+from concurrent.futures import ThreadPoolExecutor
 
 sys.path.insert(0, str(pathlib.Path(__file__).resolve().parent.parent / "legacy"))
 
@@ -45,6 +46,11 @@ def run(*arguments, text=None, exit_code=0):
     done = subprocess.run([os.environ["PROGRAM"], *arguments], input=text, capture_output=True, text=True)
     assert done.returncode == exit_code, (arguments, done.returncode, done.stderr[-500:])
     return done.stdout
+
+
+def start(*arguments, **options):
+    """Does `run` in the background, to keep a script under a minute. Ask for its `result()`."""
+    return ThreadPoolExecutor().submit(run, *arguments, **options)
 
 
 def bits(first, last):
